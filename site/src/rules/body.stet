@@ -1,0 +1,63 @@
+// Depth and breath. Only this file can move a whale, and it never lets her run out of air, so no
+// choice or suggestion that's made elsewhere can drown her.
+
+pub const deepest_dive = 1400
+pub const top_speed = 80  // Meters a minute.
+
+// A whale always surfaces with at least this many minutes of air left.
+pub const spare_breath = 2
+
+const breath_regained_a_minute = 6
+
+pub type Depth = Int where 0 <= it <= deepest_dive
+pub type Speed = Int where 1 <= it <= top_speed
+
+// How many minutes of air full lungs hold.
+pub type Lungs = Int where 10 <= it <= 60
+
+pub type Body { pub readonly depth: Depth, pub readonly breath: Int, pub readonly lungs: Lungs }
+  claim @breath <= @lungs
+  // Without the spare, her air would still carry her all the way up.
+  claim (@breath - spare_breath) * top_speed >= @depth
+
+// A whale at the surface, with full lungs.
+pub fn Body.new(lungs: Lungs) -> Body { Body { depth: 0, breath: lungs, lungs } }
+
+pub fn Body.minutes_to_surface(self) -> Int { (@depth + top_speed - 1) / top_speed }
+
+// Another minute on the way down would use one minute of air, and add one to the way back.
+pub fn Body.must_turn_up(self) -> Bool {
+  @depth > 0 and @breath - 2 < @minutes_to_surface() + spare_breath
+}
+
+pub fn Body.is_ready_to_dive(self) -> Bool { @depth == 0 and @breath == @lungs }
+
+// Swims for one minute toward the target, unless she needs air. She leaves the surface only with
+// full lungs, and always rises at her top speed.
+pub fn Body.swim(edit self, target: Depth, sinking_speed: Speed = top_speed) {
+  claim @lungs == old @lungs
+  claim (@depth - old @depth).abs() <= top_speed
+  claim @depth <= max(target, old @depth)
+
+  // There's no air to be had under water.
+  claim if old @depth > 0 { @breath == old @breath - 1 }
+
+  // Once she has turned, nothing that she's asked stops her before the surface.
+  claim if old @must_turn_up() {
+    @depth == max(0, old @depth - top_speed) and (@depth == 0 or @must_turn_up())
+  }
+
+  // With air to spare, she does go where she wants.
+  claim if old @is_ready_to_dive() or (old @depth > 0 and not old @must_turn_up()) {
+    @depth == target.clamp(old @depth - top_speed, old @depth + sinking_speed)
+  }
+
+  if @depth == 0 and (target == 0 or @breath < @lungs) {
+    @breath = min(@lungs, @breath + breath_regained_a_minute)
+    return
+  }
+
+  goal = if @must_turn_up() { 0 } else { target }
+  @depth = goal.clamp(@depth - top_speed, @depth + sinking_speed)
+  @breath -= 1
+}
