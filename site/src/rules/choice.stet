@@ -1,0 +1,113 @@
+// How a whale decides what to do next. A suggestion is only one of the things that she weighs.
+import ./routine { Slot, Task }
+import ./whale { Choice, Need, Percent, Whale }
+
+// Nobody starts a dive or a nap for less than this.
+pub const slight_need = 1500
+
+// With no other reason to go, she waits until her need is this strong.
+const plain_need = 5000
+
+// Once a need has driven her off, she keeps at it until it's this far below her limit.
+const urgent_relief = 2000
+
+// The most that love of the calf adds to what she'll put up with.
+pub type Fondness = Int where 0 <= it <= 20
+
+// What she knows of the others.
+pub data Surroundings {
+  slot: Slot = Slot {},
+  friends_task: Task? = none,
+  fondness: Fondness = 0,
+  is_last_with_calf: Bool = false,  // Nobody else is babysitting.
+  is_escorting: Bool = false,       // She has taken the calf down on a practice dive.
+}
+
+// The need at which she breaks any arrangement.
+pub fn limit_when_asked(willingness: Percent, fondness: Fondness) -> Need {
+  claim 6000 <= result <= 9600
+
+  6000 + (willingness + fondness) * 30
+}
+
+// The need at which she leaves the calf alone, when nobody has asked her to stay.
+fn limit_unasked(willingness: Percent, fondness: Fondness) -> Need { (willingness + fondness) * 40 }
+
+pub fn choose(whale: Whale, around: Surroundings) -> Choice {
+  spec is_free = not around.is_escorting and urgent_task(whale, around) is none
+
+  // She follows a suggestion that suits her, and with no suggestion she follows her habit.
+  claim if is_free and around.slot.suggestion is some(task) and has_appetite(whale, task) {
+    result == Choice { task, reason: :suggestion }
+  }
+
+  claim if is_free and around.slot.suggestion is none and around.slot.habit is some(task) {
+    if has_appetite(whale, task) { result == Choice { task, reason: :habit } }
+  }
+
+  // Left alone, she never acts on a suggestion from earlier.
+  claim if around.slot.suggestion is none { result.reason != :suggestion }
+
+  // No suggestion or habit can keep a starving or worn-out whale babysitting.
+  claim if max(whale.hunger, whale.tiredness) >= 9600 and not around.is_escorting {
+    result.task != :babysit
+  }
+
+  // She never chooses to leave the calf in the deep.
+  claim if around.is_escorting { result.task == :babysit }
+
+  if around.is_escorting { return Choice { task: :babysit, reason: :escorting } }
+  if urgent_task(whale, around) is some(task) { return Choice { task, reason: :urgent_need } }
+  if around.slot.plan() is some(task) and has_appetite(whale, task) {
+    return Choice {
+      task,
+      reason: if around.slot.suggestion is none { :habit } else { :suggestion },
+    }
+  }
+
+  if is_partway_through(whale) {
+    reason = if whale.choice.reason == :friend { whale.choice.reason } else { :need }
+    return Choice { task: whale.choice.task, reason }
+  }
+
+  own_choice(whale, around)
+}
+
+fn urgent_task(whale: Whale, around: Surroundings) -> Task? {
+  // It takes a real need to make her ignore a suggestion.
+  claim if result is some(task) { whale.need_for(task) > 4000 }
+
+  limit = limit_when_asked(whale.nature.willingness, around.fondness)
+  current = whale.choice.task
+  if whale.choice.reason == :urgent_need and whale.need_for(current) > limit - urgent_relief {
+    return current
+  }
+
+  if whale.hunger >= limit { :dive } else if whale.tiredness >= limit { :rest } else { none }
+}
+
+// A dive or a nap that has begun goes on until she has had enough, or until she surfaces for air.
+fn is_partway_through(whale: Whale) -> Bool {
+  whale.body.depth > 0 and whale.need_for(whale.choice.task) > 0
+}
+
+fn has_appetite(whale: Whale, task: Task) -> Bool {
+  task == :babysit
+    or whale.need_for(task) >= slight_need
+    or (task == whale.choice.task and is_partway_through(whale))
+}
+
+fn own_choice(whale: Whale, around: Surroundings) -> Choice {
+  strongest: Task = if whale.hunger >= whale.tiredness { :dive } else { :rest }
+  need = whale.need_for(strongest)
+  if around.is_last_with_calf and need < limit_unasked(whale.nature.willingness, around.fondness) {
+    return Choice { task: :babysit, reason: :devotion }
+  }
+
+  if need >= plain_need { return Choice { task: strongest, reason: :need } }
+  if around.friends_task is some(task) and whale.need_for(task) >= slight_need {
+    return Choice { task, reason: :friend }
+  }
+
+  Choice { task: :babysit, reason: :leisure }
+}

@@ -1,0 +1,49 @@
+import ./whale { Nature }
+
+fn aunt(hunger: Need = 0, tiredness: Need = 0, willingness: Percent = 50) -> Whale {
+  Whale { id: 0, nature: Nature { hunting_depth: 1000, willingness }, friend: 1, hunger, tiredness }
+}
+
+fn asked(task: Task) -> Surroundings { Surroundings { slot: Slot { suggestion: task } } }
+
+test "left alone, she sees to her stronger need" {
+  around = Surroundings {}
+  expect choose(aunt(hunger: 6000, tiredness: 5500), around)
+    == Choice { task: :dive, reason: :need }
+  expect choose(aunt(hunger: 5500, tiredness: 6000), around)
+    == Choice { task: :rest, reason: :need }
+  expect choose(aunt(hunger: 4999), around) == Choice { task: :babysit, reason: :leisure }
+}
+
+test "she goes along with her friend, unless she has no appetite" {
+  around = Surroundings { friends_task: :dive }
+  expect choose(aunt(hunger: 1500), around) == Choice { task: :dive, reason: :friend }
+  expect choose(aunt(hunger: 1499), around).task == :babysit
+}
+
+test "a willing or fond whale stays when she's the last, where another would go" {
+  around = Surroundings { friends_task: :dive, is_last_with_calf: true }
+  expect choose(aunt(hunger: 2500, willingness: 90), around).reason == :devotion
+  expect choose(aunt(hunger: 2500), around).task == :dive
+  expect choose(aunt(hunger: 2500), Surroundings { ..around, fondness: 20 }).reason == :devotion
+}
+
+test "she babysits when asked, until hunger drives her off, and then she eats properly" {
+  expect choose(aunt(hunger: 7499), asked(:babysit)).task == :babysit
+  choice = choose(aunt(hunger: 7500), asked(:babysit))
+  expect choice == Choice { task: :dive, reason: :urgent_need }
+  expect choose(Whale { ..aunt(hunger: 5501), choice }, asked(:babysit)).task == :dive
+  expect choose(Whale { ..aunt(hunger: 5500), choice }, asked(:babysit)).task == :babysit
+}
+
+test "she won't be talked into a dive when she's full, or a nap when she's wide awake" {
+  expect choose(aunt(hunger: 1000), asked(:dive)).task == :babysit
+  expect choose(aunt(tiredness: 1000), asked(:rest)).task == :babysit
+}
+
+test "she finishes a dive that she has begun, but comes up early if she's asked to" {
+  var whale = Whale { ..aunt(hunger: 1000), choice: Choice { task: :dive, reason: :suggestion } }
+  whale.body.swim(1000)
+  expect choose(whale, Surroundings {}) == Choice { task: :dive, reason: :need }
+  expect choose(whale, asked(:babysit)).task == :babysit
+}

@@ -1,0 +1,77 @@
+// A grown whale: her nature, her needs, and what a minute of each task does to her.
+import ./body { Body, Depth, deepest_dive }
+import ./names { WhaleId, name_of }
+import ./routine { Routine, Task, empty_routine }
+
+pub const shallowest_squid = 800
+pub const nap_depth = 40
+pub const adult_lungs = 55
+
+// Hunger and tiredness are counted in hundredths of a percent.
+pub const worst_need = 10_000
+pub type Need = Int where 0 <= it <= worst_need
+
+const hunger_a_minute = 22
+const nursing_hunger_a_minute = 28
+const tiredness_a_minute = 11
+const rest_a_minute = 90
+
+pub type HuntingDepth = Int where shallowest_squid <= it <= deepest_dive
+pub type Percent = Int where 0 <= it <= 100
+
+// What a calf takes after her closest companion. Willingness is how much hunger and tiredness she
+// puts up with to mind a baby.
+pub data Nature { hunting_depth: HuntingDepth, willingness: Percent }
+
+pub type Reason = suggestion | habit | urgent_need | need | friend | devotion | leisure | escorting
+
+pub data Choice { task: Task, reason: Reason }
+
+pub data Whale {
+  id: WhaleId,
+  nature: Nature,
+  friend: WhaleId,  // She likes to dive and nap when this whale does.
+  body: Body = Body(adult_lungs),
+  hunger: Need = 0,
+  tiredness: Need = 0,
+  choice: Choice = Choice { task: :babysit, reason: :leisure },
+  routine: Routine = empty_routine(),
+}
+
+pub fn Whale.name(self) -> Text { name_of(@id) }
+
+pub fn Whale.is_feeding(self) -> Bool {
+  @choice.task == :dive and @body.depth == @nature.hunting_depth
+}
+
+pub fn Whale.is_napping(self) -> Bool { @choice.task == :rest and @body.depth == nap_depth }
+
+// The need that a task meets. Babysitting meets none.
+pub fn Whale.need_for(self, task: Task) -> Need {
+  match task {
+    :dive => @hunger
+    :rest => @tiredness
+    :babysit => 0
+  }
+}
+
+// Spends a minute on her chosen task. If that's babysitting, she makes for `minding_depth`.
+pub fn Whale.act(edit self, minding_depth: Depth, is_nursing: Bool) {
+  claim identical(self, Whale { ..old self, body: @body, hunger: @hunger, tiredness: @tiredness })
+
+  // There's no food above the squid.
+  claim if @hunger < old @hunger { @body.depth >= shallowest_squid }
+
+  @body.swim(match @choice.task {
+    :dive => @nature.hunting_depth
+    :rest => nap_depth
+    :babysit => minding_depth
+  })
+
+  // A deep hunter has less time at the bottom, but the squid are bigger there.
+  eaten = if @is_feeding() { @nature.hunting_depth / 10 } else { 0 }
+  burned = if is_nursing { nursing_hunger_a_minute } else { hunger_a_minute }
+  @hunger = (@hunger + burned - eaten).clamp(0, worst_need)
+  worn = if @is_napping() { -rest_a_minute } else { tiredness_a_minute }
+  @tiredness = (@tiredness + worn).clamp(0, worst_need)
+}
