@@ -1,0 +1,55 @@
+// The baby, who can only go deeper by practicing with someone.
+import ./body { Body }
+import ./names { WhaleId, name_of }
+import ./whale { Whale, shallowest_squid }
+
+const newborn_reach = 80
+const furthest_reach = 640
+const calf_lungs = 30
+const calf_sinking_speed = 40
+const minutes_between_dives = 50
+
+pub type Calf {
+  pub readonly id: WhaleId,
+  pub readonly body: Body,
+  pub readonly reach: Int where 0 <= it <= furthest_reach,  // The deepest that she has been.
+  goal: Int where 0 <= it <= furthest_reach,                // It's 0 unless she's on her way down.
+  minutes_until_dive: Int where 0 <= it <= minutes_between_dives,
+}
+  // The family's food always lies deeper than she can dive.
+  claim @body.depth <= @reach < shallowest_squid
+
+pub fn Calf.new(id: WhaleId) -> Calf {
+  Calf { id, body: Body(calf_lungs), reach: newborn_reach, goal: 0, minutes_until_dive: 20 }
+}
+
+pub fn Calf.name(self) -> Text { name_of(@id) }
+
+pub fn Calf.is_practicing(self) -> Bool { @goal > 0 }
+
+// How far past her best a teacher coaxes her. A deep hunter asks for more.
+fn stretch(teacher: Whale) -> Int { teacher.nature.hunting_depth / 200 }
+
+// Spends a minute. The teacher is her companion, if that whale is free to babysit.
+pub fn Calf.act(edit self, teacher: Whale?) {
+  claim @id == old @id
+  claim @reach == max(old @reach, @body.depth)
+
+  // She never goes any deeper by herself.
+  claim if teacher is none { @body.depth <= old @body.depth and @reach == old @reach }
+
+  if @body.depth == 0 and @minutes_until_dive > 0 { @minutes_until_dive -= 1 }
+  match teacher {
+    none => @goal = 0
+    some(adult) => if @minutes_until_dive == 0 and @body.is_ready_to_dive() {
+      if adult.body.is_ready_to_dive() {
+        @goal = min(@reach + stretch(adult), furthest_reach)
+        @minutes_until_dive = minutes_between_dives
+      }
+    }
+  }
+
+  @body.swim(@goal, sinking_speed: calf_sinking_speed)
+  @reach = max(@reach, @body.depth)
+  if @body.depth == @goal or @body.must_turn_up() { @goal = 0 }
+}
