@@ -10,9 +10,9 @@ pub type Day { pub readonly spells: List<Spell>, pub readonly length: Int }
   // The spells cover the day so far, with no minute left out or counted twice.
   claim @length == @spells.sum(spell => spell.minutes)
 
-pub fn Day.new() -> Day { Day { spells: [], length: 0 } }
+fn Day.new() -> Day { Day { spells: [], length: 0 } }
 
-pub fn Day.is_over(self) -> Bool { @length == minutes_a_day }
+fn Day.is_over(self) -> Bool { @length == minutes_a_day }
 
 pub fn Day.minutes_with(self, companion: WhaleId?) -> Int {
   @spells.sum(spell => if spell.companion == companion { spell.minutes } else { 0 })
@@ -20,14 +20,11 @@ pub fn Day.minutes_with(self, companion: WhaleId?) -> Int {
 
 pub fn Day.minutes_alone(self) -> Int { @minutes_with(none) }
 
-// Who was with her in the latest minute.
-pub fn Day.last_companion(self) -> WhaleId? { (try @spells.last()).companion }
-
 // Gives the next minute to one companion, or marks it as alone.
-pub fn Day.credit(edit self, companion: WhaleId?) {
+fn Day.credit(edit self, companion: WhaleId?) {
   require not @is_over()
   claim @length == old @length + 1
-  claim @last_companion() == companion
+  claim @spells.last() is some(latest) and latest.companion == companion
   claim @minutes_with(companion) == old @minutes_with(companion) + 1
   claim every other: WhaleId? {
     other == companion or @minutes_with(other) == old @minutes_with(other)
@@ -42,6 +39,26 @@ pub fn Day.credit(edit self, companion: WhaleId?) {
   @length += 1
 }
 
-pub fn minutes_with(days: [Day], companion: WhaleId?) -> Int {
-  days.sum(day => day.minutes_with(companion))
+// The calf's whole life. It's also the family's clock, so time can't pass without being credited.
+pub type Logbook { pub readonly days: List<Day>, pub readonly today: Day }
+  claim @today.length < minutes_a_day
+  claim every day in @days { day.length == minutes_a_day }
+
+pub fn Logbook.new() -> Logbook { Logbook { days: [], today: Day() } }
+
+pub fn Logbook.length(self) -> Int { @days.size * minutes_a_day + @today.length }
+
+pub fn Logbook.minutes_with(self, companion: WhaleId?) -> Int {
+  @days.sum(day => day.minutes_with(companion)) + @today.minutes_with(companion)
+}
+
+pub fn Logbook.credit(edit self, companion: WhaleId?) {
+  claim @length() == old @length() + 1
+  claim @minutes_with(companion) == old @minutes_with(companion) + 1
+  claim every other: WhaleId? {
+    other == companion or @minutes_with(other) == old @minutes_with(other)
+  }
+
+  @today.credit(companion)
+  if @today.is_over() { @days.push(replace(edit @today, Day())) }
 }

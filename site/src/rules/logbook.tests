@@ -10,7 +10,6 @@ test "minutes with the same companion join into one spell" {
     == [(2, 2), (-1, 1), (2, 1)]
 
   expect (day.minutes_with(2), day.minutes_with(0), day.minutes_alone()) == (3, 0, 1)
-  expect minutes_with([day, day_of([some(2)])], 2) == 4
 }
 
 test "the spells give back each minute, in order" (credits: List<Bool?>) {
@@ -25,4 +24,14 @@ test "a day is over after 1,440 minutes" {
   expect not day.is_over()
   day.credit(none)
   expect day.is_over() and day.minutes_alone() == 1440
+}
+
+test "the logbook turns its page at dawn, and keeps counting across days" {
+  var logbook = Logbook()
+  for minute in 0..1450 {
+    logbook.credit(if minute < 40 { none } else { 2 })
+  }
+
+  expect (logbook.days.size, logbook.today.length, logbook.length()) == (1, 10, 1450)
+  expect (logbook.minutes_with(2), logbook.minutes_with(none)) == (1410, 40)
 }

@@ -1,0 +1,38 @@
+// Who counts as being with the calf.
+import ./body { Depth }
+import ./names { WhaleId }
+import ./whale { Whale }
+
+// Meters above or below the calf.
+pub const company_range = 60
+
+// A whale who is resting is no company, even though she naps close to the surface.
+pub fn is_company(whale: Whale, calf_depth: Depth) -> Bool {
+  claim result
+    == (whale.choice.task != :rest and calf_depth - 60 <= whale.body.depth <= calf_depth + 60)
+
+  whale.choice.task != :rest and (whale.body.depth - calf_depth).abs() <= company_range
+}
+
+// When several whales are near, the minute goes to the one who is most plainly there for her.
+fn attentiveness(whale: Whale, calf_depth: Depth, was_companion: Bool) -> Int {
+  if was_companion and calf_depth > 0 { return 3 }
+  if whale.choice.task != :babysit { return 0 }
+  if whale.choice.reason is :suggestion | :habit { 2 } else { 1 }
+}
+
+// Between equals, she stays with the companion that she has, or else goes to the more willing.
+pub fn find_companion(whales: [Whale], calf_depth: Depth, previous: WhaleId?) -> WhaleId? {
+  claim (result is none) == not whales.any(whale => is_company(whale, calf_depth))
+  claim if result is some(id) {
+    whales.any(whale => whale.id == id and is_company(whale, calf_depth))
+  }
+
+  near = whales.filter(whale => is_company(whale, calf_depth))
+  best = try near.max_by(whale => {
+    was_companion = previous == whale.id
+    (attentiveness(whale, calf_depth, was_companion), was_companion, whale.nature.willingness)
+  })
+
+  best.id
+}
