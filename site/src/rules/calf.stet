@@ -7,7 +7,7 @@ const newborn_reach = 80
 const furthest_reach = 640
 const calf_lungs = 30
 const calf_sinking_speed = 40
-const minutes_between_dives = 50
+const minutes_between_dives = 60
 
 pub type Calf {
   pub readonly id: WhaleId,

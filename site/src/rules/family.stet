@@ -1,0 +1,166 @@
+// The whole family, and what happens to it in a minute.
+import ./calf { Calf }
+import ./choice { Fondness, Surroundings, choose }
+import ./clock { Minute, Watch, minutes_a_day, minutes_a_watch, watch_at }
+import ./company { find_companion, is_company }
+import ./logbook { Logbook }
+import ./names { WhaleId }
+import ./routine { Slot, Task }
+import ./whale { Nature, Whale }
+
+// The next babysitter sets off this long before her watch, which is time enough from any depth.
+const minutes_of_notice = 20
+
+// A whale grows one point fonder of the calf for each such stretch in her company.
+const minutes_to_grow_fonder = 90
+
+pub type Kin = grandmother | mother | aunt
+
+pub type Family {
+  pub readonly whales: List<Whale>,  // The eldest is first.
+  pub readonly calf: Calf,
+  pub readonly companion: WhaleId?,
+  pub readonly logbook: Logbook,
+}
+  claim 4 <= @whales.size <= 5
+
+const founders: List<Whale> = [
+  Whale {
+    id: 0,
+    nature: Nature { hunting_depth: 1200, willingness: 55 },
+    friend: 2,
+    hunger: 1200,
+    tiredness: 5200,
+  },
+  Whale {
+    id: 1,
+    nature: Nature { hunting_depth: 1400, willingness: 15 },
+    friend: 0,
+    hunger: 5200,
+    tiredness: 1000,
+  },
+  Whale {
+    id: 2,
+    nature: Nature { hunting_depth: 1000, willingness: 45 },
+    friend: 1,
+    hunger: 4200,
+    tiredness: 2500,
+  },
+  Whale {
+    id: 3,
+    nature: Nature { hunting_depth: 800, willingness: 80 },
+    friend: 2,
+    hunger: 2200,
+    tiredness: 1500,
+  },
+]
+
+pub fn Family.new() -> Family {
+  Family { whales: founders, calf: Calf(4), companion: 3, logbook: Logbook() }
+}
+
+pub fn Family.minute(self) -> Minute { @logbook.today.length }
+pub fn Family.watch(self) -> Watch { watch_at(@minute()) }
+
+pub fn Family.find(self, id: WhaleId?) -> Whale? { @whales.first_where(whale => id == whale.id) }
+
+// The eldest is the grandmother, and the baby is born to the youngest but one.
+pub fn Family.kin_at(self, position: Int) -> Kin {
+  if position == 0 { :grandmother } else if position == @whales.size - 2 { :mother } else { :aunt }
+}
+
+pub fn Family.fondness(self, id: WhaleId) -> Fondness {
+  (@logbook.minutes_with(id) / minutes_to_grow_fonder).clamp(0, 20)
+}
+
+// Makes or withdraws a suggestion for one of today's watches. It's too late for one that's over.
+pub fn Family.suggest(edit self, id: WhaleId, watch: Watch, task: Task?) {
+  claim identical(self, Family { ..old self, whales: @whales })
+
+  // A suggestion moves nobody. It's only there to be weighed.
+  claim @whales.size == old @whales.size
+  claim every i, whale in @whales {
+    identical(whale, Whale { ..old @whales[i], routine: whale.routine })
+  }
+
+  if watch < @watch() { return }
+  position = @whales.find_where(whale => whale.id == id) else return
+  @whales[position].routine[watch].suggest(task)
+}
+
+// Lives through one minute, and returns the companion that it was credited to.
+pub fn Family.pass_minute(edit self) -> WhaleId? {
+  claim @logbook.length() == old @logbook.length() + 1
+
+  // The minute is credited to one companion, or marked as alone, and to nobody else.
+  claim @logbook.minutes_with(result) == old @logbook.minutes_with(result) + 1
+  claim every other: WhaleId? {
+    other == result or @logbook.minutes_with(other) == old @logbook.minutes_with(other)
+  }
+
+  // The credit is true. That whale was with her, and she's alone only if no whale was.
+  claim if result is some(id) {
+    @whales.any(whale => whale.id == id and is_company(whale, @calf.body.depth))
+  }
+
+  claim if result is none {
+    not @whales.any(whale => is_company(whale, @calf.body.depth))
+  }
+
+  @make_choices()
+  @swim()
+  @learn()
+  @companion = find_companion(@whales, @calf.body.depth, @companion)
+  @logbook.credit(@companion)
+  @companion
+}
+
+// The eldest chooses first, and each of the others sees what has been chosen so far.
+fn Family.make_choices(edit self) {
+  claim identical(self, Family { ..old self, whales: @whales })
+
+  for position in 0..@whales.size {
+    @whales[position].choice = choose(@whales[position], @surroundings(@whales[position]))
+  }
+}
+
+fn Family.surroundings(self, whale: Whale) -> Surroundings {
+  Surroundings {
+    slot: slot_to_follow(whale, @minute()),
+    friends_task: @find(whale.friend)?.choice.task,
+    fondness: @fondness(whale.id),
+    is_last_with_calf: @companion == whale.id
+      and not @whales.any(other => other.id != whale.id and other.choice.task == :babysit),
+    is_escorting: @companion == whale.id and @calf.body.depth > 0,
+  }
+}
+
+// She follows the present watch, unless it's time to come up for a turn at babysitting in the next.
+fn slot_to_follow(whale: Whale, minute: Minute) -> Slot {
+  soon = whale.routine[watch_at((minute + minutes_of_notice) % minutes_a_day)]
+  if soon.plan() == Task.babysit { soon } else { whale.routine[watch_at(minute)] }
+}
+
+fn Family.swim(edit self) {
+  claim identical(@logbook, old @logbook)
+
+  teacher: read Whale? =
+    @whales.first_where(whale => @companion == whale.id and whale.choice.task == :babysit)
+  @calf.act(teacher)
+  for position in 0..@whales.size {
+    is_companion = @companion == @whales[position].id
+    is_nursing = @kin_at(position) == :mother
+    @whales[position].act(if is_companion { @calf.body.depth } else { 0 }, is_nursing)
+  }
+}
+
+fn Family.learn(edit self) {
+  claim identical(self, Family { ..old self, whales: @whales })
+
+  watch = @watch()
+  is_last_minute = (@minute() + 1) % minutes_a_watch == 0
+  for edit whale in @whales {
+    whale.routine[watch].note(whale.choice.task)
+    if is_last_minute { whale.routine[watch].close() }
+  }
+}

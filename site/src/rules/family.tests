@@ -1,0 +1,89 @@
+import ./whale { worst_need }
+
+// Orla, Brine, Marea and Tansy are numbered 0 to 3.
+type Founder = Int where 0 <= it < 4
+
+// The order in which they take the watches.
+const turns: List<WhaleId> = [3, 2, 1, 0, 3, 2, 1, 0]
+
+fn Family.suggest_turns(edit self) {
+  for watch, id in turns { @suggest(id, watch, :babysit) }
+}
+
+fn Family.pass_day(edit self) -> Int {
+  var minutes_alone = 0
+  for _ in 0..minutes_a_day {
+    if @pass_minute() is none { minutes_alone += 1 }
+  }
+
+  minutes_alone
+}
+
+test "left alone, the family feeds itself, but leaves the calf for hours" {
+  var family = Family()
+  for _ in 0..5 {
+    expect 360 < family.pass_day() < 720
+    expect family.whales.all(whale => whale.hunger < 7000 and whale.tiredness < 7000)
+  }
+}
+
+test "a day with no minute alone is possible, if each sitter is fed and rested first" {
+  var family = Family()
+  family.suggest_turns()
+  for watch, id in turns {
+    family.suggest(id, (watch + 7) % 8, :dive)
+    family.suggest(id, (watch + 6) % 8, :rest)
+  }
+
+  expect family.pass_day() == 0
+}
+
+test "turns that are kept for two days carry on with no more suggestions" {
+  var family = Family()
+  for _ in 0..2 {
+    family.suggest_turns()
+    _ = family.pass_day()
+  }
+
+  for watch, id in turns {
+    expect family.whales[id].routine[watch] == Slot { habit: :babysit }
+  }
+
+  for _ in 0..3 { expect family.pass_day() < 120 }
+}
+
+test "the next babysitter is at the surface when her watch begins" (id: Founder, watch: Watch) {
+  var family = Family()
+  family.suggest(id, watch, :babysit)
+  for _ in 0..watch * minutes_a_watch { _ = family.pass_minute() }
+  whale = family.whales[id]
+  expect whale.body.depth == 0 or family.companion == id or whale.choice.reason == :urgent_need
+}
+
+test "it's too late to make a suggestion for a watch that's over" {
+  var family = Family()
+  for _ in 0..180 { _ = family.pass_minute() }
+  family.suggest(0, 0, :rest)
+  family.suggest(0, 1, :dive)
+  expect family.whales[0].routine[..2].map(slot => slot.suggestion) == [none, some(Task.dive)]
+}
+
+data Meddling { id: Founder, task: Task?, then_minutes: u8 }
+
+test "whatever is suggested, the minutes add up, and the calf is never left in the deep" (
+  meddlings: List<Meddling>,
+) {
+  var family = Family(), minutes = 0
+  for meddling in meddlings {
+    family.suggest(meddling.id, family.watch(), meddling.task)
+    for _ in 0..meddling.then_minutes {
+      companion = family.pass_minute()
+      minutes += 1
+      expect companion is not none or family.calf.body.depth == 0
+      expect family.whales.all(whale => whale.hunger < worst_need)
+    }
+  }
+
+  in_company = family.whales.sum(whale => family.logbook.minutes_with(whale.id))
+  expect in_company + family.logbook.minutes_with(none) == minutes
+}
