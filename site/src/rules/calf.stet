@@ -31,7 +31,7 @@ pub fn Calf.is_practicing(self) -> Bool { @goal > 0 }
 fn stretch(teacher: Whale) -> Int { teacher.nature.hunting_depth / 200 }
 
 // Spends a minute. The teacher is her companion, if that whale is free to babysit.
-pub fn Calf.act(edit self, teacher: Whale?) {
+pub fn Calf.act(edit self, teacher: read Whale?) {
   claim @id == old @id
   claim @reach == max(old @reach, @body.depth)
 

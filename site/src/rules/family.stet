@@ -8,6 +8,8 @@ import ./names { WhaleId }
 import ./routine { Slot, Task }
 import ./whale { Nature, Whale }
 
+pub const largest_family = 5
+
 // The next babysitter sets off this long before her watch, which is time enough from any depth.
 const minutes_of_notice = 20
 
@@ -22,7 +24,7 @@ pub type Family {
   pub readonly companion: WhaleId?,
   pub readonly logbook: Logbook,
 }
-  claim 4 <= @whales.size <= 5
+  claim 4 <= @whales.size <= largest_family
 
 const founders: List<Whale> = [
   Whale {
@@ -55,8 +57,14 @@ const founders: List<Whale> = [
   },
 ]
 
-pub fn Family.new() -> Family {
-  Family { whales: founders, calf: Calf(4), companion: 3, logbook: Logbook() }
+pub fn Family.new() -> Family { Family.with_newborn(founders, 4) }
+
+// The baby starts out beside the youngest adult.
+pub fn Family.with_newborn(take whales: List<Whale>, calf_id: WhaleId) -> Family {
+  require 4 <= whales.size <= largest_family
+
+  companion = whales[whales.size - 1].id
+  Family { whales, calf: Calf(calf_id), companion, logbook: Logbook() }
 }
 
 pub fn Family.minute(self) -> Minute { @logbook.today.length }

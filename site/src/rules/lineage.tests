@@ -1,0 +1,63 @@
+import ./clock { minutes_a_day, watches_a_day }
+import ./routine { Slot }
+
+fn Lineage.pass_days(edit self, days: Int) {
+  for _ in 0..days * minutes_a_day { _ = @pass_minute() }
+}
+
+// The favorite is asked to babysit all day, and the others are sent off to hunt.
+fn raised_by(favorite: WhaleId) -> Lineage {
+  var lineage = Lineage {}
+  for _ in 0..days_of_childhood {
+    for id in 0..4 {
+      for watch in 0..watches_a_day {
+        lineage.suggest(id, watch, if id == favorite { :babysit } else { :dive })
+      }
+    }
+
+    lineage.pass_days(1)
+  }
+
+  lineage
+}
+
+test "the calf grows up to hunt and to mind like whoever was with her most" {
+  for (favorite, hunting_depth, willingness) in [(0, 1200, 55), (1, 1400, 15), (3, 800, 80)] {
+    lineage = raised_by(favorite)
+    adult = lineage.family.whales[4]
+    expect (adult.name(), adult.friend) == ("Coda", favorite)
+    expect adult.nature == Nature { hunting_depth, willingness }
+    expect lineage.raised.map(it => (it.mentor, it.nature)) == [(favorite, adult.nature)]
+    expect lineage.family.calf.name() == "Wren" and lineage.family.logbook.length() == 0
+  }
+}
+
+test "she's a calf until the last minute of her fifth day" {
+  var lineage = Lineage {}
+  for _ in 0..7199 { _ = lineage.pass_minute() }
+  expect lineage.raised.is_empty()
+  _ = lineage.pass_minute()
+  expect lineage.raised.size == 1
+}
+
+test "a tie goes to the elder" { expect mentor(Family()).name() == "Orla" }
+
+test "in a full family, the grown calf takes over the eldest's habits" {
+  var lineage = raised_by(0)
+  lineage.pass_days(days_of_childhood)
+  expect lineage.raised[1].departed == 0
+  expect lineage.family.whales.map(whale => whale.id) == [1, 2, 3, 4, 5]
+  expect lineage.family.whales[4].routine.any(slot => slot.habit == Task.babysit)
+}
+
+test "generations on, everyone has a living friend and a name of her own" {
+  var lineage = Lineage {}
+  for _ in 0..14 {
+    lineage.pass_days(days_of_childhood)
+    family = lineage.family
+    expect family.whales.all(
+      whale => whale.friend != whale.id and family.find(whale.friend) is not none
+    )
+    expect Set.of(family.whales.map(whale => whale.name()) + [family.calf.name()]).size == 6
+  }
+}
