@@ -3,10 +3,11 @@ import ./calf { Calf }
 import ./choice { Fondness, Surroundings, choose }
 import ./clock { Minute, Watch, minutes_a_day, minutes_a_watch, watch_at }
 import ./company { find_companion, is_company }
+import ./founders { founders }
 import ./logbook { Logbook }
 import ./names { WhaleId }
 import ./routine { Slot, Task }
-import ./whale { Nature, Whale }
+import ./whale { Whale }
 
 pub const largest_family = 5
 
@@ -26,38 +27,7 @@ pub type Family {
 }
   claim 4 <= @whales.size <= largest_family
 
-const founders: List<Whale> = [
-  Whale {
-    id: 0,
-    nature: Nature { hunting_depth: 1200, willingness: 55 },
-    friend: 2,
-    hunger: 1200,
-    tiredness: 5200,
-  },
-  Whale {
-    id: 1,
-    nature: Nature { hunting_depth: 1400, willingness: 15 },
-    friend: 0,
-    hunger: 5200,
-    tiredness: 1000,
-  },
-  Whale {
-    id: 2,
-    nature: Nature { hunting_depth: 1000, willingness: 45 },
-    friend: 1,
-    hunger: 4200,
-    tiredness: 2500,
-  },
-  Whale {
-    id: 3,
-    nature: Nature { hunting_depth: 800, willingness: 80 },
-    friend: 2,
-    hunger: 2200,
-    tiredness: 1500,
-  },
-]
-
-pub fn Family.new() -> Family { Family.with_newborn(founders, 4) }
+pub fn Family.new() -> Family { Family.with_newborn(founders(), 4) }
 
 // The baby starts out beside the youngest adult.
 pub fn Family.with_newborn(take whales: List<Whale>, calf_id: WhaleId) -> Family {

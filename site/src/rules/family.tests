@@ -29,8 +29,8 @@ test "left alone, the family feeds itself, but leaves the calf for hours" {
 
 test "a day with no minute alone is possible, if each sitter is fed and rested first" {
   var family = Family()
-  family.suggest_turns()
-  for watch, id in turns {
+  for watch, id in [3, 1, 2, 0, 3, 1, 2, 0] {
+    family.suggest(id, watch, :babysit)
     family.suggest(id, (watch + 7) % 8, :dive)
     family.suggest(id, (watch + 6) % 8, :rest)
   }
@@ -55,7 +55,9 @@ test "turns that are kept for two days carry on with no more suggestions" {
 test "the next babysitter is at the surface when her watch begins" (id: Founder, watch: Watch) {
   var family = Family()
   family.suggest(id, watch, :babysit)
-  for _ in 0..watch * minutes_a_watch { _ = family.pass_minute() }
+
+  // The first watch has already begun, so she's given the usual notice from now.
+  for _ in 0..max(watch * minutes_a_watch, minutes_of_notice) { _ = family.pass_minute() }
   whale = family.whales[id]
   expect whale.body.depth == 0 or family.companion == id or whale.choice.reason == :urgent_need
 }
