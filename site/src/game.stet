@@ -1,0 +1,63 @@
+// The family that's being followed, and how fast its time passes.
+import ./rules/clock { Watch, minutes_a_day }
+import ./rules/lineage { Lineage }
+import ./rules/names { WhaleId }
+import ./rules/routine { Task }
+
+pub table Pace | label: Str | minutes_a_second: F64 {
+  drift        | "1×"       | 3.0
+  swim         | "4×"       | 12.0
+  race         | "12×"      | 36.0
+}
+
+pub var story = Lineage {}
+pub var pace = Pace.drift
+pub var is_playing = false
+
+pub live family = @story.family
+
+pub fn play() { @is_playing = true }
+fn pause() { @is_playing = false }
+
+pub fn toggle_playing() {
+  if @is_playing { pause() } else { play() }
+}
+
+pub fn set_pace(chosen: Pace) {
+  @pace = chosen
+  play()
+}
+
+pub fn suggest(id: WhaleId, watch: Watch, task: Task?) { @story.suggest(id, watch, task) }
+
+// Suggests a task for the present watch, or takes it back if it's already suggested.
+pub fn toggle_now(id: WhaleId, task: Task) {
+  whale = @family.find(id) else return
+  watch = @family.watch()
+  suggest(id, watch, if whale.routine[watch].suggestion == task { none } else { task })
+}
+
+pub fn skip_to_dawn() { advance(minutes_a_day) }
+
+// Time stops at dawn, so that the new day can be planned.
+fn advance(minutes: Int) {
+  minutes_to_dawn = minutes_a_day - @family.minute()
+  for _ in 0..min(minutes, minutes_to_dawn) { _ = @story.pass_minute() }
+  if minutes >= minutes_to_dawn { pause() }
+}
+
+task keep_time {
+  run while @is_playing
+
+  var last_frame = await Window.next_frame(), minutes_due = 0.0
+  loop {
+    now = await Window.next_frame()
+
+    // A hidden tab gets no frames, so a long gap counts as a short one.
+    minutes_due += min(now - last_frame, 250.0) / 1000.0 * @pace.minutes_a_second
+    last_frame = now
+    whole_minutes = minutes_due.floor()
+    minutes_due -= whole_minutes
+    if whole_minutes > 0.0 { advance(whole_minutes.to_int_clamped()) }
+  }
+}

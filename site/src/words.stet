@@ -1,0 +1,87 @@
+// How the page puts the family's state into words.
+import ./rules/choice { slight_need }
+import ./rules/family { Family }
+import ./rules/names { WhaleId, name_of }
+import ./rules/routine { Task }
+import ./rules/whale { Percent, Whale }
+
+pub table verb(task: Task) -> Str {
+  :babysit => "Babysit"
+  :dive    => "Dive"
+  :rest    => "Rest"
+}
+
+pub table temperament(willingness: Percent) -> Str {
+  0..=29  => "reluctant"
+  30..=49 => "obliging"
+  50..=69 => "patient"
+  else    => "devoted"
+}
+
+pub fn meters(depth: Int) -> Text { "{depth.with_commas()} m" }
+
+pub fn duration(minutes: Int) -> Text {
+  if minutes < 60 { return "{minutes} min" }
+  if minutes % 60 == 0 { "{minutes / 60} h" } else { "{minutes / 60} h {minutes % 60} min" }
+}
+
+pub fn companion_name(companion: WhaleId?) -> Text { companion.map(name_of) else "Alone" }
+
+pub fn calf_status(family: Family) -> Text {
+  calf = family.calf
+  id = family.companion else return "{calf.name()} is alone"
+  if calf.body.depth > 0 {
+    "{calf.name()} is diving with {name_of(id)}"
+  } else {
+    "{calf.name()} is with {name_of(id)}"
+  }
+}
+
+pub fn status(family: Family, whale: Whale) -> Text {
+  "{activity(family, whale)}{motive(whale)}.{refusal(family, whale)}"
+}
+
+fn activity(family: Family, whale: Whale) -> Text {
+  if whale.body.must_turn_up() { return "Rising for air" }
+  is_up = whale.body.depth == 0
+  calf = family.calf.name()
+  match whale.choice.task {
+    :dive if whale.is_feeding() => "Hunting squid"
+    :dive => if is_up { "Breathing up to dive" } else { "Diving" }
+    :rest if whale.is_napping() => "Napping upright"
+    :rest => if is_up { "Breathing up to nap" } else { "Coming up to nap" }
+    :babysit if family.companion == whale.id => if family.calf.body.depth > 0 {
+      "Teaching {calf} to dive"
+    } else {
+      "Minding {calf}"
+    }
+    :babysit => if is_up { "Lolling at the surface" } else { "Coming up" }
+  }
+}
+
+fn motive(whale: Whale) -> Text {
+  if whale.body.must_turn_up() { return ", whatever anyone says" }
+  is_dive = whale.choice.task == :dive
+  match whale.choice.reason {
+    :suggestion => ", as you suggested"
+    :habit => ", out of habit"
+    :urgent_need => if is_dive { ", too hungry to wait" } else { ", too tired to wait" }
+    :need => if is_dive { ", to ease her hunger" } else { ", to ease her tiredness" }
+    :friend => ", to be with {name_of(whale.friend)}"
+    :devotion => ", since nobody else is"
+    :leisure | :escorting => ""
+  }
+}
+
+// Says why a suggestion to dive or rest has come to nothing.
+fn refusal(family: Family, whale: Whale) -> Text {
+  task = whale.routine[family.watch()].suggestion else return ""
+  if task == whale.choice.task or whale.need_for(task) >= slight_need { return "" }
+  match task {
+    :dive => " Too full to dive."
+    :rest => " Not sleepy."
+    :babysit => ""
+  }
+}
+
+expect [0, 59, 60, 135].map(duration) == ["0 min", "59 min", "1 h", "2 h 15 min"]
