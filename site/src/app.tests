@@ -25,7 +25,7 @@ test "the first screen introduces each whale and what she's doing" {
 test "the gauges show breath, hunger and tiredness" {
   tab = open_game()
 
-  // Brine is 18 minutes into 55 of air. She has burned 22 a minute, and eaten 140 once.
+  // Brine is 18 minutes into 55 of air. She has burned 22 a minute, and eaten 165 once.
   gauges = ["Breath of Brine", "Hunger of Brine", "Tiredness of Brine"]
   expect gauges.map(label => tab.attribute(css("[aria-label='{label}']"), "aria-valuenow") else "")
     == ["67", "54", "11"]

@@ -107,10 +107,18 @@ fn Family.surroundings(self, whale: Whale) -> Surroundings {
     slot: slot_to_follow(whale, @minute()),
     friends_task: @find(whale.friend)?.choice.task,
     fondness: @fondness(whale.id),
-    is_last_with_calf: @companion == whale.id
-      and not @whales.any(other => other.id != whale.id and other.choice.task == :babysit),
+    is_last_with_calf: @companion == whale.id and not @has_sitter_besides(whale.id),
     is_escorting: @companion == whale.id and @calf.body.depth > 0,
   }
+}
+
+// A sitter who is still on her way up can't take over yet.
+fn Family.has_sitter_besides(self, id: WhaleId) -> Bool {
+  @whales.any(
+    other => other.id != id
+      and other.choice.task == :babysit
+      and is_company(other, @calf.body.depth)
+  )
 }
 
 // She follows the present watch, unless it's time to come up for a turn at babysitting in the next.

@@ -62,6 +62,12 @@ test "the next babysitter is at the surface when her watch begins" (id: Founder,
   expect whale.body.depth == 0 or family.companion == id or whale.choice.reason == :urgent_need
 }
 
+test "a devoted sitter waits for her relief to arrive" {
+  var family = Family()
+  family.suggest(1, 0, :babysit)
+  for _ in 0..30 { expect family.pass_minute() is not none }
+}
+
 test "it's too late to make a suggestion for a watch that's over" {
   var family = Family()
   for _ in 0..180 { _ = family.pass_minute() }

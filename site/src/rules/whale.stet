@@ -69,7 +69,7 @@ pub fn Whale.act(edit self, minding_depth: Depth, is_nursing: Bool) {
   })
 
   // A deep hunter has less time at the bottom, but the squid are bigger there.
-  eaten = if @is_feeding() { @nature.hunting_depth / 10 } else { 0 }
+  eaten = if @is_feeding() { (@nature.hunting_depth - 300) * 3 / 20 } else { 0 }
   burned = if is_nursing { nursing_hunger_a_minute } else { hunger_a_minute }
   @hunger = (@hunger + burned - eaten).clamp(0, worst_need)
   worn = if @is_napping() { -rest_a_minute } else { tiredness_a_minute }

@@ -14,7 +14,7 @@ test "she only feeds once she has reached her hunting depth" {
   for _ in 0..9 { whale.act(0, false) }
   expect (whale.body.depth, whale.hunger) == (720, 5000 + 9 * 22)
   whale.act(0, false)
-  expect whale.is_feeding() and whale.hunger == 5000 + 10 * 22 - 80
+  expect whale.is_feeding() and whale.hunger == 5000 + 10 * 22 - 75
 }
 
 test "a nap eases her tiredness, while a nursing mother's hunger grows faster" {
