@@ -2,11 +2,13 @@ import widgets/tooltips { Tooltips }
 import ./controls { Controls }
 import ./game
 import ./panel/whales { WhaleCards }
+import ./sea/sea { Sea }
 import ./words
 
 view Page() {
   <main class="dark">
     <section class="stage" aria-label="The sea">
+      <Sea/>
       <header>
         <p class="company" class.alone={game.family.companion is none}>
           {words.calf_status(game.family)}
