@@ -1,10 +1,14 @@
 // The canvas, and the loop that paints it.
 import browser
 import ../game
+import ./figure { draw_whale }
 import ./frame { Frame }
 import ./pen { Pen }
 import ./sky { draw_sky }
+import ./swimmers { Swimmer, follow }
 import ./water
+
+var swimmers = List<Swimmer>()
 
 pub view Sea() {
   <canvas role="img" aria-label="The family in the sea" on.mount={await animate(element)}></canvas>
@@ -18,6 +22,7 @@ fn animate(canvas: HTMLCanvasElement) {
     elapsed = min(now - last_frame, 250.0) / 1000.0
     last_frame = now
     if not Window.matches_media("(prefers-reduced-motion: reduce)") { seconds += elapsed }
+    @swimmers = follow(@swimmers, game.family, elapsed, 4.0 + 0.4 * game.pace.minutes_a_second)
     (width, height) = fit(canvas, pen)
     paint(pen, Frame { width, height, seconds, minute: F64(game.family.minute()) })
   }
@@ -40,5 +45,9 @@ fn paint(pen: Pen, frame: Frame) {
   water.draw_water(pen, frame)
   water.draw_depth_marks(pen, frame)
   water.draw_reach(pen, frame, game.family.calf)
+  for swimmer in @swimmers {
+    draw_whale(pen, frame, swimmer, game.family.find(swimmer.id)?.is_napping() else false)
+  }
+
   water.draw_surface(pen, frame)
 }

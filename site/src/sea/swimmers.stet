@@ -1,0 +1,131 @@
+// Where each whale is in the picture. The rules move her once a minute, and a swimmer glides after.
+import math { pi }
+import ../rules/family { Family }
+import ../rules/names { WhaleId }
+import ../rules/whale { Whale }
+import ./frame { Frame, level_of }
+
+const diving_pitch = 1.05
+
+// How a whale should look, if she had all the time in the world to get there.
+data Pose {
+  across: F64,  // From 0 at the left to 1 at the right.
+  level: F64,
+  pitch: F64 = 0.0,   // In radians, with the head down above 0.
+  effort: F64 = 0.5,  // How hard her tail beats, from 0 to 1.
+  gape: F64 = 0.0,    // How far her jaw is open.
+}
+
+Pose is vector
+
+pub type Swimmer {
+  pub readonly id: WhaleId,
+  pub readonly size: F64,    // As a share of a grown whale's length.
+  pub readonly stroke: F64,  // How far her tail is through its beat, in radians.
+  is_calf: Bool,
+  lead: Pose,  // She follows this, and it follows the rules, which smooths out their steps.
+  pose: Pose,
+}
+
+pub fn Swimmer.pitch(self) -> F64 { @pose.pitch }
+pub fn Swimmer.effort(self) -> F64 { @pose.effort }
+pub fn Swimmer.gape(self) -> F64 { @pose.gape }
+
+pub fn Swimmer.length(self, frame: Frame) -> F64 {
+  @size * min(frame.width * 0.235, frame.height * 0.25).clamp(60.0, 260.0)
+}
+
+// The middle of her body. Near the surface she hangs below her depth, so as not to stick out of the
+// water, and the calf keeps to the underside of her companion.
+pub fn Swimmer.center(self, frame: Frame) -> (F64, F64) {
+  length = @length(frame)
+  hang = (0.072 + 0.4 * @pose.pitch.sin().abs()) * (1.0 - @pose.level).powi(4)
+  beneath = if @is_calf { length / @size * 0.17 } else { 0.0 }
+  bob = 0.012 * (frame.seconds * 0.9 + F64(@id)).sin()
+  (
+    frame.width * @pose.across - beneath * @pose.pitch.sin(),
+    frame.y_at(@pose.level) + length * (hang + bob) + beneath * @pose.pitch.cos(),
+  )
+}
+
+// A point on her body, in body lengths ahead of her middle and below it.
+pub fn Swimmer.point(self, frame: Frame, ahead: F64, below: F64) -> (F64, F64) {
+  ((x, y), length) = (@center(frame), @length(frame))
+  (cos, sin) = (@pose.pitch.cos(), @pose.pitch.sin())
+  (x + length * (ahead * cos - below * sin), y + length * (ahead * sin + below * cos))
+}
+
+// Each adult has a lane of her own, and the calf crosses between them.
+fn lane(family: Family, position: Int) -> F64 {
+  0.04 + 0.94 * (F64(position) + 0.5) / F64(family.whales.size)
+}
+
+fn adult_pose(family: Family, position: Int) -> Pose {
+  whale = family.whales[position]
+  still = Pose { across: lane(family, position), level: level_of(whale.body.depth) }
+  if whale.body.depth == 0 { return still }
+  if whale.is_napping() { return Pose { ..still, pitch: -pi / 2.0, effort: 0.04 } }
+  if whale.is_feeding() { return Pose { ..still, pitch: 0.12, effort: 0.8, gape: 1.0 } }
+  pitch = if is_heading_down(family, whale) { diving_pitch } else { -diving_pitch }
+  Pose { ..still, pitch, effort: 1.0 }
+}
+
+fn is_heading_down(family: Family, whale: Whale) -> Bool {
+  if whale.body.must_turn_up() { return false }
+  whale.choice.task == :dive or (family.companion == whale.id and family.calf.is_practicing())
+}
+
+// A calf who is alone stays where she was left.
+fn calf_pose(family: Family, left_at: F64) -> Pose {
+  calf = family.calf
+  position = family.whales.find_where(whale => family.companion == whale.id)
+  across = position.map(it => lane(family, it) - 0.035) else left_at
+  pitch = if calf.body.depth == 0 {
+    0.0
+  } else if calf.is_practicing() {
+    diving_pitch
+  } else {
+    -diving_pitch
+  }
+
+  Pose { across, level: level_of(calf.body.depth), pitch, effort: 0.9 }
+}
+
+// Moves the picture on by some seconds. The result has the adults in order, and then the calf.
+// `briskness` is how quickly they catch up with the rules, per second.
+pub fn follow(swimmers: [Swimmer], family: Family, seconds: F64, briskness: F64) -> List<Swimmer> {
+  share = 1.0 - (-seconds * briskness).exp()
+  var moved = List<Swimmer>()
+  for position, whale in family.whales {
+    size = 1.06 - 0.035 * F64(position)
+    moved.push(glide(swimmers, whale.id, size, adult_pose(family, position), share, seconds))
+  }
+
+  left_at = swimmers.first_where(it => it.id == family.calf.id)?.lead.across else 0.5
+  size = 0.42 + 0.055 * F64(family.logbook.length()) / 1440.0
+  calf = glide(swimmers, family.calf.id, size, calf_pose(family, left_at), share, seconds)
+  moved + [Swimmer { ..calf, is_calf: true }]
+}
+
+fn glide(
+  swimmers: [Swimmer],
+  id: WhaleId,
+  size: F64,
+  goal: Pose,
+  share: F64,
+  seconds: F64,
+) -> Swimmer {
+  before = swimmers.first_where(it => it.id == id)
+    else return Swimmer { id, size, stroke: F64(id) * 2.0, is_calf: false, lead: goal, pose: goal }
+
+  lead = before.lead + (goal - before.lead) * share
+  pose = before.pose + (lead - before.pose) * share
+  Swimmer {
+    id,
+    size: before.size + (size - before.size) * share,
+    stroke: before.stroke + seconds * (0.8 + 2.2 * pose.effort) / size.sqrt(),
+    is_calf: false,
+    lead,
+    pose,
+  }
+}
