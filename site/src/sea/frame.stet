@@ -8,6 +8,7 @@ pub data Frame {
   height: F64,
   seconds: F64 = 0.0,  // For ripples and drift, which carry on while the game is paused.
   minute: F64 = 0.0,   // Since dawn.
+  adults: F64 = 4.0,   // How many have to fit side by side.
 }
 
 pub fn Frame.surface(self) -> F64 { max(@height * 0.2, 140.0) }

@@ -1,12 +1,10 @@
 // The canvas, and the loop that paints it.
 import browser
 import ../game
-import ./figure { draw_whale }
 import ./frame { Frame }
 import ./pen { Pen }
-import ./sky { draw_sky }
+import ./scene { paint }
 import ./swimmers { Swimmer, follow }
-import ./water
 
 var swimmers = List<Swimmer>()
 
@@ -24,7 +22,15 @@ fn animate(canvas: HTMLCanvasElement) {
     if not Window.matches_media("(prefers-reduced-motion: reduce)") { seconds += elapsed }
     @swimmers = follow(@swimmers, game.family, elapsed, 4.0 + 0.4 * game.pace.minutes_a_second)
     (width, height) = fit(canvas, pen)
-    paint(pen, Frame { width, height, seconds, minute: F64(game.family.minute()) })
+    frame = Frame {
+      width,
+      height,
+      seconds,
+      minute: F64(game.family.minute()),
+      adults: F64(game.family.whales.size),
+    }
+
+    paint(pen, frame, game.family, @swimmers)
   }
 }
 
@@ -38,16 +44,4 @@ fn fit(canvas: HTMLCanvasElement, pen: Pen) -> (F64, F64) {
   if canvas.height != down { canvas.height = down }
   pen.set_transform(F64(across) / width, 0, 0, F64(down) / height, 0, 0)
   (width, height)
-}
-
-fn paint(pen: Pen, frame: Frame) {
-  draw_sky(pen, frame)
-  water.draw_water(pen, frame)
-  water.draw_depth_marks(pen, frame)
-  water.draw_reach(pen, frame, game.family.calf)
-  for swimmer in @swimmers {
-    draw_whale(pen, frame, swimmer, game.family.find(swimmer.id)?.is_napping() else false)
-  }
-
-  water.draw_surface(pen, frame)
 }

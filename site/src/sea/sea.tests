@@ -1,5 +1,5 @@
 import test_tabs { BrowserTab, TestColor, css, wait }
-import ../helpers { open_game }
+import ../helpers { open_game, play_for }
 
 with test_tabs
 
@@ -19,4 +19,17 @@ test "the water darkens with depth, and the sky darkens at night" {
   tab.click("12×")
   wait(28s)
   expect brightness(tab, 740.0, 140.0) < 200
+}
+
+test "a whale is drawn at her depth, and leaves it when she turns up" {
+  tab = open_game()
+  tab.resize(1280, 800)
+  wait(1s)
+
+  // Brine has the second of four lanes in 760 pixels, and 1,400 m is 87% of the way down.
+  expect brightness(tab, 298.0, 690.0) > 150
+  tab.click("Babysit, Brine")
+  play_for(tab, 5s)
+  wait(2s)
+  expect brightness(tab, 298.0, 690.0) < 100
 }

@@ -1,0 +1,39 @@
+// Paints one frame, from back to front.
+import ../rules/family { Family }
+import ./figure { draw_whale }
+import ./frame { Frame }
+import ./pen { Pen }
+import ./signs
+import ./sky { draw_sky }
+import ./swimmers { Swimmer }
+import ./water
+import ./wildlife
+
+pub fn paint(pen: Pen, frame: Frame, family: Family, swimmers: [Swimmer]) {
+  draw_sky(pen, frame)
+  water.draw_water(pen, frame)
+  wildlife.draw_shoals(pen, frame)
+  wildlife.draw_squid(pen, frame, swimmers)
+  water.draw_depth_marks(pen, frame)
+  water.draw_reach(pen, frame, family.calf)
+
+  for swimmer in swimmers {
+    if family.find(swimmer.id) is some(whale) {
+      draw_whale(pen, frame, swimmer, whale.is_napping())
+      signs.draw_adult_signs(pen, frame, swimmer, whale)
+    } else {
+      if family.companion is none {
+        signs.draw_calls(pen, frame, swimmer)
+      } else {
+        signs.draw_comfort(pen, frame, swimmer)
+      }
+
+      draw_whale(pen, frame, swimmer, false)
+    }
+  }
+
+  water.draw_surface(pen, frame)
+  for swimmer in swimmers {
+    signs.draw_name(pen, frame, swimmer, swimmer.id == family.calf.id)
+  }
+}
