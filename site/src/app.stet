@@ -1,6 +1,7 @@
 import widgets/tooltips { Tooltips }
 import ./controls { Controls }
 import ./game
+import ./panel/rota { Rota }
 import ./panel/whales { WhaleCards }
 import ./sea/sea { Sea }
 import ./words
@@ -18,6 +19,7 @@ view Page() {
     </section>
     <section class="panel" aria-label="The family">
       <h1>"Someone Stays With the Calf"</h1>
+      <Rota/>
       <WhaleCards/>
     </section>
     <Tooltips/>

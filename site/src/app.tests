@@ -16,7 +16,7 @@ test "the first screen introduces each whale and what she's doing" {
   expect tab.texts(css(".doing")) == [
     "Napping upright, to ease her tiredness.",
     "Hunting squid, to ease her hunger.",
-    "Diving, to be with Brine.",
+    "Diving, following Brine’s lead.",
     "Minding Coda, since nobody else is.",
   ]
   expect tab.is_visible("Coda is with Tansy")

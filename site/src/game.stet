@@ -1,5 +1,6 @@
 // The family that's being followed, and how fast its time passes.
 import ./rules/clock { Watch, minutes_a_day }
+import ./rules/forecast { Forecast, forecast }
 import ./rules/lineage { Lineage }
 import ./rules/names { WhaleId }
 import ./rules/routine { Task }
@@ -16,6 +17,11 @@ pub var is_playing = false
 
 pub live family = @story.family
 
+// This takes a whole day's work, so it's only made again when something could have changed it.
+pub var outlook: Forecast = forecast(@story.family)
+
+fn look_ahead() { @outlook = forecast(@family) }
+
 pub fn play() { @is_playing = true }
 fn pause() { @is_playing = false }
 
@@ -28,7 +34,10 @@ pub fn set_pace(chosen: Pace) {
   play()
 }
 
-pub fn suggest(id: WhaleId, watch: Watch, task: Task?) { @story.suggest(id, watch, task) }
+pub fn suggest(id: WhaleId, watch: Watch, task: Task?) {
+  @story.suggest(id, watch, task)
+  look_ahead()
+}
 
 // Suggests a task for the present watch, or takes it back if it's already suggested.
 pub fn toggle_now(id: WhaleId, task: Task) {
@@ -43,7 +52,10 @@ pub fn skip_to_dawn() { advance(minutes_a_day) }
 fn advance(minutes: Int) {
   minutes_to_dawn = minutes_a_day - @family.minute()
   for _ in 0..min(minutes, minutes_to_dawn) { _ = @story.pass_minute() }
-  if minutes >= minutes_to_dawn { pause() }
+  if minutes >= minutes_to_dawn {
+    pause()
+    look_ahead()
+  }
 }
 
 task keep_time {

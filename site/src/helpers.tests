@@ -15,3 +15,18 @@ pub fn play_for(tab: BrowserTab, time: Duration) {
 }
 
 pub fn clock(tab: BrowserTab) -> Text { tab.texts(css(".clock > *")).join(", ") }
+
+// A button in the rota, given as "Orla at 09:00".
+pub fn cell(place: Str) -> Text { css(".rota [aria-label^='{place}']") }
+
+pub fn plan_in(tab: BrowserTab, place: Str) -> Text {
+  tab.attribute(cell(place), "data-tip") else ""
+}
+
+// Tansy, Marea, Brine and Orla take the watches in turn, twice round.
+pub fn suggest_turns(tab: BrowserTab) {
+  times = ["06:00", "09:00", "12:00", "15:00", "18:00", "21:00", "00:00", "03:00"]
+  for i, time in times {
+    tab.click(cell("{["Tansy", "Marea", "Brine", "Orla"][i % 4]} at {time}"))
+  }
+}

@@ -67,7 +67,7 @@ fn motive(whale: Whale) -> Text {
     :habit => ", out of habit"
     :urgent_need => if is_dive { ", too hungry to wait" } else { ", too tired to wait" }
     :need => if is_dive { ", to ease her hunger" } else { ", to ease her tiredness" }
-    :friend => ", to be with {name_of(whale.friend)}"
+    :friend => ", following {name_of(whale.friend)}’s lead"
     :devotion => ", since nobody else is"
     :leisure | :escorting => ""
   }

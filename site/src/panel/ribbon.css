@@ -1,0 +1,5 @@
+.ribbon { display: flex; align-items: center; height: 18px; }
+span { flex: none; height: 8px; }
+
+/* Time alone differs in shape as well as in color. */
+.alone { height: 100%; background-image: repeating-linear-gradient(135deg, #0000 0 3px, #0005 3px 5px); }

@@ -1,0 +1,119 @@
+// Today's plan. Each whale has a lane that shows her coming dives and naps, with a button for each
+// watch.
+import ../game
+import ../rules/body { deepest_dive }
+import ../rules/clock { Watch, time_of_day, watch_start, watches_a_day }
+import ../rules/routine { Slot, Task }
+import ../rules/whale { Whale }
+import ../tints { tint_of }
+import ../words
+import ./ribbon { Ribbon, percent_of_day }
+import ./tasks { TaskIcon }
+
+// A nap is too shallow to see in a lane, so it's drawn as a pale bar of this depth.
+const nap_mark = 220
+
+pub view Rota() {
+  <section
+    class="rota"
+    aria-label="Today’s watches"
+    style.--now="{percent_of_day(game.family.minute())}%"
+  >
+    <div class="hours" aria-hidden="true">
+      for watch in 0..watches_a_day { <span>{watch_start(watch)}</span> }
+    </div>
+    <div class="lane" style.--tint={tint_of(game.family.calf.id)}>
+      <b>{game.family.calf.name()}</b>
+      <div class="track calf">
+        <Ribbon day={game.outlook.day} class="expected" aria-hidden="true"/>
+        <Ribbon day={game.family.logbook.today} class="so-far" aria-hidden="true"/>
+      </div>
+    </div>
+    for position, whale in game.family.whales key whale.id {
+      <Lane whale={whale} position={position}/>
+    }
+    <Outlook/>
+  </section>
+}
+
+view Lane(whale: Whale, position: Int) {
+  live coming = game.outlook.whales.get(position) else []
+  live dives = profile(game.outlook.from, @coming.map(it => it.depth))
+  live naps =
+    profile(game.outlook.from, @coming.map(it => if it.is_napping { nap_mark } else { 0 }))
+
+  <div class="lane" style.--tint={tint_of(whale.id)}>
+    <b>{whale.name()}</b>
+    <div class="track">
+      <svg viewBox="0 0 1440 {deepest_dive + 100}" preserveAspectRatio="none" aria-hidden="true">
+        <polygon class="dives" points={@dives}/>
+        <polygon class="naps" points={@naps}/>
+      </svg>
+      for watch in 0..watches_a_day { <Cell whale={whale} watch={watch}/> }
+    </div>
+  </div>
+}
+
+// The corners of a shape that hangs from the surface, as wide as each dive and as deep.
+fn profile(from: Int, depths: [Int]) -> Text {
+  var points = "{from},0"
+  for i, depth in depths {
+    if depths.get(i - 1) != depth or depths.get(i + 1) != depth {
+      points.add(" {from + i + 1},{depth}")
+    }
+  }
+
+  points + " 1440,0"
+}
+
+view Cell(whale: Whale, watch: Watch) {
+  live slot = whale.routine[watch]
+
+  <button
+    class="plain"
+    aria-label="{whale.name()} at {watch_start(watch)}: {describe(@slot)}"
+    data-tip={describe(@slot)}
+    disabled={watch < game.family.watch()}
+    on.click={game.suggest(whale.id, watch, next_task(@slot.suggestion))}
+  >
+    if @slot.suggestion is some(task) {
+      <span class="mark suggested"><TaskIcon task={task}/></span>
+    } else if @slot.tried is some(task) {
+      <span class="mark tried"><TaskIcon task={task}/></span>
+    }
+    if @slot.habit is some(task) { <span class="mark habit"><TaskIcon task={task}/></span> }
+  </button>
+}
+
+// Each press moves on to the next suggestion, and the last one clears it.
+fn next_task(task: Task?) -> Task? { Task.all.get(task.map(it => Int(it) + 1) else 0) }
+
+fn describe(slot: Slot) -> Text {
+  var parts = List<Text>()
+  if slot.suggestion is some(task) { parts.push("{words.verb(task)} suggested") }
+  if slot.tried is some(task) { parts.push("{words.verb(task)} tried once") }
+  if slot.habit is some(task) { parts.push("{words.verb(task)} by habit") }
+  if parts.is_empty() { "Her own choice" } else { parts.join(", ") }
+}
+
+view Outlook() {
+  live now = game.family.minute()
+  live to_come = game.outlook.day.minutes_alone() - game.family.logbook.today.minutes_alone()
+
+  <footer>
+    if game.outlook.next_gap(@now) is some(gap) {
+      <p class="outlook lonely">
+        "As things stand, she’ll be alone for {words.duration(@to_come)} before dawn, "
+        if gap.start == @now { "starting now." } else { "starting at {time_of_day(gap.start)}." }
+      </p>
+    } else {
+      <p class="outlook">"As things stand, she’ll have company until dawn."</p>
+    }
+    <p class="key" aria-hidden="true">
+      <span class="hint">"Press a watch to plan it."</span>
+      <span class="mark suggested"></span> "suggested"
+      <span class="mark tried"></span> "tried once"
+      <span class="mark habit"></span> "habit"
+    </p>
+  </footer>
+}

@@ -1,0 +1,76 @@
+import test_tabs { css, wait }
+import ../helpers { cell, open_game, plan_in, suggest_turns }
+import ../rules/family { Family }
+
+with test_tabs
+
+// For each minute of a day that's really lived through, whether the calf was alone.
+fn minutes_alone(take family: Family) -> List<Bool> {
+  var minutes = List<Bool>()
+  for _ in 0..1440 { minutes.push(family.pass_minute() is none) }
+  minutes
+}
+
+fn warning(minutes: [Bool]) -> Text {
+  total = words.duration(minutes.count(is_alone => is_alone))
+  start = time_of_day(minutes.find(true) else panic("she's never alone"))
+  "As things stand, she’ll be alone for {total} before dawn, starting at {start}."
+}
+
+test "pressing a watch goes round the suggestions, and agrees with the whale's card" {
+  tab = open_game()
+  var seen = List<Text>()
+  for _ in 0..4 {
+    tab.click(cell("Marea at 06:00"))
+    seen.push(plan_in(tab, "Marea at 06:00"))
+    expect tab.attribute("Dive, Marea", "aria-pressed") == "{seen.size == 2}"
+  }
+
+  expect seen == ["Babysit suggested", "Dive suggested", "Rest suggested", "Her own choice"]
+}
+
+test "the outlook follows each suggestion" {
+  tab = open_game()
+  var family = Family()
+  expect tab.texts(css(".outlook")) == [warning(minutes_alone(family))]
+
+  suggest_turns(tab)
+  for watch in 0..8 { family.suggest(3 - watch % 4, watch, :babysit) }
+  expect tab.texts(css(".outlook")) == [warning(minutes_alone(family))]
+}
+
+test "a good enough plan leaves no gap" {
+  tab = open_game()
+  suggest_turns(tab)
+  for watch in 0..8 {
+    next_sitter = ["Marea", "Brine", "Orla", "Tansy"][watch % 4]
+    for _ in 0..2 { tab.click(cell("{next_sitter} at {watch_start(watch)}")) }
+  }
+
+  expect tab.texts(css(".outlook")) == ["As things stand, she’ll have company until dawn."]
+  expect tab.count(css(".expected .alone")) == 0
+}
+
+test "a watch that's over is locked, and shows what was tried in it" {
+  tab = open_game()
+  tab.click("Babysit, Tansy")
+  tab.click("12×")
+  wait(5500ms)
+  expect tab.is_disabled(cell("Tansy at 06:00")) and tab.is_enabled(cell("Tansy at 09:00"))
+  expect plan_in(tab, "Tansy at 06:00") == "Babysit tried once"
+  expect tab.attribute("Babysit, Tansy", "aria-pressed") == "false"
+
+  // It's 09:18, and Tansy went to feed as soon as her watch was over.
+  expect tab.attribute(css(".so-far :first-child"), "title") == "Tansy, 3 h"
+  expect tab.attribute(css(".so-far .alone"), "title") == "Alone, 18 min"
+}
+
+test "each lane draws its own whale's dives" {
+  tab = open_game()
+
+  // Brine is at the bottom for 16 more minutes, and then rises by 80 m a minute.
+  points = tab.attribute(css(".lane:nth-of-type(4) .dives"), "points") else ""
+  expect points.starts_with("0,0 1,1400 16,1400 17,1320 18,1240 ")
+}
+
+expect profile(10, [0, 0, 80, 80, 80, 0]) == "10,0 11,0 12,0 13,80 15,80 16,0 1440,0"

@@ -1,0 +1,42 @@
+// What the rest of today will bring if nothing more is suggested. The rules have no chance in them,
+// so this is exact.
+import ./body { Depth }
+import ./clock { Minute, minutes_a_day }
+import ./family { Family }
+import ./logbook { Day }
+
+pub data Glimpse { depth: Depth, is_napping: Bool }
+
+pub data Forecast {
+  from: Minute,
+  day: Day,                     // All of today, including the part that has already happened.
+  whales: List<List<Glimpse>>,  // For each whale, a glimpse of each minute that's still to come.
+}
+
+pub fn forecast(take family: Family) -> Forecast {
+  from = family.minute()
+  var whales = List.filled(family.whales.size, List<Glimpse>())
+  for _ in from..minutes_a_day {
+    _ = family.pass_minute()
+    for position, whale in family.whales {
+      whales[position].push(Glimpse { depth: whale.body.depth, is_napping: whale.is_napping() })
+    }
+  }
+
+  day = family.logbook.days.last() else panic("a day has just ended")
+  Forecast { from, day, whales }
+}
+
+pub data Gap { start: Int, minutes: Int }
+
+// The calf's next stretch alone, or what's left of the one that she's in.
+pub fn Forecast.next_gap(self, now: Minute) -> Gap? {
+  var end = 0
+  for spell in @day.spells {
+    start = max(end, now)
+    end += spell.minutes
+    if spell.companion is none and end > now { return Gap { start, minutes: end - start } }
+  }
+
+  none
+}
