@@ -40,20 +40,7 @@ main { display: grid; grid-template-columns: minmax(0, 1fr) 520px; height: 100dv
 
 .company.alone { color: var(--abyss); background: var(--alone); }
 
-.panel {
-  display: flex;
-  flex-direction: column;
-  gap: 10px;
-  padding: 12px 16px;
-  overflow-y: auto;
-  background: var(--panel);
-  border-left: 1px solid #ffffff12;
-}
-
-h1 { margin: 0; font: italic 500 1.3rem var(--font-heading); }
-
 @media (max-width: 1000px) {
   main { display: block; height: auto; }
   .stage { height: 76dvh; min-height: 440px; }
-  .panel { padding: 12px; border: 0; }
 }

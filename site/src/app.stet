@@ -1,8 +1,7 @@
 import widgets/tooltips { Tooltips }
 import ./controls { Controls }
 import ./game
-import ./panel/rota { Rota }
-import ./panel/whales { WhaleCards }
+import ./panel/panel { Panel }
 import ./sea/sea { Sea }
 import ./words
 
@@ -17,11 +16,7 @@ view Page() {
         <Controls/>
       </header>
     </section>
-    <section class="panel" aria-label="The family">
-      <h1>"Someone Stays With the Calf"</h1>
-      <Rota/>
-      <WhaleCards/>
-    </section>
+    <Panel/>
     <Tooltips/>
   </main>
 }

@@ -3,7 +3,7 @@ import ./rules/choice { slight_need }
 import ./rules/family { Family }
 import ./rules/names { WhaleId, name_of }
 import ./rules/routine { Task }
-import ./rules/whale { Percent, Whale }
+import ./rules/whale { Nature, Percent, Whale }
 
 pub table verb(task: Task) -> Str {
   :babysit => "Babysit"
@@ -23,6 +23,17 @@ pub fn meters(depth: Int) -> Text { "{depth.with_commas()} m" }
 pub fn duration(minutes: Int) -> Text {
   if minutes < 60 { return "{minutes} min" }
   if minutes % 60 == 0 { "{minutes / 60} h" } else { "{minutes / 60} h {minutes % 60} min" }
+}
+
+// This rounds down, so 100% means that she wasn't alone for a single minute.
+pub fn share_in_company(minutes_alone: Int, minutes: Int) -> Text {
+  require minutes > 0
+
+  "{(minutes - minutes_alone) * 100 / minutes}%"
+}
+
+pub fn describe_nature(nature: Nature) -> Text {
+  "hunts at {meters(nature.hunting_depth)}, and is {temperament(nature.willingness)} with babies"
 }
 
 pub fn companion_name(companion: WhaleId?) -> Text { companion.map(name_of) else "Alone" }
@@ -85,3 +96,4 @@ fn refusal(family: Family, whale: Whale) -> Text {
 }
 
 expect [0, 59, 60, 135].map(duration) == ["0 min", "59 min", "1 h", "2 h 15 min"]
+expect [0, 1, 720].map(alone => share_in_company(alone, 1440)) == ["100%", "99%", "50%"]

@@ -1,0 +1,21 @@
+import test_tabs { css, wait }
+import ../helpers { open_game }
+
+with test_tabs
+
+test "the totals give each minute to the whale who was there, or to nobody" {
+  tab = open_game()
+  expect tab.is_visible("Coda will grow up like whoever spends the most time with her.")
+
+  // Tansy sits until 09:00, and then the calf is alone until the clock is read at 09:18.
+  tab.click("Babysit, Tansy")
+  tab.click("12×")
+  wait(5500ms)
+  expect tab.texts(css(".totals li"))
+    == ["Orla 0 min", "Brine 0 min", "Marea 0 min", "Tansy 3 h", "Alone 18 min"]
+  expect tab.texts(css(".takes-after"))
+    == ["Coda is taking after Tansy, who hunts at 800 m, and is devoted with babies."]
+  widths =
+    tab.bounding_boxes(css(".shares span")).map(box => box.width).filter(width => width > 0.0)
+  expect widths.size == 2 and (widths[0] / widths[1]).is_near(10.0, 0.1)
+}

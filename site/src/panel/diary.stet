@@ -1,0 +1,56 @@
+// The calf's finished days, and the calves who came before her.
+import ../game
+import ../rules/clock { minutes_a_day }
+import ../rules/lineage { Upbringing, days_of_childhood }
+import ../rules/names { name_of }
+import ../tints { tint_of }
+import ../words
+import ./ribbon { Ribbon }
+
+pub view Diary() {
+  <section>
+    <h2>"{game.family.calf.name()}’s days"</h2>
+    if game.family.logbook.days.is_empty() {
+      <p>"Each day is written down here at the next dawn."</p>
+    }
+    <ol class="days">
+      for i, day in game.family.logbook.days key i {
+        <li>
+          <p>
+            <b>"Day {i + 1}"</b>
+            " In company for {words.share_in_company(day.minutes_alone(), day.length)} of it, and "
+            if day.minutes_alone() == 0 {
+              "never alone."
+            } else {
+              "alone for {words.duration(day.minutes_alone())}."
+            }
+          </p>
+          <Ribbon day={day} aria-hidden="true"/>
+        </li>
+      }
+    </ol>
+  </section>
+  <section>
+    <h2>"Raised by this family"</h2>
+    if game.story.raised.is_empty() {
+      <p>"Nobody yet. {game.family.calf.name()} will be grown after {days_of_childhood} days."</p>
+    }
+    <ol class="raised">
+      for upbringing in game.story.raised.reversed() key upbringing.calf {
+        <Raised upbringing={upbringing}/>
+      }
+    </ol>
+  </section>
+}
+
+view Raised(upbringing: Upbringing) {
+  <li>
+    <p>
+      <b style.color={tint_of(upbringing.calf)}>{name_of(upbringing.calf)}</b>
+      " spent {words.duration(upbringing.minutes_with_mentor)} with {name_of(upbringing.mentor)}, "
+      "so she {words.describe_nature(upbringing.nature)}. She had company for "
+      {words.share_in_company(upbringing.minutes_alone, days_of_childhood * minutes_a_day)}
+      " of her childhood, and practiced down to {words.meters(upbringing.reach)}."
+    </p>
+  </li>
+}
