@@ -1,6 +1,7 @@
 import widgets/tooltips { Tooltips }
 import ./controls { Controls }
 import ./game
+import ./notices { NoticeCard }
 import ./panel/panel { Panel }
 import ./sea/sea { Sea }
 import ./words
@@ -15,6 +16,7 @@ view Page() {
         </p>
         <Controls/>
       </header>
+      <NoticeCard/>
     </section>
     <Panel/>
     <Tooltips/>

@@ -11,6 +11,10 @@ pub table Pace | label: Str | minutes_a_second: F64 {
   race         | "12×"      | 36.0
 }
 
+// The card that's shown over the sea while the game waits.
+pub type Notice = welcome | dawn
+
+pub var notice: Notice? = :welcome
 pub var story = Lineage {}
 pub var pace = Pace.drift
 pub var is_playing = false
@@ -22,7 +26,12 @@ pub var outlook: Forecast = forecast(@story.family)
 
 fn look_ahead() { @outlook = forecast(@family) }
 
-pub fn play() { @is_playing = true }
+pub fn play() {
+  @is_playing = true
+  @notice = none
+}
+
+pub fn dismiss_notice() { @notice = none }
 fn pause() { @is_playing = false }
 
 pub fn toggle_playing() {
@@ -46,6 +55,11 @@ pub fn toggle_now(id: WhaleId, task: Task) {
   suggest(id, watch, if whale.routine[watch].suggestion == task { none } else { task })
 }
 
+pub fn repeat_tried() {
+  @story.family.repeat_tried()
+  look_ahead()
+}
+
 pub fn skip_to_dawn() { advance(minutes_a_day) }
 
 // Time stops at dawn, so that the new day can be planned.
@@ -54,6 +68,7 @@ fn advance(minutes: Int) {
   for _ in 0..min(minutes, minutes_to_dawn) { _ = @story.pass_minute() }
   if minutes >= minutes_to_dawn {
     pause()
+    @notice = :dawn
     look_ahead()
   }
 }

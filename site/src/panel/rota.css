@@ -32,7 +32,7 @@ b { font: 600 0.92rem var(--font-heading); color: var(--tint); }
 .dives { fill: var(--tint); opacity: 0.3; }
 .naps { fill: white; opacity: 0.5; }
 
-button {
+.track button {
   position: relative;
   display: flex;
   gap: 1px;
@@ -46,9 +46,9 @@ button {
   cursor: pointer;
 }
 
-button:hover:enabled { background: #ffffff1a; }
-button:disabled { background: #050f1c66; opacity: 1; cursor: default; }
-button:disabled .mark { opacity: 0.65; }
+.track button:hover:enabled { background: #ffffff1a; }
+.track button:disabled { background: #050f1c66; opacity: 1; cursor: default; }
+.track button:disabled .mark { opacity: 0.65; }
 
 .mark { display: grid; place-items: center; width: 21px; height: 21px; color: var(--tint); border-radius: 50%; }
 .mark :global(svg) { width: 12px; height: 12px; stroke-width: 2.6; }
@@ -63,4 +63,4 @@ p { margin: 0; }
 .key { display: flex; gap: 5px; align-items: center; font-size: 0.72rem; color: var(--faint); }
 .key .mark { width: 11px; height: 11px; margin-left: 6px; }
 .key .habit { border-radius: 3px; }
-.key .hint { margin-right: auto; }
+.key .hint { min-height: 0; margin-right: auto; font-size: inherit; }

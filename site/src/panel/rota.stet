@@ -109,8 +109,14 @@ view Outlook() {
     } else {
       <p class="outlook">"As things stand, she’ll have company until dawn."</p>
     }
-    <p class="key" aria-hidden="true">
-      <span class="hint">"Press a watch to plan it."</span>
+    <p class="key">
+      if game.family.count_repeatable() > 0 {
+        <button class="link hint" on.click={game.repeat_tried()}>
+          "Repeat what was tried once"
+        </button>
+      } else {
+        <span class="hint">"Press a watch to plan it."</span>
+      }
       <span class="mark suggested"></span> "suggested"
       <span class="mark tried"></span> "tried once"
       <span class="mark habit"></span> "habit"

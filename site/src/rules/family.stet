@@ -1,7 +1,7 @@
 // The whole family, and what happens to it in a minute.
 import ./calf { Calf }
 import ./choice { Fondness, Surroundings, choose }
-import ./clock { Minute, Watch, minutes_a_day, minutes_a_watch, watch_at }
+import ./clock { Minute, Watch, minutes_a_day, minutes_a_watch, watch_at, watches_a_day }
 import ./company { find_companion, is_company }
 import ./founders { founders }
 import ./logbook { Logbook }
@@ -64,6 +64,26 @@ pub fn Family.suggest(edit self, id: WhaleId, watch: Watch, task: Task?) {
   if watch < @watch() { return }
   position = @whales.find_where(whale => whale.id == id) else return
   @whales[position].routine[watch].suggest(task)
+}
+
+// How many of today's remaining watches have an arrangement that's been tried once, and could be
+// suggested again.
+pub fn Family.count_repeatable(self) -> Int {
+  @whales.sum(whale => whale.routine[@watch()..].count(slot => slot.is_repeatable()))
+}
+
+pub fn Family.repeat_tried(edit self) {
+  now = @watch()
+  for edit whale in @whales {
+    for watch in now..watches_a_day {
+      edit slot = whale.routine[watch]
+      if slot.is_repeatable() { slot.suggest(copy slot.tried) }
+    }
+  }
+}
+
+pub fn Family.count_habits(self) -> Int {
+  @whales.sum(whale => whale.routine.count(slot => slot.habit is not none))
 }
 
 // Lives through one minute, and returns the companion that it was credited to.

@@ -23,6 +23,8 @@ pub fn Slot.plan(self) -> Task? {
   if @suggestion is none { @habit } else { @suggestion }
 }
 
+pub fn Slot.is_repeatable(self) -> Bool { @tried is not none and @suggestion is none }
+
 pub fn Slot.suggest(edit self, task: Task?) {
   claim @suggestion == task and @tried == old @tried and @habit == old @habit
 

@@ -1,0 +1,83 @@
+// The card that welcomes the player, and that sums up each day and each childhood.
+import icons { Icon }
+import ./game
+import ./panel/ribbon { Ribbon }
+import ./rules/lineage { Upbringing }
+import ./rules/logbook { Day }
+import ./rules/names { name_of }
+import ./words
+
+pub view NoticeCard() {
+  <div aria-live="polite">
+    if game.notice is some(notice) {
+      <aside class="notice">
+        match notice {
+          :welcome => <Welcome/>
+          :dawn => if game.family.logbook.days.last() is some(day) {
+            <DaySummary day={day}/>
+          } else if game.story.raised.last() is some(upbringing) {
+            <GrownUp upbringing={upbringing}/>
+          }
+        }
+        <Buttons/>
+      </aside>
+    }
+  </div>
+}
+
+view Buttons() {
+  <footer>
+    <button class="primary" on.click={game.play()}>"Follow them"</button>
+    if game.family.count_repeatable() > 0 {
+      <button on.click={game.repeat_tried()}>"Suggest the same again"</button>
+    }
+  </footer>
+  <button class="ghost icon small close" aria-label="Close" on.click={game.dismiss_notice()}>
+    <Icon name={icons.x}/>
+  </button>
+}
+
+view Welcome() {
+  <h2>"{game.family.calf.name()} can’t follow them down"</h2>
+  <p>
+    "Her family’s food is 800 m deep or more, and they like to hunt together. Suggest who "
+    "babysits, dives or rests in each three-hour watch, so that someone is always with her."
+  </p>
+  <p>"A suggestion that’s kept twice becomes a habit."</p>
+}
+
+view DaySummary(day: Day) {
+  live calf = game.family.calf.name()
+  live habits = game.family.count_habits()
+
+  <h2>
+    if day.minutes_alone() == 0 {
+      "{@calf} was never alone"
+    } else {
+      "{@calf} was alone for {words.duration(day.minutes_alone())}"
+    }
+  </h2>
+  <Ribbon day={day} aria-hidden="true"/>
+  <p>
+    "Day {game.family.logbook.days.size} is over, and she can dive to {words.meters(game.family.calf.reach)}. "
+    if @habits == 0 {
+      "The family has no habits yet."
+    } else {
+      "The family has {@habits.with_noun("habit", "habits")}."
+    }
+  </p>
+}
+
+view GrownUp(upbringing: Upbringing) {
+  live name = name_of(upbringing.calf)
+
+  <h2>"{@name} has grown up"</h2>
+  <p>
+    "{name_of(upbringing.mentor)} kept her company the most. Like her, {@name} "
+    "{words.describe_nature(upbringing.nature)}."
+  </p>
+  if upbringing.departed is some(elder) {
+    <p>"Old {name_of(elder)} has made her last dive, and {@name} takes over her watches."</p>
+  }
+  <p>"Now there’s a new baby, {game.family.calf.name()}."</p>
+}

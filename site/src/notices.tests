@@ -1,0 +1,63 @@
+import test_tabs { css, wait }
+import ./helpers { cell, clock, open_game, plan_in, suggest_turns }
+
+with test_tabs
+
+test "the welcome starts the clock, or can be closed without starting it" {
+  tab = open_game()
+  expect tab.is_visible("Coda can’t follow them down")
+  tab.click("Follow them")
+  wait(1100ms)
+  expect tab.count(css(".notice")) == 0 and clock(tab) == "Day 1 of 5, 06:03"
+
+  tab.click("Skip to dawn")
+  tab.click("Close")
+  wait(1100ms)
+  expect tab.count(css(".notice")) == 0 and clock(tab) == "Day 2 of 5, 06:00"
+}
+
+test "a day's arrangements are repeated with one press, and become habits" {
+  tab = open_game()
+  suggest_turns(tab)
+  tab.click("Skip to dawn")
+  expect tab.is_visible("Coda was alone for 57 min")
+  expect tab.has_text(css(".notice"), "Day 1 is over")
+    and tab.has_text(css(".notice"), "no habits yet")
+
+  tab.click("Suggest the same again")
+  expect not tab.is_visible("Suggest the same again")
+  expect plan_in(tab, "Marea at 09:00") == "Babysit suggested, Babysit tried once"
+  tab.click("Skip to dawn")
+  expect tab.has_text(css(".notice"), "The family has 8 habits.")
+  expect plan_in(tab, "Marea at 09:00") == "Babysit by habit"
+
+  tab.click("Follow them")
+  wait(1s)
+  expect tab.texts(css(".doing"))[3].ends_with(", out of habit.")
+}
+
+test "repeating leaves alone what has been suggested since" {
+  tab = open_game()
+  suggest_turns(tab)
+  tab.click("Skip to dawn")
+  for _ in 0..2 { tab.click(cell("Marea at 09:00")) }
+  tab.click("Repeat what was tried once")
+  expect plan_in(tab, "Marea at 09:00") == "Dive suggested, Babysit tried once"
+  expect plan_in(tab, "Brine at 12:00") == "Babysit suggested, Babysit tried once"
+}
+
+test "the calf grows up, joins the adults, and later becomes a mother" {
+  tab = open_game()
+  for _ in 0..5 { tab.click("Skip to dawn") }
+  expect tab.texts(css(".notice :is(h2, p)")) == [
+    "Coda has grown up",
+    "Orla kept her company the most. Like her, Coda hunts at 1,200 m, and is patient with babies.",
+    "Now there’s a new baby, Wren.",
+  ]
+  expect tab.texts(css(".nature"))[4] == "1,200 m · patient · follows Orla"
+
+  for _ in 0..5 { tab.click("Skip to dawn") }
+  expect tab.is_visible("Old Orla has made her last dive, and Wren takes over her watches.")
+  expect tab.texts(css(".whales h3"))
+    == ["Brine grandmother", "Marea aunt", "Tansy aunt", "Coda mother", "Wren aunt"]
+}
