@@ -1,9 +1,11 @@
+import widgets/dialog { ConfirmDialog }
 import widgets/tooltips { Tooltips }
 import ./controls { Controls }
 import ./game
 import ./notices { NoticeCard }
 import ./panel/panel { Panel }
 import ./sea/sea { Sea }
+import ./visits { Visits }
 import ./words
 
 view Page() {
@@ -19,6 +21,8 @@ view Page() {
       <NoticeCard/>
     </section>
     <Panel/>
+    <Visits/>
+    <ConfirmDialog/>
     <Tooltips/>
   </main>
 }

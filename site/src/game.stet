@@ -1,4 +1,5 @@
 // The family that's being followed, and how fast its time passes.
+import ./rules/absence { Absence }
 import ./rules/clock { Watch, minutes_a_day }
 import ./rules/forecast { Forecast, forecast }
 import ./rules/lineage { Lineage }
@@ -12,12 +13,15 @@ pub table Pace | label: Str | minutes_a_second: F64 {
 }
 
 // The card that's shown over the sea while the game waits.
-pub type Notice = welcome | dawn
+pub type Notice = welcome | unreadable | dawn | back(Absence) | elsewhere
 
 pub var notice: Notice? = :welcome
-pub var story = Lineage {}
+pub var story = Lineage()
 pub var pace = Pace.drift
 pub var is_playing = false
+
+// How many times the player has changed the story, or set the clock going.
+pub var moves = 0
 
 pub live family = @story.family
 
@@ -28,6 +32,7 @@ fn look_ahead() { @outlook = forecast(@family) }
 
 pub fn play() {
   @is_playing = true
+  @moves += 1
   @notice = none
 }
 
@@ -43,8 +48,17 @@ pub fn set_pace(chosen: Pace) {
   play()
 }
 
+// Swaps in another story, such as a saved one, and waits for the player.
+pub fn take_up(take other: Lineage, with_notice: Notice?) {
+  @story = other
+  @notice = with_notice
+  pause()
+  look_ahead()
+}
+
 pub fn suggest(id: WhaleId, watch: Watch, task: Task?) {
   @story.suggest(id, watch, task)
+  @moves += 1
   look_ahead()
 }
 
@@ -57,10 +71,19 @@ pub fn toggle_now(id: WhaleId, task: Task) {
 
 pub fn repeat_tried() {
   @story.family.repeat_tried()
+  @moves += 1
   look_ahead()
 }
 
-pub fn skip_to_dawn() { advance(minutes_a_day) }
+pub fn skip_to_dawn() {
+  advance(minutes_a_day)
+  @moves += 1
+}
+
+pub fn start_over() {
+  take_up(Lineage(), :welcome)
+  @moves += 1
+}
 
 // Time stops at dawn, so that the new day can be planned.
 fn advance(minutes: Int) {

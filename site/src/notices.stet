@@ -2,6 +2,7 @@
 import icons { Icon }
 import ./game
 import ./panel/ribbon { Ribbon }
+import ./rules/absence { Absence }
 import ./rules/lineage { Upbringing }
 import ./rules/logbook { Day }
 import ./rules/names { name_of }
@@ -13,6 +14,15 @@ pub view NoticeCard() {
       <aside class="notice">
         match notice {
           :welcome => <Welcome/>
+          :unreadable => {
+            <Welcome/>
+            <p>"The family that was saved here couldn’t be read, so this is a new one."</p>
+          }
+          :back(absence) => <WelcomeBack absence={absence}/>
+          :elsewhere => {
+            <h2>"They’ve moved on in another tab"</h2>
+            <p>"This one is keeping up with them. Follow them here to take over."</p>
+          }
           :dawn => if game.family.logbook.days.last() is some(day) {
             <DaySummary day={day}/>
           } else if game.story.raised.last() is some(upbringing) {
@@ -44,6 +54,21 @@ view Welcome() {
     "babysits, dives or rests in each three-hour watch, so that someone is always with her."
   </p>
   <p>"A suggestion that’s kept twice becomes a habit."</p>
+}
+
+view WelcomeBack(absence: Absence) {
+  <h2>"While you were away"</h2>
+  <p>
+    "The family carried on for {words.duration(absence.minutes)}, and "
+    if absence.minutes_alone == 0 {
+      "the calf was never alone."
+    } else {
+      "the calf was alone for {words.duration(absence.minutes_alone)}."
+    }
+  </p>
+  if absence.has_calf_grown and game.story.raised.last() is some(upbringing) {
+    <GrownUp upbringing={upbringing}/>
+  }
 }
 
 view DaySummary(day: Day) {

@@ -1,4 +1,5 @@
 // The calf's finished days, and the calves who came before her.
+import widgets/dialog
 import ../game
 import ../rules/clock { minutes_a_day }
 import ../rules/lineage { Upbringing, days_of_childhood }
@@ -41,6 +42,19 @@ pub view Diary() {
       }
     </ol>
   </section>
+  <p><button class="small" on.click={await ask_to_start_over()}>"Start a new family"</button></p>
+}
+
+fn ask_to_start_over() {
+  detail = "This family’s habits and diary will be forgotten."
+  if await dialog.confirm(
+    "Start a new family?",
+    detail: detail,
+    accept: "Start over",
+    is_destructive: true,
+  ) {
+    game.start_over()
+  }
 }
 
 view Raised(upbringing: Upbringing) {

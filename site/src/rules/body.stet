@@ -1,5 +1,6 @@
 // Depth and breath. Only this file can move a whale, and it never lets her run out of air, so no
 // choice or suggestion that's made elsewhere can drown her.
+import json { Json }
 
 pub const deepest_dive = 1400
 pub const top_speed = 80  // Meters a minute.
@@ -19,6 +20,8 @@ pub type Body { pub readonly depth: Depth, pub readonly breath: Int, pub readonl
   claim @breath <= @lungs
   // Without the spare, her air would still carry her all the way up.
   claim (@breath - spare_breath) * top_speed >= @depth
+
+pub Body is Json
 
 // A whale at the surface, with full lungs.
 pub fn Body.new(lungs: Lungs) -> Body { Body { depth: 0, breath: lungs, lungs } }

@@ -1,4 +1,5 @@
 // The baby, who can only go deeper by practicing with someone.
+import json { Json }
 import ./body { Body }
 import ./names { WhaleId, name_of }
 import ./whale { Whale, shallowest_squid }
@@ -18,6 +19,8 @@ pub type Calf {
 }
   // The family's food always lies deeper than she can dive.
   claim @body.depth <= @reach < shallowest_squid
+
+pub Calf is Json
 
 pub fn Calf.new(id: WhaleId) -> Calf {
   Calf { id, body: Body(calf_lungs), reach: newborn_reach, goal: 0, minutes_until_dive: 20 }

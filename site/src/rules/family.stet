@@ -1,4 +1,5 @@
 // The whole family, and what happens to it in a minute.
+import json { Json }
 import ./calf { Calf }
 import ./choice { Fondness, Surroundings, choose }
 import ./clock { Minute, Watch, minutes_a_day, minutes_a_watch, watch_at, watches_a_day }
@@ -26,6 +27,8 @@ pub type Family {
   pub readonly logbook: Logbook,
 }
   claim 4 <= @whales.size <= largest_family
+
+pub Family is Json
 
 pub fn Family.new() -> Family { Family.with_newborn(founders(), 4) }
 

@@ -1,4 +1,5 @@
 // The family over the generations. Each calf grows up, and helps to mind the next.
+import json { Json }
 import ./family { Family, largest_family }
 import ./clock { Watch, minutes_a_day }
 import ./names { WhaleId }
@@ -19,7 +20,12 @@ pub data Upbringing {
   departed: WhaleId?,  // The elder whose place she took, if the family was full.
 }
 
-pub data Lineage { family: Family = Family(), raised: List<Upbringing> = [] }
+pub Upbringing is Json
+
+pub data Lineage { family: Family, raised: List<Upbringing> }
+pub Lineage is Json
+
+pub fn Lineage.new() -> Lineage { Lineage { family: Family(), raised: [] } }
 
 pub fn Lineage.suggest(edit self, id: WhaleId, watch: Watch, task: Task?) {
   @family.suggest(id, watch, task)

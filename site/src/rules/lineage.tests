@@ -7,7 +7,7 @@ fn Lineage.pass_days(edit self, days: Int) {
 
 // The favorite is asked to babysit all day, and the others are sent off to hunt.
 fn raised_by(favorite: WhaleId) -> Lineage {
-  var lineage = Lineage {}
+  var lineage = Lineage()
   for _ in 0..days_of_childhood {
     for id in 0..4 {
       for watch in 0..watches_a_day {
@@ -33,7 +33,7 @@ test "the calf grows up to hunt and to mind like whoever was with her most" {
 }
 
 test "she's a calf until the last minute of her fifth day" {
-  var lineage = Lineage {}
+  var lineage = Lineage()
   for _ in 0..7199 { _ = lineage.pass_minute() }
   expect lineage.raised.is_empty()
   _ = lineage.pass_minute()
@@ -51,7 +51,7 @@ test "in a full family, the grown calf takes over the eldest's habits" {
 }
 
 test "generations on, everyone has a living friend and a name of her own" {
-  var lineage = Lineage {}
+  var lineage = Lineage()
   for _ in 0..14 {
     lineage.pass_days(days_of_childhood)
     family = lineage.family

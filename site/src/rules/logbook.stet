@@ -1,14 +1,18 @@
 // The record of who was with the calf, minute by minute.
+import json { Json }
 import ./clock { minutes_a_day }
 import ./names { WhaleId }
 
 // An unbroken stretch with one companion, or with none.
 pub data Spell { companion: WhaleId?, minutes: Int } where 1 <= minutes <= minutes_a_day
+pub Spell is Json
 
 pub type Day { pub readonly spells: List<Spell>, pub readonly length: Int }
   claim 0 <= @length <= minutes_a_day
   // The spells cover the day so far, with no minute left out or counted twice.
   claim @length == @spells.sum(spell => spell.minutes)
+
+pub Day is Json
 
 fn Day.new() -> Day { Day { spells: [], length: 0 } }
 
@@ -43,6 +47,8 @@ fn Day.credit(edit self, companion: WhaleId?) {
 pub type Logbook { pub readonly days: List<Day>, pub readonly today: Day }
   claim @today.length < minutes_a_day
   claim every day in @days { day.length == minutes_a_day }
+
+pub Logbook is Json
 
 pub fn Logbook.new() -> Logbook { Logbook { days: [], today: Day() } }
 

@@ -1,7 +1,9 @@
 // What a whale has been asked to do in each watch, and how that becomes a habit.
+import json { Json }
 import ./clock { minutes_a_watch, watches_a_day }
 
 pub type Task = babysit | dive | rest
+pub Task is Json
 
 // An arrangement only counts as tried if she keeps it for this many minutes of its watch.
 pub const minutes_to_count = 20
@@ -13,6 +15,8 @@ pub data Slot {
   tried: Task? = none,  // Kept once, and not yet a habit.
   habit: Task? = none,
 }
+
+pub Slot is Json
 
 pub type Routine = List<Slot> where it.size == watches_a_day
 

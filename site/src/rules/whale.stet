@@ -1,4 +1,5 @@
 // A grown whale: her nature, her needs, and what a minute of each task does to her.
+import json { Json }
 import ./body { Body, Depth, deepest_dive }
 import ./names { WhaleId, name_of }
 import ./routine { Routine, Task, empty_routine }
@@ -22,10 +23,13 @@ pub type Percent = Int where 0 <= it <= 100
 // What a calf takes after her closest companion. Willingness is how much hunger and tiredness she
 // puts up with to mind a baby.
 pub data Nature { hunting_depth: HuntingDepth, willingness: Percent }
+pub Nature is Json
 
 pub type Reason = suggestion | habit | urgent_need | need | friend | devotion | leisure | escorting
+pub Reason is Json
 
 pub data Choice { task: Task, reason: Reason }
+pub Choice is Json
 
 pub data Whale {
   id: WhaleId,
@@ -37,6 +41,8 @@ pub data Whale {
   choice: Choice = Choice { task: :babysit, reason: :leisure },
   routine: Routine = empty_routine(),
 }
+
+pub Whale is Json
 
 pub fn Whale.name(self) -> Text { name_of(@id) }
 

@@ -1,0 +1,32 @@
+// The family lives on between visits, at the pace of the real clock.
+import ./clock { minutes_a_day }
+import ./lineage { Lineage }
+
+// A reload or a glance at another tab doesn't count as being away.
+const shortest_absence = 15
+
+pub data Absence { minutes: Int, minutes_alone: Int, has_calf_grown: Bool }
+
+// No more than a day passes, so that a holiday can't cost the player a whole childhood.
+pub fn minutes_missed(real_minutes: Int) -> Int {
+  claim 0 <= result <= minutes_a_day
+  claim result == 0 or result <= real_minutes
+  claim if 15 <= real_minutes <= 1440 { result == real_minutes }
+
+  if real_minutes < shortest_absence { 0 } else { min(real_minutes, minutes_a_day) }
+}
+
+pub fn live_through(edit story: Lineage, time_away: Duration) -> Absence? {
+  minutes = minutes_missed(time_away.ms() / 60_000)
+  if minutes == 0 { return none }
+
+  raised_before = story.raised.size
+  var minutes_alone = 0
+  for _ in 0..minutes {
+    if story.pass_minute() is none { minutes_alone += 1 }
+  }
+
+  Absence { minutes, minutes_alone, has_calf_grown: story.raised.size > raised_before }
+}
+
+expect [-600, 14, 15, 1441, 999_999_999].map(minutes_missed) == [0, 0, 15, 1440, 1440]

@@ -1,0 +1,70 @@
+// Keeps the family in the browser, and catches up on what it did while the page was out of sight.
+import json { Json }
+import storage
+import ./game { Notice }
+import ./rules/absence { live_through }
+import ./rules/lineage { Lineage }
+
+data Visit { story: Lineage, left_at: Moment }
+Visit is Json
+
+// It draws nothing, and is only here to run its tasks.
+pub view Visits() {
+  live saved = storage.slot<Visit?>("family", none, on.outside_change: take_up_saved(:elsewhere))
+
+  // What was last saved or loaded. It's none until the player has done something.
+  var last: Visit? = none
+
+  fn save() {
+    visit = Visit { story: game.story, left_at: Clock.now() }
+    @saved.set(visit)
+    @last = visit
+  }
+
+  fn has_changed() -> Bool { game.story != (@last?.story else Lineage()) }
+
+  fn take_up_saved(notice: Notice?) {
+    visit = @saved.value else return
+    game.take_up(visit.story, notice)
+    @last = visit
+  }
+
+  fn come_back() {
+    left_at = @last?.left_at else return
+    var story = game.story
+    absence = live_through(edit story, Clock.now() - left_at) else return
+    game.take_up(story, :back(absence))
+    save()
+  }
+
+  task follow_visits {
+    if @saved.is_unreadable { game.take_up(Lineage(), :unreadable) }
+    take_up_saved(none)
+    var was_visible = false
+    loop {
+      is_visible = Window.is_visible()
+      if is_visible and not was_visible {
+        come_back()
+      } else if was_visible and (@last is not none or has_changed()) {
+        save()
+      }
+
+      was_visible = is_visible
+      await Window.wait_for(["visibilitychange", "pagehide"])
+    }
+  }
+
+  // A move is saved at once, which stops any other tab before it can save over it.
+  task save_moves {
+    restart on game.moves
+
+    if game.moves > 0 { save() }
+  }
+
+  task save_often {
+    loop {
+      await sleep(2s)
+      if has_changed() { save() }
+    }
+  }
+}

@@ -1,0 +1,129 @@
+import test_tabs { BrowserTab, css, open_blank_tab, wait }
+import ./helpers { clock, open_game, plan_in, play_for, suggest_turns }
+
+with test_tabs
+
+fn return_after(tab: BrowserTab, time: Duration) -> BrowserTab {
+  tab.close()
+  wait(time)
+  open_game()
+}
+
+fn notice(tab: BrowserTab) -> List<Text> { tab.texts(css(".notice :is(h2, p)")) }
+
+test "a reload keeps the time, and a suggestion that was made just before it" {
+  tab = open_game()
+  play_for(tab, 10s)
+  tab.click("Rest, Tansy")
+  doing = tab.texts(css(".doing"))
+  tab.reload()
+  expect clock(tab) == "Day 1 of 5, 06:30" and tab.texts(css(".doing")) == doing
+  expect plan_in(tab, "Tansy at 06:00") == "Rest suggested"
+}
+
+test "habits carry on between visits" {
+  first = open_game()
+  for _ in 0..2 {
+    suggest_turns(first)
+    first.click("Skip to dawn")
+  }
+
+  tab = return_after(first, 10h)
+  expect clock(tab) == "Day 3 of 5, 16:00"
+  expect plan_in(tab, "Orla at 15:00") == "Babysit by habit"
+
+  var story = Lineage()
+  for day in 0..2 {
+    for watch in 0..8 { story.suggest(3 - watch % 4, watch, :babysit) }
+    for _ in 0..1440 { _ = story.pass_minute() }
+  }
+
+  for _ in 0..600 { _ = story.pass_minute() }
+  alone = story.family.logbook.today.minutes_alone()
+  expect 0 < alone < 60
+  expect notice(tab) == [
+    "While you were away",
+    "The family carried on for 10 h, and the calf was alone for {alone} min.",
+  ]
+
+  // The same absence isn't lived through twice.
+  tab.reload()
+  expect clock(tab) == "Day 3 of 5, 16:00"
+}
+
+test "a long absence counts as one day, in which the calf may grow up" {
+  first = open_game()
+  for _ in 0..4 { first.click("Skip to dawn") }
+  tab = return_after(first, 500h)
+  expect notice(tab)[1].starts_with("The family carried on for 24 h,")
+  expect notice(tab)[2] == "Coda has grown up" and clock(tab) == "Day 1 of 5, 06:00"
+}
+
+test "a hidden tab catches up when it's shown again" {
+  tab = open_game()
+  play_for(tab, 1s)
+  tab.hide()
+  wait(20m)
+  tab.show()
+  expect clock(tab) == "Day 1 of 5, 06:23" and notice(tab)[0] == "While you were away"
+}
+
+test "time spent paused in plain sight isn't an absence" {
+  set_time_limit(120s)
+  tab = open_game()
+  tab.set_frame_rate(1)
+  tab.click("Dive, Orla")
+  tab.resize(320, 200)  // A small picture is quicker to paint a thousand times.
+  wait(16m)
+  tab.reload()
+  expect clock(tab) == "Day 1 of 5, 06:00"
+}
+
+test "a family that was only glanced at waits for its first visit" {
+  tab = return_after(open_game(), 48h)
+  expect clock(tab) == "Day 1 of 5, 06:00" and notice(tab)[0] == "Coda can’t follow them down"
+}
+
+test "two tabs follow one family, and only one of them runs its clock" {
+  (first, second) = (open_game(), open_game())
+  first.click("Follow them")
+  wait(5s)
+  expect notice(second)[0] == "They’ve moved on in another tab"
+
+  second.click("Follow them")
+  second.click("Dive, Tansy")
+  wait(5s)
+  expect first.is_visible("Play") and second.is_visible("Pause")
+  expect plan_in(first, "Tansy at 06:00") == "Dive suggested"
+  expect plan_in(second, "Tansy at 06:00") == "Dive suggested"
+}
+
+test "a save in which a whale couldn't reach the surface is refused" {
+  good = json.encode(Visit { story: Lineage(), left_at: Clock.now() })
+  bad = good.replace(`"depth":1400,"breath":37`, `"depth":1400,"breath":5`)
+  expect bad != good
+  tab = open_blank_tab()
+  tab.store(:local, "family", bad)
+  tab.visit("/")
+  expect tab.is_visible("The family that was saved here couldn’t be read, so this is a new one.")
+}
+
+test "starting over asks first, and then forgets the family for good" {
+  tab = open_game()
+  tab.click("Skip to dawn")
+  tab.click("Diary")
+  tab.click("Start a new family")
+  tab.click("Cancel")
+  expect clock(tab) == "Day 2 of 5, 06:00"
+  tab.click("Start a new family")
+  tab.click("Start over")
+  tab.reload()
+  expect clock(tab) == "Day 1 of 5, 06:00"
+}
+
+test "any point in the story reads back as it was saved" (minutes: u16) {
+  var story = Lineage()
+  story.suggest(1, 5, :rest)
+  for _ in 0..minutes % 9000 { _ = story.pass_minute() }
+  expect json.try_decode<Lineage>(json.encode(story)) == story
+}
