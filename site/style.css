@@ -14,6 +14,7 @@
 }
 
 body { background: var(--abyss); }
+dialog { background: var(--raised); }
 
 main { display: grid; grid-template-columns: minmax(0, 1fr) 520px; height: 100dvh; color: #e8f1f6; }
 

@@ -2,14 +2,16 @@ import widgets/dialog { ConfirmDialog }
 import widgets/tooltips { Tooltips }
 import ./controls { Controls }
 import ./game
+import ./keys
 import ./notices { NoticeCard }
 import ./panel/panel { Panel }
+import ./picking { PickedBar }
 import ./sea/sea { Sea }
 import ./visits { Visits }
 import ./words
 
 view Page() {
-  <main class="dark">
+  <main class="dark" on.keydown={keys.press(event)}>
     <section class="stage" aria-label="The sea">
       <Sea/>
       <header>
@@ -19,6 +21,7 @@ view Page() {
         <Controls/>
       </header>
       <NoticeCard/>
+      <PickedBar/>
     </section>
     <Panel/>
     <Visits/>

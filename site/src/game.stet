@@ -37,7 +37,7 @@ pub fn play() {
 }
 
 pub fn dismiss_notice() { @notice = none }
-fn pause() { @is_playing = false }
+pub fn pause() { @is_playing = false }
 
 pub fn toggle_playing() {
   if @is_playing { pause() } else { play() }

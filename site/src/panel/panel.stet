@@ -2,6 +2,7 @@
 import widgets/tabs
 import ./closeness { Closeness }
 import ./diary { Diary }
+import ./help { Help }
 import ./rota { Rota }
 import ./whales { WhaleCards }
 
@@ -25,6 +26,7 @@ pub view Panel() {
       >
         view label(item) { {item.label} }
       </tabs.Tabs>
+      <Help/>
     </header>
     <tabs.Panel id="sheets" class="sheet">
       match @sheet {

@@ -1,5 +1,6 @@
 // Paints one frame, from back to front.
 import ../rules/family { Family }
+import ../rules/names { WhaleId }
 import ./figure { draw_whale }
 import ./frame { Frame }
 import ./pen { Pen }
@@ -9,7 +10,7 @@ import ./swimmers { Swimmer }
 import ./water
 import ./wildlife
 
-pub fn paint(pen: Pen, frame: Frame, family: Family, swimmers: [Swimmer]) {
+pub fn paint(pen: Pen, frame: Frame, family: Family, swimmers: [Swimmer], picked: WhaleId?) {
   draw_sky(pen, frame)
   water.draw_water(pen, frame)
   wildlife.draw_shoals(pen, frame)
@@ -19,6 +20,7 @@ pub fn paint(pen: Pen, frame: Frame, family: Family, swimmers: [Swimmer]) {
 
   for swimmer in swimmers {
     if family.find(swimmer.id) is some(whale) {
+      if picked == whale.id { signs.draw_halo(pen, frame, swimmer) }
       draw_whale(pen, frame, swimmer, whale.is_napping())
       signs.draw_adult_signs(pen, frame, swimmer, whale)
     } else {

@@ -1,15 +1,34 @@
 // The canvas, and the loop that paints it.
 import browser
 import ../game
+import ../picking
+import ../rules/names { WhaleId }
 import ./frame { Frame }
 import ./pen { Pen }
 import ./scene { paint }
-import ./swimmers { Swimmer, follow }
+import ./swimmers { Swimmer, adult_at, follow }
 
 var swimmers = List<Swimmer>()
 
 pub view Sea() {
-  <canvas role="img" aria-label="The family in the sea" on.mount={await animate(element)}></canvas>
+  var is_over_whale = false
+
+  <canvas
+    role="img"
+    aria-label="The family in the sea"
+    class.over-whale={@is_over_whale}
+    on.mount={await animate(element)}
+    on.pointermove={@is_over_whale = whale_under(event) is not none}
+    on.click={picking.pick(whale_under(event))}
+  ></canvas>
+}
+
+fn whale_under(event: PointerEvent) -> WhaleId? {
+  adult_at(@swimmers, frame_of(event.width, event.height), event.x, event.y)
+}
+
+fn frame_of(width: F64, height: F64, seconds: F64 = 0.0) -> Frame {
+  Frame { width, height, seconds, minute: F64(game.family.minute()), adults: F64(game.family.whales.size) }
 }
 
 fn animate(canvas: HTMLCanvasElement) {
@@ -22,15 +41,7 @@ fn animate(canvas: HTMLCanvasElement) {
     if not Window.matches_media("(prefers-reduced-motion: reduce)") { seconds += elapsed }
     @swimmers = follow(@swimmers, game.family, elapsed, 4.0 + 0.4 * game.pace.minutes_a_second)
     (width, height) = fit(canvas, pen)
-    frame = Frame {
-      width,
-      height,
-      seconds,
-      minute: F64(game.family.minute()),
-      adults: F64(game.family.whales.size),
-    }
-
-    paint(pen, frame, game.family, @swimmers)
+    paint(pen, frame_of(width, height, seconds: seconds), game.family, @swimmers, picking.picked?.id)
   }
 }
 

@@ -83,6 +83,14 @@ fn draw_spout(pen: Pen, frame: Frame, swimmer: Swimmer) {
   }
 }
 
+// The picked whale is lit from behind.
+pub fn draw_halo(pen: Pen, frame: Frame, swimmer: Swimmer) {
+  for ahead in [-0.25, 0.0, 0.28] {
+    (x, y) = swimmer.point(frame, ahead, 0.0)
+    glow(pen, x, y, swimmer.length(frame) * 0.42, rgb(200, 240, 255), 0.45)
+  }
+}
+
 // A calf in company has a warm light around her.
 pub fn draw_comfort(pen: Pen, frame: Frame, calf: Swimmer) {
   (x, y) = calf.center(frame)

@@ -55,6 +55,21 @@ pub fn Swimmer.point(self, frame: Frame, ahead: F64, below: F64) -> (F64, F64) {
   (x + length * (ahead * cos - below * sin), y + length * (ahead * sin + below * cos))
 }
 
+// The grown whale at a point in the picture, with some room to spare for a finger.
+pub fn adult_at(swimmers: [Swimmer], frame: Frame, x: F64, y: F64) -> WhaleId? {
+  adults = swimmers.filter(swimmer => not swimmer.is_calf)
+  nearest = try adults.min_by(swimmer => swimmer.distance_to(frame, x, y))
+  if nearest.distance_to(frame, x, y) < 16.0 + 0.14 * nearest.length(frame) { nearest.id } else { none }
+}
+
+// This is measured from her spine.
+fn Swimmer.distance_to(self, frame: Frame, x: F64, y: F64) -> F64 {
+  (center_x, center_y) = @center(frame)
+  ahead = ((x - center_x) * @pose.pitch.cos() + (y - center_y) * @pose.pitch.sin()) / @length(frame)
+  (spine_x, spine_y) = @point(frame, ahead.clamp(-0.4, 0.4), 0.0)
+  (x - spine_x).hypot(y - spine_y)
+}
+
 // Each adult has a lane of her own, and the calf crosses between them.
 fn lane(family: Family, position: Int) -> F64 {
   0.04 + 0.94 * (F64(position) + 0.5) / F64(family.whales.size)

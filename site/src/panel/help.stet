@@ -1,0 +1,60 @@
+// How the family works, for anyone who wants more than the welcome gave.
+import icons { Icon }
+import widgets/dialog { Dialog }
+import ../game
+import ../keys { KeyList }
+import ../rules/company { company_range }
+import ../rules/lineage { days_of_childhood }
+import ../rules/routine { minutes_to_count }
+
+pub view Help() {
+  var is_open = false
+
+  fn open() {
+    game.pause()
+    @is_open = true
+  }
+
+  <button class="ghost icon small" aria-label="How to play" on.click={open()}>
+    <Icon name={icons.circle_question_mark}/>
+  </button>
+  if @is_open {
+    <Dialog class="help" aria-label="How to play" on.close={@is_open = false}>
+      <h2 tabindex="-1" autofocus>"How to play"</h2>
+      <Rules/>
+      <details><summary>"Keys"</summary><KeyList/></details>
+      <footer><button class="primary" on.click={@is_open = false}>"Back to the sea"</button></footer>
+    </Dialog>
+  }
+}
+
+view Rules() {
+  <p>
+    <b>"Keep her company. "</b>
+    "The calf has company when a grown whale is within {company_range} m of her depth, and isn’t "
+    "resting. Her row in the plan shows who that will be, and is striped red where it’s nobody. "
+    "The other rows show each whale’s dives, with her naps as pale bars."
+  </p>
+  <p>
+    <b>"Suggest gently. "</b>
+    "Press a whale, or a button on her card, to make a suggestion for this watch. Press the plan "
+    "to make one for later. She’ll break off when her hunger or tiredness reaches its notch, so "
+    "send her to dive before her turn. She always comes up for air in time."
+  </p>
+  <p>
+    <b>"Mind their affections. "</b>
+    "Each whale likes to dive and nap when her friend does. A devoted one puts up with more for "
+    "the calf than a reluctant one, and they all grow fonder with time spent together."
+  </p>
+  <p>
+    <b>"Make habits. "</b>
+    "If a whale keeps a suggestion for {minutes_to_count} minutes, and does so again in the same "
+    "watch on another day, it becomes her habit. While you’re away, the family lives on by the "
+    "real clock, for up to a day."
+  </p>
+  <p>
+    <b>"Raise her. "</b>
+    "The calf practices dives with her sitter. After {days_of_childhood} days she’s grown, with "
+    "the hunting depth and willingness of whoever was with her most."
+  </p>
+}
