@@ -20,7 +20,9 @@ live commands = picks() + [
 
 fn picks() -> List<Command<Order>> {
   List.filled_by(game.family.whales.size, i => Command {
-    id: Order.pick(i), label: "Pick {game.family.whales[i].name()}", keys: number_keys[i],
+    id: Order.pick(i),
+    label: "Pick {game.family.whales[i].name()}",
+    keys: number_keys[i],
   })
 }
 

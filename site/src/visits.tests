@@ -1,5 +1,6 @@
 import test_tabs { BrowserTab, css, open_blank_tab, wait }
 import ./helpers { clock, open_game, plan_in, play_for, suggest_turns }
+import ./rules/family { Family }
 
 with test_tabs
 
@@ -31,20 +32,8 @@ test "habits carry on between visits" {
   tab = return_after(first, 10h)
   expect clock(tab) == "Day 3 of 5, 16:00"
   expect plan_in(tab, "Orla at 15:00") == "Babysit by habit"
-
-  var story = Lineage()
-  for day in 0..2 {
-    for watch in 0..8 { story.suggest(3 - watch % 4, watch, :babysit) }
-    for _ in 0..1440 { _ = story.pass_minute() }
-  }
-
-  for _ in 0..600 { _ = story.pass_minute() }
-  alone = story.family.logbook.today.minutes_alone()
-  expect 0 < alone < 60
-  expect notice(tab) == [
-    "While you were away",
-    "The family carried on for 10 h, and the calf was alone for {alone} min.",
-  ]
+  expect notice(tab)
+    == ["While you were away", "The family carried on for 10 h, and the calf was never alone."]
 
   // The same absence isn't lived through twice.
   tab.reload()
@@ -55,7 +44,12 @@ test "a long absence counts as one day, in which the calf may grow up" {
   first = open_game()
   for _ in 0..4 { first.click("Skip to dawn") }
   tab = return_after(first, 500h)
-  expect notice(tab)[1].starts_with("The family carried on for 24 h,")
+
+  var family = Family()
+  for _ in 0..7200 { _ = family.pass_minute() }
+  alone = family.logbook.days[4].minutes_alone()
+  expect notice(tab)[1]
+    == "The family carried on for 24 h, and the calf was alone for {alone / 60} h {alone % 60} min."
   expect notice(tab)[2] == "Coda has grown up" and clock(tab) == "Day 1 of 5, 06:00"
 }
 

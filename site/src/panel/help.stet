@@ -23,7 +23,9 @@ pub view Help() {
       <h2 tabindex="-1" autofocus>"How to play"</h2>
       <Rules/>
       <details><summary>"Keys"</summary><KeyList/></details>
-      <footer><button class="primary" on.click={@is_open = false}>"Back to the sea"</button></footer>
+      <footer>
+        <button class="primary" on.click={@is_open = false}>"Back to the sea"</button>
+      </footer>
     </Dialog>
   }
 }

@@ -7,7 +7,7 @@ import ./whale { Whale, shallowest_squid }
 const newborn_reach = 80
 const furthest_reach = 640
 const calf_lungs = 30
-const calf_sinking_speed = 40
+const minutes_to_sink = 12
 const minutes_between_dives = 60
 
 pub type Calf {
@@ -52,7 +52,7 @@ pub fn Calf.act(edit self, teacher: read Whale?) {
     }
   }
 
-  @body.swim(@goal, sinking_speed: calf_sinking_speed)
+  @body.swim(@goal, sinking_speed: @goal / minutes_to_sink + 1)
   @reach = max(@reach, @body.depth)
   if @body.depth == @goal or @body.must_turn_up() { @goal = 0 }
 }

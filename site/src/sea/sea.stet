@@ -28,7 +28,13 @@ fn whale_under(event: PointerEvent) -> WhaleId? {
 }
 
 fn frame_of(width: F64, height: F64, seconds: F64 = 0.0) -> Frame {
-  Frame { width, height, seconds, minute: F64(game.family.minute()), adults: F64(game.family.whales.size) }
+  Frame {
+    width,
+    height,
+    seconds,
+    minute: F64(game.family.minute()),
+    adults: F64(game.family.whales.size),
+  }
 }
 
 fn animate(canvas: HTMLCanvasElement) {
@@ -41,7 +47,13 @@ fn animate(canvas: HTMLCanvasElement) {
     if not Window.matches_media("(prefers-reduced-motion: reduce)") { seconds += elapsed }
     @swimmers = follow(@swimmers, game.family, elapsed, 4.0 + 0.4 * game.pace.minutes_a_second)
     (width, height) = fit(canvas, pen)
-    paint(pen, frame_of(width, height, seconds: seconds), game.family, @swimmers, picking.picked?.id)
+    paint(
+      pen,
+      frame_of(width, height, seconds: seconds),
+      game.family,
+      @swimmers,
+      picking.picked?.id,
+    )
   }
 }
 

@@ -59,7 +59,11 @@ pub fn Swimmer.point(self, frame: Frame, ahead: F64, below: F64) -> (F64, F64) {
 pub fn adult_at(swimmers: [Swimmer], frame: Frame, x: F64, y: F64) -> WhaleId? {
   adults = swimmers.filter(swimmer => not swimmer.is_calf)
   nearest = try adults.min_by(swimmer => swimmer.distance_to(frame, x, y))
-  if nearest.distance_to(frame, x, y) < 16.0 + 0.14 * nearest.length(frame) { nearest.id } else { none }
+  if nearest.distance_to(frame, x, y) < 16.0 + 0.14 * nearest.length(frame) {
+    nearest.id
+  } else {
+    none
+  }
 }
 
 // This is measured from her spine.

@@ -94,9 +94,12 @@ pub fn draw_reach(pen: Pen, frame: Frame, calf: Calf) {
   pen.global_alpha = 0.45
   for x in 64..frame.width.to_int_clamped() by 12 { pen.fill_rect(x, y, 5, 1) }
   pen.global_alpha = 0.95
+
+  // The words go between two whales' lanes, where they're least often covered.
+  between_lanes = frame.width * (0.04 + 0.94 * 2.0 / frame.adults)
   pen.font = "italic 13px Georgia, 'Liberation Serif', serif"
-  pen.text_align = :right
+  pen.text_align = :center
   pen.text_baseline = :top
-  pen.fill_text("{calf.name()}’s deepest, {words.meters(calf.reach)}", frame.width - 10.0, y + 5.0)
+  pen.fill_text("{calf.name()}’s deepest, {words.meters(calf.reach)}", between_lanes, y + 5.0)
   pen.restore()
 }
