@@ -79,3 +79,18 @@ test "the calf is alone once her sitter is sent away, and a full whale says no" 
   expect tab.is_visible("Coda is alone")
   expect tab.texts(css(".doing"))[0] == "Napping upright, to ease her tiredness. Too full to dive."
 }
+
+test "a family of five fits a small phone" {
+  tab = open_game()
+  tab.resize(340, 640)
+  for _ in 0..5 { tab.click("Skip to dawn") }
+  expect not tab.overflows_horizontally(css("html"))
+  controls = tab.bounding_box(css(".controls"))
+  expect controls.x >= 0.0 and controls.x + controls.width <= 340.0
+  expect not tab.bounding_box(css(".notice")).overlaps(tab.bounding_box(css(".company")))
+}
+
+test "pressing things at random breaks nothing" {
+  set_time_limit(120s)
+  open_game().run_random_steps(80)
+}

@@ -66,7 +66,12 @@ fn activity(family: Family, whale: Whale) -> Text {
     } else {
       "Minding {calf}"
     }
-    :babysit => if is_up { "Lolling at the surface" } else { "Coming up" }
+    :babysit if not is_up => "Coming up"
+    :babysit => if whale.choice.reason == :leisure {
+      "Lolling at the surface"
+    } else {
+      "Standing by"
+    }
   }
 }
 

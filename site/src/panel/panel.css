@@ -8,3 +8,8 @@ h1 { margin: 0 auto 0 0; font: italic 500 1.3rem var(--font-heading); letter-spa
 @media (max-width: 1000px) {
   .panel { padding: 10px 12px 24px; border: 0; }
 }
+
+@media (max-width: 480px) {
+  header { gap: 0 4px; }
+  h1 { flex: 1; font-size: 1.05rem; line-height: 1.1; }
+}

@@ -64,3 +64,8 @@ p { margin: 0; }
 .key .mark { width: 11px; height: 11px; margin-left: 6px; }
 .key .habit { border-radius: 3px; }
 .key .hint { min-height: 0; margin-right: auto; font-size: inherit; }
+
+@media (max-width: 480px) {
+  .track { height: 38px; }
+  .track .mark:not(:only-child) { width: 17px; height: 17px; }
+}

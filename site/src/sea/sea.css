@@ -1,2 +1,2 @@
-canvas { position: absolute; inset: 0; width: 100%; height: 100%; max-width: none; }
+div, canvas { position: absolute; inset: 0; width: 100%; height: 100%; max-width: none; }
 .over-whale { cursor: pointer; }

@@ -13,14 +13,19 @@ var swimmers = List<Swimmer>()
 pub view Sea() {
   var is_over_whale = false
 
-  <canvas
-    role="img"
-    aria-label="The family in the sea"
+  // Pressing a whale is a shortcut. The number keys and her card do the same for a keyboard.
+  <div
+    role="presentation"
     class.over-whale={@is_over_whale}
-    on.mount={await animate(element)}
     on.pointermove={@is_over_whale = whale_under(event) is not none}
     on.click={picking.pick(whale_under(event))}
-  ></canvas>
+  >
+    <canvas
+      role="img"
+      aria-label="The family in the sea"
+      on.mount={await animate(element)}
+    ></canvas>
+  </div>
 }
 
 fn whale_under(event: PointerEvent) -> WhaleId? {

@@ -116,13 +116,16 @@ pub fn draw_calls(pen: Pen, frame: Frame, calf: Swimmer) {
 // An adult's name goes above her back, and the calf's goes under her belly.
 pub fn draw_name(pen: Pen, frame: Frame, swimmer: Swimmer, is_calf: Bool) {
   clearance = 0.13 + (12.0 + 14.0 * swimmer.pitch().sin().abs()) / swimmer.length(frame)
-  (x, y) = swimmer.point(frame, 0.05, if is_calf { clearance } else { -clearance })
+  (x, beside) = swimmer.point(frame, 0.05, if is_calf { clearance } else { -clearance })
   pen.font = "600 12px system-ui, sans-serif"
   pen.text_align = :center
   pen.text_baseline = :middle
   name = name_of(swimmer.id)
   half_width = pen.measure_text(name).width / 2.0 + 7.0
+
+  // A name that would run off the left edge slides down her side instead.
   middle = max(x, half_width + 2.0)
+  y = beside + 1.5 * (middle - x)
 
   pen.fill_style = "rgb(6 22 40 / 0.66)"
   pen.begin_path()

@@ -32,7 +32,7 @@ pub fn Swimmer.effort(self) -> F64 { @pose.effort }
 pub fn Swimmer.gape(self) -> F64 { @pose.gape }
 
 pub fn Swimmer.length(self, frame: Frame) -> F64 {
-  @size * min(frame.width * 0.92 / frame.adults, frame.height * 0.25).clamp(60.0, 260.0)
+  @size * min(frame.width * 0.92 / frame.adults, frame.height * 0.25).clamp(90.0, 260.0)
 }
 
 // The middle of her body. Near the surface she hangs below her depth, so as not to stick out of the
