@@ -35,20 +35,21 @@ pub fn Body.must_turn_up(self) -> Bool {
 
 pub fn Body.is_ready_to_dive(self) -> Bool { @depth == 0 and @breath == @lungs }
 
+// What every minute does to a whale under water. It costs her air, she can't jump, and once she has
+// turned, nothing that she's asked stops her before the surface.
+pub spec fn is_honest_minute(before: Body, after: Body) -> Bool {
+  (after.depth - before.depth).abs() <= top_speed
+    and (before.depth == 0 or after.breath == before.breath - 1)
+    and (not before.must_turn_up()
+      or after.depth == 0
+      or (after.depth == before.depth - top_speed and after.must_turn_up()))
+}
+
 // Swims for one minute toward the target, unless she needs air. She leaves the surface only with
 // full lungs, and always rises at her top speed.
 pub fn Body.swim(edit self, target: Depth, sinking_speed: Speed = top_speed) {
-  claim @lungs == old @lungs
-  claim (@depth - old @depth).abs() <= top_speed
+  claim @lungs == old @lungs and is_honest_minute(old self, self)
   claim @depth <= max(target, old @depth)
-
-  // There's no air to be had under water.
-  claim if old @depth > 0 { @breath == old @breath - 1 }
-
-  // Once she has turned, nothing that she's asked stops her before the surface.
-  claim if old @must_turn_up() {
-    @depth == max(0, old @depth - top_speed) and (@depth == 0 or @must_turn_up())
-  }
 
   // With air to spare, she does go where she wants.
   claim if old @is_ready_to_dive() or (old @depth > 0 and not old @must_turn_up()) {

@@ -1,6 +1,6 @@
 // The baby, who can only go deeper by practicing with someone.
 import json { Json }
-import ./body { Body }
+import ./body { Body, is_honest_minute }
 import ./names { WhaleId, name_of }
 import ./whale { Whale, shallowest_squid }
 
@@ -35,7 +35,7 @@ fn stretch(teacher: Whale) -> Int { teacher.nature.hunting_depth / 200 }
 
 // Spends a minute. The teacher is her companion, if that whale is free to babysit.
 pub fn Calf.act(edit self, teacher: read Whale?) {
-  claim @id == old @id
+  claim @id == old @id and is_honest_minute(old @body, @body)
   claim @reach == max(old @reach, @body.depth)
 
   // She never goes any deeper by herself.

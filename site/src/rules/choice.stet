@@ -92,6 +92,9 @@ fn is_partway_through(whale: Whale) -> Bool {
 }
 
 fn has_appetite(whale: Whale, task: Task) -> Bool {
+  // Only a whale who is nearly full, or nearly rested, turns a task down.
+  claim result or (task != :babysit and whale.need_for(task) < 1500)
+
   task == :babysit
     or whale.need_for(task) >= slight_need
     or (task == whale.choice.task and is_partway_through(whale))

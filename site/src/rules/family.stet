@@ -1,5 +1,6 @@
 // The whole family, and what happens to it in a minute.
 import json { Json }
+import ./body { is_honest_minute }
 import ./calf { Calf }
 import ./choice { Fondness, Surroundings, choose }
 import ./clock { Minute, Watch, minutes_a_day, minutes_a_watch, watch_at, watches_a_day }
@@ -57,6 +58,8 @@ pub fn Family.fondness(self, id: WhaleId) -> Fondness {
 // Makes or withdraws a suggestion for one of today's watches. It's too late for one that's over.
 pub fn Family.suggest(edit self, id: WhaleId, watch: Watch, task: Task?) {
   claim identical(self, Family { ..old self, whales: @whales })
+  claim @whales.size == old @whales.size
+  claim every i, whale in @whales { whale.body == old @whales[i].body }
 
   // A suggestion moves nobody. It's only there to be weighed.
   claim @whales.size == old @whales.size
@@ -91,7 +94,10 @@ pub fn Family.count_habits(self) -> Int {
 
 // Lives through one minute, and returns the companion that it was credited to.
 pub fn Family.pass_minute(edit self) -> WhaleId? {
-  claim @logbook.length() == old @logbook.length() + 1
+  // Whatever has been suggested, every whale keeps to the rules of breath.
+  claim @whales.size == old @whales.size and is_honest_minute(old @calf.body, @calf.body)
+  claim every i, whale in @whales { is_honest_minute(old @whales[i].body, whale.body) }
+  claim @logbook.length() == old @logbook.length() + 1 and @companion == result
 
   // The minute is credited to one companion, or marked as alone, and to nobody else.
   claim @logbook.minutes_with(result) == old @logbook.minutes_with(result) + 1
@@ -119,6 +125,8 @@ pub fn Family.pass_minute(edit self) -> WhaleId? {
 // The eldest chooses first, and each of the others sees what has been chosen so far.
 fn Family.make_choices(edit self) {
   claim identical(self, Family { ..old self, whales: @whales })
+  claim @whales.size == old @whales.size
+  claim every i, whale in @whales { whale.body == old @whales[i].body }
 
   for position in 0..@whales.size {
     @whales[position].choice = choose(@whales[position], @surroundings(@whales[position]))
@@ -152,6 +160,8 @@ fn slot_to_follow(whale: Whale, minute: Minute) -> Slot {
 
 fn Family.swim(edit self) {
   claim identical(@logbook, old @logbook)
+  claim @whales.size == old @whales.size and is_honest_minute(old @calf.body, @calf.body)
+  claim every i, whale in @whales { is_honest_minute(old @whales[i].body, whale.body) }
 
   teacher: read Whale? =
     @whales.first_where(whale => @companion == whale.id and whale.choice.task == :babysit)
@@ -165,6 +175,8 @@ fn Family.swim(edit self) {
 
 fn Family.learn(edit self) {
   claim identical(self, Family { ..old self, whales: @whales })
+  claim @whales.size == old @whales.size
+  claim every i, whale in @whales { whale.body == old @whales[i].body }
 
   watch = @watch()
   is_last_minute = (@minute() + 1) % minutes_a_watch == 0

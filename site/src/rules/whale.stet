@@ -1,6 +1,6 @@
 // A grown whale: her nature, her needs, and what a minute of each task does to her.
 import json { Json }
-import ./body { Body, Depth, deepest_dive }
+import ./body { Body, Depth, deepest_dive, is_honest_minute }
 import ./names { WhaleId, name_of }
 import ./routine { Routine, Task, empty_routine }
 
@@ -64,6 +64,8 @@ pub fn Whale.need_for(self, task: Task) -> Need {
 // Spends a minute on her chosen task. If that's babysitting, she makes for `minding_depth`.
 pub fn Whale.act(edit self, minding_depth: Depth, is_nursing: Bool) {
   claim identical(self, Whale { ..old self, body: @body, hunger: @hunger, tiredness: @tiredness })
+
+  claim is_honest_minute(old @body, @body)
 
   // There's no food above the squid.
   claim if @hunger < old @hunger { @body.depth >= shallowest_squid }
