@@ -31,6 +31,18 @@ test "the gauges show breath, hunger and tiredness" {
     == ["67", "54", "11"]
 }
 
+test "the notches show how much each whale puts up with" {
+  tab = open_game()
+
+  // The limit is 60%, and 0.3% more for each point of willingness, of which they have 15 and 80.
+  for (name, place) in [("Brine", "64%"), ("Tansy", "84%")] {
+    for need in ["Hunger", "Tiredness"] {
+      style = tab.attribute(css("[aria-label='{need} of {name}'] .notch"), "style") else ""
+      expect style.contains("left: {place}")
+    }
+  }
+}
+
 test "time passes only while the game plays, at the chosen pace" {
   tab = open_game()
   wait(5s)

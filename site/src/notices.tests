@@ -1,7 +1,15 @@
 import test_tabs { css, wait }
 import ./helpers { cell, clock, open_game, plan_in, suggest_turns }
+import ./rules/family { Family }
 
 with test_tabs
+
+fn reach_after_turns() -> Int {
+  var family = Family()
+  for watch in 0..8 { family.suggest(3 - watch % 4, watch, :babysit) }
+  for _ in 0..1440 { _ = family.pass_minute() }
+  family.calf.reach
+}
 
 test "the welcome starts the clock, or can be closed without starting it" {
   tab = open_game()
@@ -21,7 +29,7 @@ test "a day's arrangements are repeated with one press, and become habits" {
   suggest_turns(tab)
   tab.click("Skip to dawn")
   expect tab.is_visible("Coda was alone for 55 min")
-  expect tab.has_text(css(".notice"), "Day 1 is over")
+  expect tab.has_text(css(".notice"), "Day 1 is over, and she can dive to {reach_after_turns()} m.")
     and tab.has_text(css(".notice"), "no habits yet")
 
   tab.click("Suggest the same again")

@@ -13,8 +13,9 @@ fn minutes_alone(take family: Family) -> List<Bool> {
 
 fn warning(minutes: [Bool]) -> Text {
   total = words.duration(minutes.count(is_alone => is_alone))
-  start = time_of_day(minutes.find(true) else panic("she's never alone"))
-  "As things stand, she’ll be alone for {total} before dawn, starting at {start}."
+  first = minutes.find(true) else panic("she's never alone")
+  start = if first == 0 { "now" } else { "at {time_of_day(first)}" }
+  "As things stand, she’ll be alone for {total} before dawn, starting {start}."
 }
 
 test "pressing a watch goes round the suggestions, and agrees with the whale's card" {
@@ -36,6 +37,22 @@ test "the outlook follows each suggestion" {
 
   suggest_turns(tab)
   for watch in 0..8 { family.suggest(3 - watch % 4, watch, :babysit) }
+  expect tab.texts(css(".outlook")) == [warning(minutes_alone(family))]
+}
+
+test "the outlook leaves out what's past, and starts afresh at dawn" {
+  var family = Family()
+  family.suggest(3, 0, :babysit)
+  tab = open_game()
+  tab.click("Babysit, Tansy")
+  tab.click("12×")
+  wait(5500ms)
+  left = words.duration(minutes_alone(family)[198..].count(is_alone => is_alone))
+  expect tab.texts(css(".outlook"))
+    == ["As things stand, she’ll be alone for {left} before dawn, starting now."]
+
+  tab.click("Skip to dawn")
+  for _ in 0..1440 { _ = family.pass_minute() }
   expect tab.texts(css(".outlook")) == [warning(minutes_alone(family))]
 }
 
@@ -63,14 +80,20 @@ test "a watch that's over is locked, and shows what was tried in it" {
   // It's 09:18, and Tansy went to feed as soon as her watch was over.
   expect tab.attribute(css(".so-far :first-child"), "title") == "Tansy, 3 h"
   expect tab.attribute(css(".so-far .alone"), "title") == "Alone, 18 min"
+  watch_width = tab.bounding_box(cell("Tansy at 06:00")).width
+  expect tab.bounding_box(css(".so-far :first-child")).width.is_near(watch_width, 0.5)
 }
 
-test "each lane draws its own whale's dives" {
+test "each lane draws its own whale's dives and naps" {
   tab = open_game()
 
   // Brine is at the bottom for 16 more minutes, and then rises by 80 m a minute.
   points = tab.attribute(css(".lane:nth-of-type(4) .dives"), "points") else ""
   expect points.starts_with("0,0 1,1400 16,1400 17,1320 18,1240 ")
+
+  // Orla has 53 minutes of air, and naps until only 4 are left.
+  naps = tab.attribute(css(".lane:nth-of-type(3) .naps"), "points") else ""
+  expect naps.starts_with("0,0 1,220 49,220 50,0 ")
 }
 
 expect profile(10, [0, 0, 80, 80, 80, 0]) == "10,0 11,0 12,0 13,80 15,80 16,0 1440,0"

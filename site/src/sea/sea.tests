@@ -33,3 +33,14 @@ test "a whale is drawn at her depth, and leaves it when she turns up" {
   wait(2s)
   expect brightness(tab, 298.0, 690.0) < 100
 }
+
+test "a dashed line is drawn at the calf's deepest" {
+  tab = open_game()
+  tab.resize(1280, 800)
+  wait(1s)
+
+  // On the picture's scale, 80 m is 68 pixels below the surface, which is at 160.
+  (dash, gap) =
+    (tab.color_at(css("canvas"), 402.5, 228.5), tab.color_at(css("canvas"), 408.5, 228.5))
+  expect dash.r > gap.r + 60
+}
