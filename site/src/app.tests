@@ -60,6 +60,7 @@ test "time stops at dawn" {
   tab.click("12×")
   wait(45s)
   expect clock(tab) == "Day 2 of 5, 06:00" and tab.is_visible("Play")
+  expect tab.has_text(css(".notice"), "Day 1 is over")
   tab.click("Skip to dawn")
   expect clock(tab) == "Day 3 of 5, 06:00"
 }

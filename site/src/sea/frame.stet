@@ -19,6 +19,10 @@ pub fn level_of(depth: Int) -> F64 { (F64(depth) / F64(deepest_dive)).pow(0.72) 
 
 pub fn Frame.y_at(self, level: F64) -> F64 { @surface() + level * (@height * 0.87 - @surface()) }
 
+// Each adult has a lane of her own. This is how far across the picture a number of lanes reaches,
+// from 0 to 1.
+pub fn across_lanes(lanes: F64, adults: F64) -> F64 { 0.04 + 0.94 * lanes / adults }
+
 // The sun goes round once a day, and has just risen at dawn.
 pub fn Frame.sun_angle(self) -> F64 { (@minute + 25.0) / 1440.0 * tau }
 

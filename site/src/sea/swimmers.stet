@@ -3,7 +3,7 @@ import math { pi }
 import ../rules/family { Family }
 import ../rules/names { WhaleId }
 import ../rules/whale { Whale }
-import ./frame { Frame, level_of }
+import ./frame { Frame, across_lanes, level_of }
 
 const diving_pitch = 1.05
 
@@ -74,9 +74,9 @@ fn Swimmer.distance_to(self, frame: Frame, x: F64, y: F64) -> F64 {
   (x - spine_x).hypot(y - spine_y)
 }
 
-// Each adult has a lane of her own, and the calf crosses between them.
+// An adult keeps to the middle of her lane, and the calf crosses between them.
 fn lane(family: Family, position: Int) -> F64 {
-  0.04 + 0.94 * (F64(position) + 0.5) / F64(family.whales.size)
+  across_lanes(F64(position) + 0.5, F64(family.whales.size))
 }
 
 fn adult_pose(family: Family, position: Int) -> Pose {

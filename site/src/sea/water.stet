@@ -4,7 +4,7 @@ import ../rules/calf { Calf }
 import ../tints { tint_of }
 import ../words
 import ./color { rgb }
-import ./frame { Frame, level_of, scatter }
+import ./frame { Frame, across_lanes, level_of, scatter }
 import ./pen { Pen, dot, fade }
 import ./sky { light_x }
 
@@ -96,7 +96,7 @@ pub fn draw_reach(pen: Pen, frame: Frame, calf: Calf) {
   pen.global_alpha = 0.95
 
   // The words go between two whales' lanes, where they're least often covered.
-  between_lanes = frame.width * (0.04 + 0.94 * 2.0 / frame.adults)
+  between_lanes = frame.width * across_lanes(2.0, frame.adults)
   pen.font = "italic 13px Georgia, 'Liberation Serif', serif"
   pen.text_align = :center
   pen.text_baseline = :top
