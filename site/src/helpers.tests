@@ -1,4 +1,4 @@
-import test_tabs { BrowserTab, css, open_tab, wait }
+import test_tabs { BrowserTab, becomes_true, css, open_tab, wait }
 
 // Four frames a second keep long games cheap, and lose no time.
 pub fn open_game() -> BrowserTab {
@@ -12,6 +12,14 @@ pub fn play_for(tab: BrowserTab, time: Duration) {
   tab.click("Play")
   wait(time + 300ms)
   tab.click("Pause")
+}
+
+// Plays on for up to three hours, and pauses when the clock shows a time such as "08:50".
+pub fn play_until(tab: BrowserTab, time: Str) {
+  tab.click("Play")
+  expect becomes_true(61s, () => clock(tab).ends_with(time))
+  tab.click("Pause")
+  expect clock(tab).ends_with(time)
 }
 
 pub fn clock(tab: BrowserTab) -> Text { tab.texts(css(".clock > *")).join(", ") }
