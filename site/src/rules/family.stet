@@ -55,8 +55,18 @@ pub fn Family.fondness(self, id: WhaleId) -> Fondness {
   (@logbook.minutes_with(id) / minutes_to_grow_fonder).clamp(0, 20)
 }
 
+// Everyone has the habits that she had, and has come just as far toward new ones.
+spec fn has_same_learning(before: [Whale], after: [Whale]) -> Bool {
+  after.size == before.size and every i, whale in after {
+    every watch, slot in whale.routine {
+      slot == Slot { ..before[i].routine[watch], suggestion: slot.suggestion }
+    }
+  }
+}
+
 // Makes or withdraws a suggestion for one of today's watches. It's too late for one that's over.
 pub fn Family.suggest(edit self, id: WhaleId, watch: Watch, task: Task?) {
+  claim has_same_learning(old @whales, @whales)
   claim identical(self, Family { ..old self, whales: @whales })
   claim @whales.size == old @whales.size
   claim every i, whale in @whales { whale.body == old @whales[i].body }
@@ -79,6 +89,8 @@ pub fn Family.count_repeatable(self) -> Int {
 }
 
 pub fn Family.repeat_tried(edit self) {
+  claim has_same_learning(old @whales, @whales)
+
   now = @watch()
   for edit whale in @whales {
     for watch in now..watches_a_day {

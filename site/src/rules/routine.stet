@@ -30,7 +30,8 @@ pub fn Slot.plan(self) -> Task? {
 pub fn Slot.is_repeatable(self) -> Bool { @tried is not none and @suggestion is none }
 
 pub fn Slot.suggest(edit self, task: Task?) {
-  claim @suggestion == task and @tried == old @tried and @habit == old @habit
+  // No press costs her anything that she has earned.
+  claim identical(self, Slot { ..old self, suggestion: task })
 
   if task != @suggestion { @minutes_kept = 0 }
   @suggestion = task
@@ -61,4 +62,15 @@ pub fn Slot.close(edit self) {
 
   @suggestion = none
   @minutes_kept = 0
+}
+
+// What a watch teaches her doesn't depend on what happens to be suggested as it ends.
+pub proof fn last_press_changes_nothing(slot: Slot, task: Task?) {
+  claim closed(Slot { ..slot, suggestion: task }) == closed(slot)
+}
+
+spec fn closed(slot: Slot) -> Slot {
+  var ended = slot
+  ended.close()
+  ended
 }
