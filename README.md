@@ -35,8 +35,12 @@ The keys are 1 to 5 to pick a whale, B, D and R to make a suggestion, and P to p
   and all the rest are aunts.
 - There are at most five adults. After that, each grown calf takes the place of the eldest, along
   with her habits.
-- A suggestion lapses when its watch ends. It counts as kept after 20 minutes. Habits never fade,
-  and can only be replaced.
+- Only one arrangement counts for a whale in a watch. Each minute in which she keeps the suggestion
+  that stands is added to that task's total. Separate stretches add up, and changing or taking back
+  a suggestion leaves the totals as they are. When the watch ends, the task with the largest total
+  counts as kept, if that's 20 minutes or more. A tie goes to Babysit, then Dive, then Rest.
+- A suggestion lapses when its watch ends, and the totals start again from nothing. Habits never
+  fade, and can only be replaced.
 - The next sitter starts up 20 minutes before her watch, whatever was planned for the one before.
 - While the page is closed or hidden, the family lives on by the real clock, even if it was paused.
   Less than 15 minutes doesn't count, and more than a day counts as a day.
@@ -57,9 +61,13 @@ returns:
   are a pressing need, a practice dive that's under way, and a dive or a nap that she hardly needs.
   No arrangement keeps a starving or worn-out whale babysitting, beyond the end of a practice dive.
   What she does with no plan, and that she's given the right watch's plan, are only tested.
+- **The suggestion that's most kept in its watch counts, whatever is pressed afterward,** if it has
+  20 minutes or more, with ties as above. A minute adds to a task's total only if she spent it on
+  that task while it was suggested. Making, changing, repeating or taking back a suggestion alters
+  no total.
 - **An arrangement becomes a habit when it's kept twice,** with no other kept in between, and a
-  watch with no suggestion never changes a habit. That the family closes each watch on time is only
-  tested.
+  watch in which no suggestion was kept never makes or changes a habit. For this rule and the last,
+  that the family notes each minute in the right watch, and closes it on time, is only tested.
 - **The calf can never reach the squid,** and goes no deeper without a teacher. That her teacher is
   her companion, and that practice does deepen her dives, are only tested.
 - **The grown calf has the hunting depth and willingness of a relative with the most minutes,** and
@@ -67,9 +75,9 @@ returns:
   tested.
 
 Everything else is only tested. That includes the forecast, which is compared with what then
-happens, saving and catching up between visits, and the figures, lanes and ribbons in the panel,
-which page tests read back. On the canvas, tests check the whales' poses and a few pixels, and the
-rest has only been looked at.
+happens, saving, opening older saves, catching up between visits, and the figures, lanes and ribbons
+in the panel, which page tests read back. On the canvas, tests check the whales' poses and a few
+pixels, and the rest has only been looked at.
 
 ## The code
 

@@ -6,7 +6,7 @@ import ./rules/absence { live_through }
 import ./rules/lineage { Lineage }
 
 data Visit { story: Lineage, left_at: Moment }
-Visit is Json
+Visit is Json { is_saved = true }
 
 // It draws nothing, and is only here to run its tasks.
 pub view Visits() {

@@ -1,5 +1,5 @@
 import test_tabs { BrowserTab, css, open_blank_tab, wait }
-import ./helpers { clock, open_game, plan_in, play_for, suggest_turns }
+import ./helpers { clock, open_game, plan_in, play_for, play_until, suggest_turns }
 import ./rules/family { Family }
 
 with test_tabs
@@ -100,6 +100,43 @@ test "a save in which a whale couldn't reach the surface is refused" {
   tab.store(:local, "family", bad)
   tab.visit("/")
   expect tab.is_visible("The family that was saved here couldn’t be read, so this is a new one.")
+}
+
+// The page saved this while a slot had a single count of minutes. It's 06:15 on Wren's second day.
+// Since 06:00, Orla has babysat as she was asked to the day before, and Brine has dived as asked.
+const story_v1: [u8] = embed "story_v1.json"
+
+fn open_old_save() -> BrowserTab {
+  tab = open_blank_tab()
+  tab.store(:local, "family", "\{\"story\":{story_v1.utf8_lossy()},\"left_at\":\"{Clock.now()}\"}")
+  tab.visit("/")
+  tab.set_frame_rate(4)
+  tab
+}
+
+test "an older save opens with its habits and its diary" {
+  tab = open_old_save()
+  expect clock(tab) == "Day 2 of 5, 06:15"
+  expect plan_in(tab, "Orla at 06:00") == "Babysit suggested, Babysit tried once"
+  expect plan_in(tab, "Tansy at 06:00") == "Babysit by habit"
+  expect tab.count(css(".track .habit")) == 8
+  tab.click("Diary")
+  expect tab.texts(css(".days p")) == ["Day 1 In company for 99% of it, and alone for 8 min."]
+  expect tab.has_text(css(".raised"), "Coda spent 31 h 17 min with Orla")
+}
+
+test "an older save's 15 minutes count toward the suggestion that stood" {
+  (time, orla, brine) = each(
+    ("06:19", "Babysit tried once", "Her own choice"),
+    ("06:20", "Babysit by habit", "Dive tried once"),
+  )
+  tab = open_old_save()
+  play_until(tab, time)
+  tab.click("Babysit, Orla")
+  tab.click("Dive, Brine")
+  tab.reload()
+  tab.click("Skip to dawn")
+  expect plan_in(tab, "Orla at 06:00") == orla and plan_in(tab, "Brine at 06:00") == brine
 }
 
 test "starting over asks first, and then forgets the family for good" {
