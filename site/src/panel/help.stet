@@ -50,9 +50,11 @@ view Rules() {
   </p>
   <p>
     <b>"Make habits. "</b>
-    "If a whale keeps a suggestion for {minutes_to_count} minutes, and does so again in the same "
-    "watch on another day, it becomes her habit. While you’re away, the family lives on by the "
-    "real clock, for up to a day."
+    "In each watch, the minutes that a whale keeps each suggestion add up, even if you change it "
+    "or take it back. When the watch ends, the one she kept longest counts, if it has "
+    "{minutes_to_count} minutes or more. A tie goes to Babysit, then Dive, then Rest. If the same "
+    "one counts in that watch on two days, with no other in between, it becomes her habit. While "
+    "you’re away, the family lives on by the real clock, for up to a day."
   </p>
   <p>
     <b>"Raise her. "</b>
