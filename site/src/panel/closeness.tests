@@ -1,5 +1,5 @@
 import test_tabs { css, wait }
-import ../helpers { open_game }
+import ../helpers { open_game, play_until }
 
 with test_tabs
 
@@ -18,4 +18,14 @@ test "the totals give each minute to the whale who was there, or to nobody" {
   widths =
     tab.bounding_boxes(css(".shares span")).map(box => box.width).filter(width => width > 0.0)
   expect widths.size == 2 and (widths[0] / widths[1]).is_near(10.0, 0.1)
+}
+
+test "she takes after nobody while all of her minutes have been alone" {
+  tab = open_game()
+  tab.click("Dive, Tansy")
+  play_until(tab, "06:03")
+  expect tab.texts(css(".totals li"))
+    == ["Orla 0 min", "Brine 0 min", "Marea 0 min", "Tansy 0 min", "Alone 3 min"]
+  expect tab.texts(css(".takes-after"))
+    == ["Coda will grow up like whoever spends the most time with her."]
 }
