@@ -49,6 +49,9 @@ pub fn mentor(family: Family) -> Whale {
     family.logbook.minutes_with(whale.id) <= family.logbook.minutes_with(result.id)
   }
 
+  // She never takes after a whale she hasn't been with.
+  claim family.logbook.minutes_with(result.id) > 0
+
   family.whales.max_by(whale => family.logbook.minutes_with(whale.id)) else panic("no adults")
 }
 
