@@ -30,7 +30,8 @@ The keys are 1 to 5 to pick a whale, B, D and R to make a suggestion, and P to p
   several, the minute goes to whoever is diving with her, then to a sitter by suggestion or habit,
   then to a volunteer, and last to a hunter who is passing or catching her breath.
 - "That relative", whom the calf takes after, is the one with the most minutes. A tie goes to the
-  elder.
+  elder. Until some adult has a minute with her, she takes after nobody, and can't grow up. In play
+  that never holds her back, since hunters come up to breathe beside her.
 - The mother takes suggestions too, and gets hungry faster. The eldest is called the grandmother,
   and all the rest are aunts.
 - There are at most five adults. After that, each grown calf takes the place of the eldest, along
@@ -73,6 +74,8 @@ returns:
 - **The grown calf has the hunting depth and willingness of a relative with the most minutes,** and
   the adults who stay keep their natures and habits. That this happens after five days is only
   tested.
+- **She never takes after a whale she hasn't been with,** and takes after someone as soon as any
+  adult has a minute with her. That the panel says so is only tested.
 
 Everything else is only tested. That includes the forecast, which is compared with what then
 happens, saving, opening older saves, catching up between visits, and the figures, lanes and ribbons

@@ -11,15 +11,14 @@ pub view Closeness() {
   live companions: List<WhaleId?> = game.family.whales.map(whale => some(whale.id)) + [none]
 
   <section aria-label="{@calf}’s life so far">
-    if @logbook.length() == 0 {
-      <p class="takes-after">"{@calf} will grow up like whoever spends the most time with her."</p>
-    } else {
-      closest = mentor(game.family)
+    if mentor(game.family) is some(closest) {
       <p class="takes-after">
         "{@calf} is taking after "
         <b style.color={tint_of(closest.id)}>{closest.name()}</b>
         ", who {words.describe_nature(closest.nature)}."
       </p>
+    } else {
+      <p class="takes-after">"{@calf} will grow up like whoever spends the most time with her."</p>
     }
     <div class="shares" aria-hidden="true">
       for i, companion in @companions key i {

@@ -28,4 +28,10 @@ test "she takes after nobody while all of her minutes have been alone" {
     == ["Orla 0 min", "Brine 0 min", "Marea 0 min", "Tansy 0 min", "Alone 3 min"]
   expect tab.texts(css(".takes-after"))
     == ["Coda will grow up like whoever spends the most time with her."]
+
+  // Brine comes up for air, and one minute is enough.
+  play_until(tab, "06:33")
+  expect tab.texts(css(".totals li"))
+    == ["Orla 0 min", "Brine 1 min", "Marea 0 min", "Tansy 0 min", "Alone 32 min"]
+  expect tab.texts(css(".takes-after b")) == ["Brine"]
 }

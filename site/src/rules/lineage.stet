@@ -34,33 +34,36 @@ pub fn Lineage.suggest(edit self, id: WhaleId, watch: Watch, task: Task?) {
 // Lives through one minute, and returns the companion that it was credited to.
 pub fn Lineage.pass_minute(edit self) -> WhaleId? {
   companion = @family.pass_minute()
-  if @family.logbook.days.size >= days_of_childhood {
-    @raised.push(upbringing(@family))
-    @family = next_generation(@family)
+  if @family.logbook.days.size >= days_of_childhood and mentor(@family) is some(closest) {
+    @raised.push(upbringing(@family, closest))
+    @family = next_generation(@family, closest)
   }
 
   companion
 }
 
-// The relative who has spent the most minutes with the calf. A tie goes to the elder.
-pub fn mentor(family: Family) -> Whale {
-  claim family.whales.any(whale => identical(whale, result))
-  claim every whale in family.whales {
-    family.logbook.minutes_with(whale.id) <= family.logbook.minutes_with(result.id)
+// The relative who has spent the most minutes with the calf, once any has. A tie goes to the elder.
+pub fn mentor(family: Family) -> Whale? {
+  claim (result is none)
+    == not family.whales.any(whale => family.logbook.minutes_with(whale.id) > 0)
+  claim if result is some(closest) {
+    family.whales.any(whale => identical(whale, closest)) and every whale in family.whales {
+      family.logbook.minutes_with(whale.id) <= family.logbook.minutes_with(closest.id)
+    }
   }
 
   // She never takes after a whale she hasn't been with.
-  claim family.logbook.minutes_with(result.id) > 0
+  claim if result is some(closest) { family.logbook.minutes_with(closest.id) > 0 }
 
-  family.whales.max_by(whale => family.logbook.minutes_with(whale.id)) else panic("no adults")
+  leader = try family.whales.max_by(whale => family.logbook.minutes_with(whale.id))
+  if family.logbook.minutes_with(leader.id) > 0 { leader } else { none }
 }
 
 fn departing(family: Family) -> WhaleId? {
   if family.whales.size == largest_family { family.whales[0].id } else { none }
 }
 
-fn upbringing(family: Family) -> Upbringing {
-  closest = mentor(family)
+fn upbringing(family: Family, closest: Whale) -> Upbringing {
   Upbringing {
     calf: family.calf.id,
     mentor: closest.id,
@@ -74,9 +77,10 @@ fn upbringing(family: Family) -> Upbringing {
 
 // The calf joins the adults. If there are already five, she takes the eldest's place, along with
 // her friends and her turns, so that the family's habits have no gap in them.
-fn next_generation(take family: Family) -> Family {
+fn next_generation(take family: Family, closest: Whale) -> Family {
+  proved require mentor(family) == closest
   spec grown = result.whales[result.whales.size - 1]
-  claim grown.id == family.calf.id and grown.nature == mentor(family).nature
+  claim grown.id == family.calf.id and grown.nature == closest.nature
 
   // Those who stay keep their natures and their habits.
   claim result.whales.size == largest_family
@@ -85,7 +89,6 @@ fn next_generation(take family: Family) -> Family {
     identical(result.whales[i], Whale { ..before, friend: result.whales[i].friend })
   }
 
-  closest = mentor(family)
   var whales = family.whales
   var adult = Whale { id: family.calf.id, nature: closest.nature, friend: closest.id }
   if whales.size == largest_family {

@@ -40,7 +40,32 @@ test "she's a calf until the last minute of her fifth day" {
   expect lineage.raised.size == 1
 }
 
-test "a tie goes to the elder" { expect mentor(Family()).name() == "Orla" }
+test "a tie goes to the elder" {
+  var family = Family()
+  expect family.pass_minute() == 3 and mentor(family)?.name() == "Tansy"
+  family.suggest(3, 0, :dive)
+  while family.pass_minute() is none {}
+  expect family.whales.map(whale => family.logbook.minutes_with(whale.id)) == [0, 1, 0, 1]
+  expect mentor(family)?.name() == "Brine"
+}
+
+test "a newborn takes after nobody" {
+  expect mentor(Family()) is none and mentor(raised_by(3).family) is none
+}
+
+test "however the adults are sent away, she has someone to take after within a day" (
+  is_diving: [[Bool; watches_a_day]; 4],
+) {
+  var lineage = Lineage()
+  for id, watches in is_diving {
+    for watch, dives in watches {
+      lineage.suggest(id, watch, if dives { :dive } else { :rest })
+    }
+  }
+
+  lineage.pass_days(1)
+  expect mentor(lineage.family) is not none
+}
 
 test "in a full family, the grown calf takes over the eldest's habits" {
   var lineage = raised_by(0)
