@@ -1,5 +1,6 @@
 import test_tabs { css, wait }
-import ./helpers { clock, open_game, play_for }
+import ./helpers { cell, clock, open_game, play_for, play_until }
+import ./rules/family { Family }
 
 with test_tabs
 
@@ -41,6 +42,35 @@ test "the notches show how much each whale puts up with" {
       expect style.contains("left: {place}")
     }
   }
+}
+
+test "each notch moves up a point of willingness for every 90 minutes with the calf" {
+  var family = Family(), minutes = List.filled(4, 0)
+  for _ in 0..3 * 1440 {
+    if family.pass_minute() is some(id) { minutes[id] += 1 }
+  }
+
+  tab = open_game()
+  for _ in 0..3 { tab.click("Skip to dawn") }
+  for id, (name, willingness) in [("Orla", 55), ("Brine", 15), ("Marea", 45), ("Tansy", 80)] {
+    style = tab.attribute(css("[aria-label='Hunger of {name}'] .notch"), "style") else ""
+    expect style.contains("left: {60 + (willingness + minutes[id] / 90) * 3 / 10}%")
+  }
+}
+
+test "a sitter leaves in the minute after her hunger reaches its notch" {
+  tab = open_game()
+  tab.click(cell("Tansy at 06:00"))
+  tab.click(cell("Tansy at 09:00"))
+
+  // She starts at 18%, and gains 0.22% a minute. By 10:30 her 270 minutes with the calf have moved
+  // her notch from 84% to 84.9%, which she passes after 305 minutes.
+  play_until(tab, "08:00")
+  play_until(tab, "10:00")
+  play_until(tab, "11:05")
+  expect tab.texts(css(".doing"))[3].ends_with(", as you suggested.")
+  play_until(tab, "11:06")
+  expect tab.texts(css(".doing"))[3].ends_with(", too hungry to wait.")
 }
 
 test "time passes only while the game plays, at the chosen pace" {

@@ -23,18 +23,40 @@ pub data Surroundings {
   is_escorting: Bool = false,       // She has taken the calf down on a practice dive.
 }
 
-// The need at which she breaks any arrangement.
+// The need at which she breaks any arrangement. Her card shows it as a notch.
 pub fn limit_when_asked(willingness: Percent, fondness: Fondness) -> Need {
   claim 6000 <= result <= 9600
 
   6000 + (willingness + fondness) * 30
 }
 
+pub proof fn devotion_raises_the_notch(less: (Percent, Fondness), more: (Percent, Fondness)) {
+  claim if less.0 <= more.0 and less.1 <= more.1 and less != more {
+    limit_when_asked(less.0, less.1) < limit_when_asked(more.0, more.1)
+  }
+}
+
+// A need presses once it reaches her notch, and one that drove her off goes on pressing until it's
+// 20% below that. Babysitting meets no need, so it never presses.
+pub spec fn is_pressing(whale: Whale, task: Task, fondness: Fondness) -> Bool {
+  notch = limit_when_asked(whale.nature.willingness, fondness)
+  was_driven = whale.choice == Choice { task, reason: :urgent_need }
+  whale.need_for(task) >= notch or (was_driven and whale.need_for(task) > notch - 2000)
+}
+
+pub spec fn is_pressed(whale: Whale, fondness: Fondness) -> Bool {
+  is_pressing(whale, :dive, fondness) or is_pressing(whale, :rest, fondness)
+}
+
 // The need at which she leaves the calf alone, when nobody has asked her to stay.
 fn limit_unasked(willingness: Percent, fondness: Fondness) -> Need { (willingness + fondness) * 40 }
 
 pub fn choose(whale: Whale, around: Surroundings) -> Choice {
-  spec is_free = not around.is_escorting and urgent_task(whale, around) is none
+  spec is_free = not around.is_escorting and not is_pressed(whale, around.fondness)
+
+  // She breaks off at her notch, and no sooner, to see to a need that presses.
+  claim (result.reason == :urgent_need) == (not is_free and not around.is_escorting)
+  claim if result.reason == :urgent_need { is_pressing(whale, result.task, around.fondness) }
 
   // She follows a suggestion that suits her, and with no suggestion she follows her habit.
   claim if is_free and around.slot.suggestion is some(task) and has_appetite(whale, task) {
@@ -76,6 +98,8 @@ pub fn choose(whale: Whale, around: Surroundings) -> Choice {
 fn urgent_task(whale: Whale, around: Surroundings) -> Task? {
   // It takes a real need to make her ignore a suggestion.
   claim if result is some(task) { whale.need_for(task) > 4000 }
+  claim (result is none) == not is_pressed(whale, around.fondness)
+  claim if result is some(task) { is_pressing(whale, task, around.fondness) }
 
   limit = limit_when_asked(whale.nature.willingness, around.fondness)
   current = whale.choice.task

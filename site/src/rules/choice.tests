@@ -36,6 +36,16 @@ test "she babysits when asked, until hunger drives her off, and then she eats pr
   expect choose(Whale { ..aunt(hunger: 5500), choice }, asked(:babysit)).task == :babysit
 }
 
+test "tiredness drives her off at the same notch, and she sleeps on although hunger reaches it" {
+  expect choose(aunt(tiredness: 7499), asked(:babysit)).task == :babysit
+  choice = choose(aunt(tiredness: 7500), asked(:babysit))
+  expect choice == Choice { task: :rest, reason: :urgent_need }
+  expect choose(aunt(hunger: 7500, tiredness: 9000), asked(:rest)).task == :dive
+  sleeper = Whale { ..aunt(hunger: 9000, tiredness: 5501), choice }
+  expect choose(sleeper, asked(:dive)).task == :rest
+  expect choose(Whale { ..sleeper, tiredness: 5500 }, asked(:rest)).task == :dive
+}
+
 test "she won't be talked into a dive when she's full, or a nap when she's wide awake" {
   expect choose(aunt(hunger: 1000), asked(:dive)).task == :babysit
   expect choose(aunt(tiredness: 1000), asked(:rest)).task == :babysit

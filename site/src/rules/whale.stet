@@ -54,6 +54,10 @@ pub fn Whale.is_napping(self) -> Bool { @choice.task == :rest and @body.depth ==
 
 // The need that a task meets. Babysitting meets none.
 pub fn Whale.need_for(self, task: Task) -> Need {
+  claim if task == :dive { result == @hunger }
+  claim if task == :rest { result == @tiredness }
+  claim if task == :babysit { result == 0 }
+
   match task {
     :dive => @hunger
     :rest => @tiredness
