@@ -51,6 +51,12 @@ pub spec fn is_pressed(whale: Whale, fondness: Fondness) -> Bool {
 // The need at which she leaves the calf alone, when nobody has asked her to stay.
 fn limit_unasked(willingness: Percent, fondness: Fondness) -> Need { (willingness + fondness) * 40 }
 
+// A suggestion hides her habit, even one that she turns down.
+spec fn has_suitable_plan(whale: Whale, slot: Slot) -> Bool {
+  task = (if slot.suggestion is none { slot.habit } else { slot.suggestion }) else return false
+  has_appetite(whale, task)
+}
+
 pub fn choose(whale: Whale, around: Surroundings) -> Choice {
   spec is_free = not around.is_escorting and not is_pressed(whale, around.fondness)
 
@@ -67,8 +73,23 @@ pub fn choose(whale: Whale, around: Surroundings) -> Choice {
     if has_appetite(whale, task) { result == Choice { task, reason: :habit } }
   }
 
+  // With no plan that suits her, she finishes what she has begun, or else weighs her needs.
+  spec is_left_to_herself = is_free and not has_suitable_plan(whale, around.slot)
+  claim if is_left_to_herself and is_partway_through(whale) { result.task == whale.choice.task }
+  claim if is_left_to_herself and not is_partway_through(whale) {
+    result == own_choice(whale, around)
+  }
+
   // Left alone, she never acts on a suggestion from earlier.
   claim if around.slot.suggestion is none { result.reason != :suggestion }
+
+  // She's only said to follow a suggestion, or a habit, that she has.
+  claim if result.reason == :suggestion { around.slot.suggestion == result.task }
+  claim if result.reason == :habit { around.slot.habit == result.task }
+
+  // She never goes off for a need that she doesn't have, or starts to for one under 15%.
+  claim if result.task != :babysit { whale.need_for(result.task) > 0 }
+  claim if whale.body.depth == 0 and result.task != :babysit { whale.need_for(result.task) >= 1500 }
 
   // No suggestion or habit can keep a starving or worn-out whale babysitting.
   claim if max(whale.hunger, whale.tiredness) >= 9600 and not around.is_escorting {
@@ -112,6 +133,10 @@ fn urgent_task(whale: Whale, around: Surroundings) -> Task? {
 
 // A dive or a nap that has begun goes on until she has had enough, or until she surfaces for air.
 fn is_partway_through(whale: Whale) -> Bool {
+  claim if whale.body.depth == 0 or whale.choice.task == :babysit { not result }
+  claim if whale.body.depth > 0 and whale.choice.task == :dive { result == (whale.hunger > 0) }
+  claim if whale.body.depth > 0 and whale.choice.task == :rest { result == (whale.tiredness > 0) }
+
   whale.body.depth > 0 and whale.need_for(whale.choice.task) > 0
 }
 
@@ -125,6 +150,27 @@ fn has_appetite(whale: Whale, task: Task) -> Bool {
 }
 
 fn own_choice(whale: Whale, around: Surroundings) -> Choice {
+  spec greatest_need = max(whale.hunger, whale.tiredness)
+  spec friends_lead = around.friends_task else Task.babysit
+
+  // The last one with the calf stays, and puts up with 0.4% for each point of her devotion.
+  spec stays =
+    around.is_last_with_calf and greatest_need < (whale.nature.willingness + around.fondness) * 40
+  claim stays == (result == Choice { task: :babysit, reason: :devotion })
+
+  // Anyone else sees to her greater need from 50%, and joins her friend from 15%.
+  claim if not stays and greatest_need >= 5000 {
+    result.reason == :need and whale.need_for(result.task) == greatest_need
+  }
+
+  claim if not stays and greatest_need < 5000 {
+    if whale.need_for(friends_lead) >= 1500 {
+      result == Choice { task: friends_lead, reason: :friend }
+    } else {
+      result == Choice { task: :babysit, reason: :leisure }
+    }
+  }
+
   strongest: Task = if whale.hunger >= whale.tiredness { :dive } else { :rest }
   need = whale.need_for(strongest)
   if around.is_last_with_calf and need < limit_unasked(whale.nature.willingness, around.fondness) {
