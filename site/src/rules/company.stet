@@ -1,7 +1,7 @@
 // Who counts as being with the calf.
 import ./body { Depth }
 import ./names { WhaleId }
-import ./whale { Whale }
+import ./whale { Choice, Whale }
 
 // Meters above or below the calf.
 pub const company_range = 60
@@ -21,12 +21,44 @@ fn attentiveness(whale: Whale, calf_depth: Depth, was_companion: Bool) -> Int {
   if whale.choice.reason is :suggestion | :habit { 2 } else { 1 }
 }
 
+// The one who's diving with her is first, then a sitter by suggestion or habit, then a volunteer,
+// and last a hunter.
+spec fn place_in_line(whale: Whale, calf_depth: Depth, previous: WhaleId?) -> Int {
+  if previous == whale.id and calf_depth > 0 { return 1 }
+  match whale.choice {
+    Choice { task: :babysit, reason: :suggestion | :habit } => 2
+    Choice { task: :babysit, .. } => 3
+    else => 4
+  }
+}
+
+// The minute goes to the first in line of those who are with her, and to nobody if none is.
+pub spec fn is_due_credit(
+  credited: WhaleId?,
+  whales: [Whale],
+  calf_depth: Depth,
+  previous: WhaleId?,
+) -> Bool {
+  if credited is none {
+    return not whales.any(whale => is_company(whale, calf_depth))
+  }
+
+  any first in whales {
+    credited == first.id and is_company(first, calf_depth) and every other in whales {
+      not is_company(other, calf_depth)
+        or place_in_line(first, calf_depth, previous) <= place_in_line(other, calf_depth, previous)
+    }
+  }
+}
+
 // Between equals, she stays with the companion that she has, or else goes to the more willing.
 pub fn find_companion(whales: [Whale], calf_depth: Depth, previous: WhaleId?) -> WhaleId? {
   claim (result is none) == not whales.any(whale => is_company(whale, calf_depth))
   claim if result is some(id) {
     whales.any(whale => whale.id == id and is_company(whale, calf_depth))
   }
+
+  claim is_due_credit(result, whales, calf_depth, previous)
 
   near = whales.filter(whale => is_company(whale, calf_depth))
   best = try near.max_by(whale => {

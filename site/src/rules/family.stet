@@ -4,7 +4,7 @@ import ./body { is_honest_minute }
 import ./calf { Calf }
 import ./choice { Fondness, Surroundings, choose }
 import ./clock { Minute, Watch, minutes_a_day, minutes_a_watch, watch_at, watches_a_day }
-import ./company { find_companion, is_company }
+import ./company { find_companion, is_company, is_due_credit }
 import ./founders { founders }
 import ./logbook { Logbook }
 import ./names { WhaleId }
@@ -126,6 +126,8 @@ pub fn Family.pass_minute(edit self) -> WhaleId? {
     not @whales.any(whale => is_company(whale, @calf.body.depth))
   }
 
+  claim is_due_credit(result, @whales, @calf.body.depth, old @companion)
+
   @make_choices()
   @swim()
   @learn()
@@ -171,7 +173,7 @@ fn slot_to_follow(whale: Whale, minute: Minute) -> Slot {
 }
 
 fn Family.swim(edit self) {
-  claim identical(@logbook, old @logbook)
+  claim identical(@logbook, old @logbook) and @companion == old @companion
   claim @whales.size == old @whales.size and is_honest_minute(old @calf.body, @calf.body)
   claim every i, whale in @whales { is_honest_minute(old @whales[i].body, whale.body) }
 
