@@ -35,11 +35,13 @@ pub fn Body.must_turn_up(self) -> Bool {
 
 pub fn Body.is_ready_to_dive(self) -> Bool { @depth == 0 and @breath == @lungs }
 
-// What every minute does to a whale under water. It costs her air, she can't jump, and once she has
-// turned, nothing that she's asked stops her before the surface.
+// What every minute does to a whale under water. She went down with full lungs, it costs her air,
+// she can't jump, and once she has turned, nothing that she's asked stops her before the surface.
 pub spec fn is_honest_minute(before: Body, after: Body) -> Bool {
   (after.depth - before.depth).abs() <= top_speed
-    and (before.depth == 0 or after.breath == before.breath - 1)
+    and after.lungs == before.lungs
+    and (before.depth > 0 or after.depth == 0 or before.breath == before.lungs)
+    and (max(before.depth, after.depth) == 0 or after.breath == before.breath - 1)
     and (not before.must_turn_up()
       or after.depth == 0
       or (after.depth == before.depth - top_speed and after.must_turn_up()))

@@ -6,7 +6,7 @@ import ./whale { Whale, shallowest_squid }
 
 const newborn_reach = 80
 const furthest_reach = 640
-const calf_lungs = 30
+pub const calf_lungs = 30
 const minutes_to_sink = 12
 const minutes_between_dives = 60
 
@@ -19,6 +19,8 @@ pub type Calf {
 }
   // The family's food always lies deeper than she can dive.
   claim @body.depth <= @reach < shallowest_squid
+  // A dive's goal is dropped as soon as she turns up.
+  claim @goal == 0 or (@body.depth > 0 and not @body.must_turn_up())
 
 pub Calf is Json
 
@@ -40,6 +42,11 @@ pub fn Calf.act(edit self, teacher: read Whale?) {
 
   // She never goes any deeper by herself.
   claim if teacher is none { @body.depth <= old @body.depth and @reach == old @reach }
+
+  // She only sets out with a teacher who's at the surface, and has full lungs.
+  claim if old @body.depth == 0 and @body.depth > 0 {
+    teacher is some(adult) and adult.body.is_ready_to_dive()
+  }
 
   if @body.depth == 0 and @minutes_until_dive > 0 { @minutes_until_dive -= 1 }
   match teacher {

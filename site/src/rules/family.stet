@@ -1,7 +1,7 @@
 // The whole family, and what happens to it in a minute.
 import json { Json }
 import ./body { is_honest_minute }
-import ./calf { Calf }
+import ./calf { Calf, calf_lungs }
 import ./choice { Fondness, Surroundings, choose }
 import ./clock { Minute, Watch, minutes_a_day, minutes_a_watch, watch_at, watches_a_day }
 import ./company { find_companion, is_company, is_due_credit }
@@ -9,7 +9,7 @@ import ./founders { founders }
 import ./logbook { Logbook }
 import ./names { WhaleId }
 import ./routine { Slot, Task }
-import ./whale { Whale }
+import ./whale { Whale, has_pursued_task }
 
 pub const largest_family = 5
 
@@ -28,6 +28,25 @@ pub type Family {
   pub readonly logbook: Logbook,
 }
   claim 4 <= @whales.size <= largest_family
+  claim is_in_birth_order(@whales, @calf.id)
+  claim every whale in @whales { @calf.body.lungs <= calf_lungs <= whale.body.lungs }
+  // The calf is never alone under water.
+  claim @calf.body.depth == 0
+    or @whales.any(whale => @companion == whale.id and is_escort(whale, @calf))
+
+// No two whales share a number, so a minute or a suggestion can only belong to one.
+fn is_in_birth_order(whales: [Whale], calf_id: WhaleId) -> Bool {
+  every later, whale in whales {
+    whale.id < calf_id and every earlier in 0..later { whales[earlier].id < whale.id }
+  }
+}
+
+// She's at the calf's side, with enough air to stay there until the calf turns up.
+fn is_escort(whale: Whale, calf: Calf) -> Bool {
+  whale.choice.task == :babysit
+    and whale.body.depth == calf.body.depth
+    and whale.body.breath >= calf.body.breath
+}
 
 pub Family is Json
 
@@ -36,6 +55,8 @@ pub fn Family.new() -> Family { Family.with_newborn(founders(), 4) }
 // The baby starts out beside the youngest adult.
 pub fn Family.with_newborn(take whales: List<Whale>, calf_id: WhaleId) -> Family {
   require 4 <= whales.size <= largest_family
+  proved require is_in_birth_order(whales, calf_id)
+  proved require every whale in whales { whale.body.lungs >= calf_lungs }
 
   companion = whales[whales.size - 1].id
   Family { whales, calf: Calf(calf_id), companion, logbook: Logbook() }
@@ -48,8 +69,10 @@ pub fn Family.find(self, id: WhaleId?) -> Whale? { @whales.first_where(whale => 
 
 // The eldest is the grandmother, and the baby is born to the youngest but one.
 pub fn Family.kin_at(self, position: Int) -> Kin {
-  if position == 0 { :grandmother } else if position == @whales.size - 2 { :mother } else { :aunt }
+  if position == 0 { :grandmother } else if position == @mother_at() { :mother } else { :aunt }
 }
+
+fn Family.mother_at(self) -> Int { @whales.size - 2 }
 
 pub fn Family.fondness(self, id: WhaleId) -> Fondness {
   (@logbook.minutes_with(id) / minutes_to_grow_fonder).clamp(0, 20)
@@ -128,6 +151,9 @@ pub fn Family.pass_minute(edit self) -> WhaleId? {
 
   claim is_due_credit(result, @whales, @calf.body.depth, old @companion)
 
+  // A practice dive is made with the companion that she had, from start to finish.
+  claim if @calf.body.depth > 0 { result is not none and result == old @companion }
+
   @make_choices()
   @swim()
   @learn()
@@ -172,17 +198,37 @@ fn slot_to_follow(whale: Whale, minute: Minute) -> Slot {
   if soon.plan() == Task.babysit { soon } else { whale.routine[watch_at(minute)] }
 }
 
+// She has spent a minute on her task. The companion does her babysitting at the calf's depth, and
+// anyone else at the surface.
+spec fn has_swum(before: Whale, after: Whale, companion: WhaleId?, calf: Calf) -> Bool {
+  minding_depth = if companion == before.id { calf.body.depth } else { 0 }
+  identical(after, Whale {
+    ..before,
+    body: after.body,
+    hunger: after.hunger,
+    tiredness: after.tiredness,
+  })
+    and is_honest_minute(before.body, after.body)
+    and has_pursued_task(before, after.body, minding_depth)
+}
+
 fn Family.swim(edit self) {
   claim identical(@logbook, old @logbook) and @companion == old @companion
   claim @whales.size == old @whales.size and is_honest_minute(old @calf.body, @calf.body)
   claim every i, whale in @whales { is_honest_minute(old @whales[i].body, whale.body) }
+  claim every i, whale in @whales { has_swum(old @whales[i], whale, @companion, @calf) }
 
+  mother = @mother_at()
   teacher: read Whale? =
     @whales.first_where(whale => @companion == whale.id and whale.choice.task == :babysit)
   @calf.act(teacher)
   for position in 0..@whales.size {
+    invariant @whales.size == old @whales.size
+    invariant every i in 0..position { has_swum(old @whales[i], @whales[i], @companion, @calf) }
+    invariant every i in position..@whales.size { identical(@whales[i], old @whales[i]) }
+
     is_companion = @companion == @whales[position].id
-    is_nursing = @kin_at(position) == :mother
+    is_nursing = position == mother
     @whales[position].act(if is_companion { @calf.body.depth } else { 0 }, is_nursing)
   }
 }

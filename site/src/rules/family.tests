@@ -76,6 +76,20 @@ test "it's too late to make a suggestion for a watch that's over" {
   expect family.whales[0].routine[..2].map(slot => slot.suggestion) == [none, some(Task.dive)]
 }
 
+test "a saved family is refused if the calf has no escort in the deep, or two whales are one" {
+  var family = Family()
+  while family.calf.body.depth == 0 { _ = family.pass_minute() }
+  good = json.encode(family)
+  expect json.try_decode<Family>(good) == family
+
+  (part, damaged) = each(
+    (`"companion":3,"logbook"`, `"logbook"`),
+    (`"companion":3,"logbook"`, `"companion":1,"logbook"`),
+    (`"id":1,`, `"id":0,`),
+  )
+  expect good.contains(part) and json.try_decode<Family>(good.replace(part, damaged)) is none
+}
+
 data Meddling { id: Founder, task: Task?, then_minutes: u8 }
 
 test "whatever is suggested, the minutes add up, and the calf is never left in the deep" (

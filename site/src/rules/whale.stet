@@ -1,6 +1,6 @@
 // A grown whale: her nature, her needs, and what a minute of each task does to her.
 import json { Json }
-import ./body { Body, Depth, deepest_dive, is_honest_minute }
+import ./body { Body, Depth, deepest_dive, is_honest_minute, top_speed }
 import ./names { WhaleId, name_of }
 import ./routine { Routine, Task, empty_routine }
 
@@ -65,11 +65,29 @@ pub fn Whale.need_for(self, task: Task) -> Need {
   }
 }
 
+// If she has air to spare, she swims at full speed for the depth that her task calls for.
+// Otherwise she rises, or stays up to breathe.
+pub spec fn has_pursued_task(before: Whale, after: Body, minding_depth: Depth) -> Bool {
+  body = before.body
+  target = match before.choice.task {
+    :dive => before.nature.hunting_depth
+    :rest => nap_depth
+    :babysit => minding_depth
+  }
+
+  if body.is_ready_to_dive() or (body.depth > 0 and not body.must_turn_up()) {
+    after.depth == target.clamp(body.depth - top_speed, body.depth + top_speed)
+  } else {
+    after.depth == max(body.depth - top_speed, 0)
+  }
+}
+
 // Spends a minute on her chosen task. If that's babysitting, she makes for `minding_depth`.
 pub fn Whale.act(edit self, minding_depth: Depth, is_nursing: Bool) {
   claim identical(self, Whale { ..old self, body: @body, hunger: @hunger, tiredness: @tiredness })
 
   claim is_honest_minute(old @body, @body)
+  claim has_pursued_task(old self, @body, minding_depth)
 
   // There's no food above the squid.
   claim if @hunger < old @hunger { @body.depth >= shallowest_squid }
