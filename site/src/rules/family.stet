@@ -87,17 +87,33 @@ spec fn has_same_learning(before: [Whale], after: [Whale]) -> Bool {
   }
 }
 
+// Nobody has moved, and no time has passed.
+spec fn differs_only_in_routines(before: Family, after: Family) -> Bool {
+  identical(after.calf, before.calf)
+    and identical(after.logbook, before.logbook)
+    and after.companion == before.companion
+    and after.whales.size == before.whales.size
+    and every i, whale in after.whales {
+      identical(whale, Whale { ..before.whales[i], routine: whale.routine })
+    }
+}
+
+spec fn is_over(watch: Int, minute: Minute) -> Bool { minute >= (watch + 1) * 180 }
+
 // Makes or withdraws a suggestion for one of today's watches. It's too late for one that's over.
 pub fn Family.suggest(edit self, id: WhaleId, watch: Watch, task: Task?) {
-  claim has_same_learning(old @whales, @whales)
-  claim identical(self, Family { ..old self, whales: @whales })
-  claim @whales.size == old @whales.size
-  claim every i, whale in @whales { whale.body == old @whales[i].body }
-
   // A suggestion moves nobody. It's only there to be weighed.
-  claim @whales.size == old @whales.size
+  claim differs_only_in_routines(old self, self) and has_same_learning(old @whales, @whales)
+
+  // It's recorded for that whale and that watch, and every other suggestion stands.
   claim every i, whale in @whales {
-    identical(whale, Whale { ..old @whales[i], routine: whale.routine })
+    every other, slot in whale.routine {
+      if whale.id == id and other == watch and not is_over(watch, @minute()) {
+        slot.suggestion == task
+      } else {
+        slot.suggestion == old @whales[i].routine[other].suggestion
+      }
+    }
   }
 
   if watch < @watch() { return }
@@ -108,15 +124,38 @@ pub fn Family.suggest(edit self, id: WhaleId, watch: Watch, task: Task?) {
 // How many of today's remaining watches have an arrangement that's been tried once, and could be
 // suggested again.
 pub fn Family.count_repeatable(self) -> Int {
+  // The offer to repeat is made just when it would change something.
+  claim (result > 0) == any whale in @whales {
+    any watch, slot in whale.routine { repeated(slot, watch, @minute()) != slot }
+  }
+
   @whales.sum(whale => whale.routine[@watch()..].count(slot => slot.is_repeatable()))
 }
 
+// What was tried is suggested again, unless another suggestion stands or the watch is over.
+spec fn repeated(slot: Slot, watch: Int, minute: Minute) -> Slot {
+  is_open = slot.suggestion is none and not is_over(watch, minute)
+  if is_open { Slot { ..slot, suggestion: slot.tried } } else { slot }
+}
+
 pub fn Family.repeat_tried(edit self) {
-  claim has_same_learning(old @whales, @whales)
+  claim differs_only_in_routines(old self, self) and has_same_learning(old @whales, @whales)
+  claim every i, whale in @whales {
+    every watch, slot in whale.routine {
+      slot == repeated(old @whales[i].routine[watch], watch, @minute())
+    }
+  }
 
   now = @watch()
   for edit whale in @whales {
+    spec before = whale.routine
     for watch in now..watches_a_day {
+      invariant every at in 0..watch {
+        whale.routine[at] == repeated(before[at], at, old @minute())
+      }
+
+      invariant every at in watch..watches_a_day { whale.routine[at] == before[at] }
+
       edit slot = whale.routine[watch]
       if slot.is_repeatable() { slot.suggest(copy slot.tried) }
     }
