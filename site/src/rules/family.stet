@@ -8,7 +8,7 @@ import ./company { find_companion, is_company, is_due_credit }
 import ./founders { founders }
 import ./logbook { Logbook }
 import ./names { WhaleId }
-import ./routine { Slot, Task }
+import ./routine { Routine, Slot, Task, closed, noted }
 import ./whale { Whale, has_pursued_task }
 
 pub const largest_family = 5
@@ -193,6 +193,21 @@ pub fn Family.pass_minute(edit self) -> WhaleId? {
   // A practice dive is made with the companion that she had, from start to finish.
   claim if @calf.body.depth > 0 { result is not none and result == old @companion }
 
+  // Each whale learns from what she really did.
+  claim every i, whale in @whales {
+    has_learned(old @whales[i].routine, whale.routine, whale.choice.task, old @minute())
+  }
+
+  // Nobody gains or loses a habit, except the one that she was trying, as its watch ends.
+  claim every i, whale in @whales {
+    every watch, slot in old @whales[i].routine {
+      whale.routine[watch].habit == slot.habit
+        or (old @minute() == watch * 180 + 179
+          and slot.tried is not none
+          and whale.routine[watch].habit == slot.tried)
+    }
+  }
+
   @make_choices()
   @swim()
   @learn()
@@ -205,7 +220,9 @@ pub fn Family.pass_minute(edit self) -> WhaleId? {
 fn Family.make_choices(edit self) {
   claim identical(self, Family { ..old self, whales: @whales })
   claim @whales.size == old @whales.size
-  claim every i, whale in @whales { whale.body == old @whales[i].body }
+  claim every i, whale in @whales {
+    identical(whale, Whale { ..old @whales[i], choice: whale.choice })
+  }
 
   for position in 0..@whales.size {
     @whales[position].choice = choose(@whales[position], @surroundings(@whales[position]))
@@ -272,10 +289,25 @@ fn Family.swim(edit self) {
   }
 }
 
+// Her task is noted in the watch that the minute belongs to, which is closed if that was its last.
+// The other watches are as they were.
+spec fn has_learned(before: Routine, after: Routine, task: Task, minute: Minute) -> Bool {
+  every watch, slot in before {
+    if minute == watch * 180 + 179 {
+      after[watch] == closed(noted(slot, task))
+    } else if watch * 180 <= minute < watch * 180 + 179 {
+      after[watch] == noted(slot, task)
+    } else {
+      after[watch] == slot
+    }
+  }
+}
+
 fn Family.learn(edit self) {
-  claim identical(self, Family { ..old self, whales: @whales })
-  claim @whales.size == old @whales.size
-  claim every i, whale in @whales { whale.body == old @whales[i].body }
+  claim differs_only_in_routines(old self, self)
+  claim every i, whale in @whales {
+    has_learned(old @whales[i].routine, whale.routine, whale.choice.task, @minute())
+  }
 
   watch = @watch()
   is_last_minute = (@minute() + 1) % minutes_a_watch == 0

@@ -118,7 +118,13 @@ pub proof fn last_press_changes_nothing(slot: Slot, task: Task?) {
   claim closed(Slot { ..slot, suggestion: task }) == closed(slot)
 }
 
-spec fn closed(slot: Slot) -> Slot {
+pub spec fn noted(slot: Slot, task: Task) -> Slot {
+  var later = slot
+  later.note(task)
+  later
+}
+
+pub spec fn closed(slot: Slot) -> Slot {
   var ended = slot
   ended.close()
   ended
