@@ -1,15 +1,15 @@
 // The whole family, and what happens to it in a minute.
 import json { Json }
-import ./body { is_honest_minute }
+import ./body { Depth, is_honest_minute }
 import ./calf { Calf, calf_lungs }
-import ./choice { Fondness, Surroundings, choose }
+import ./choice { Fondness, Surroundings, choose, is_pressed }
 import ./clock { Minute, Watch, minutes_a_day, minutes_a_watch, watch_at, watches_a_day }
 import ./company { find_companion, is_company, is_due_credit }
 import ./founders { founders }
 import ./logbook { Logbook }
 import ./names { WhaleId }
 import ./routine { Routine, Slot, Task, closed, noted }
-import ./whale { Whale, has_pursued_task }
+import ./whale { Choice, Whale, has_pursued_task }
 
 pub const largest_family = 5
 
@@ -193,6 +193,27 @@ pub fn Family.pass_minute(edit self) -> WhaleId? {
   // A practice dive is made with the companion that she had, from start to finish.
   claim if @calf.body.depth > 0 { result is not none and result == old @companion }
 
+  // Each whale chooses for herself, by the plan that's in force, and then acts on her choice.
+  claim every position in 0..@whales.size { has_chosen(position, old self, @whales) }
+  claim every i, whale in @whales {
+    spec before = Whale { ..old @whales[i], choice: whale.choice }
+    (whale.id, whale.nature, whale.friend) == (before.id, before.nature, before.friend)
+      and has_pursued_task(before, whale.body, minding_depth(whale, old @companion, @calf))
+  }
+
+  // So she's sent off by the notch on her card, and otherwise does as that plan says.
+  claim every i, before in old @whales {
+    spec choice = @whales[i].choice
+    spec slot = slot_in_force(before, old @minute())
+    if old @companion == before.id and old @calf.body.depth > 0 {
+      choice == Choice { task: :babysit, reason: :escorting }
+    } else if is_pressed(before, (old self).fondness(before.id)) {
+      choice.reason == :urgent_need
+    } else if slot.plan() is some(task) and (task == :babysit or before.need_for(task) >= 1500) {
+      choice == Choice { task, reason: if slot.suggestion is none { :habit } else { :suggestion } }
+    }
+  }
+
   // Each whale learns from what she really did.
   claim every i, whale in @whales {
     has_learned(old @whales[i].routine, whale.routine, whale.choice.task, old @minute())
@@ -216,6 +237,47 @@ pub fn Family.pass_minute(edit self) -> WhaleId? {
   @companion
 }
 
+// The present watch's, except that a turn at babysitting takes over for the 20 minutes before it.
+spec fn slot_in_force(whale: Whale, minute: Minute) -> Slot {
+  next = whale.routine[(minute / 180 + 1) % 8]
+  is_next_sitter =
+    next.suggestion == Task.babysit or (next.suggestion is none and next.habit == Task.babysit)
+  if is_next_sitter and minute % 180 >= 160 { next } else { whale.routine[minute / 180] }
+}
+
+// What the whale at a position knows as she chooses. She sees her elders' tasks as they are in
+// `chosen`, and everything else as it was before the minute.
+spec fn known_to(position: Int, before: Family, chosen: [Whale]) -> Surroundings {
+  whale = before.whales[position]
+  is_companion = before.companion == whale.id
+  has_relief = any i, other in before.whales {
+    i != position
+      and task_seen(position, i, before, chosen) == :babysit
+      and (other.body.depth - before.calf.body.depth).abs() <= 60
+  }
+
+  friends_task: Task? = match before.whales.find_where(other => other.id == whale.friend) {
+    some(i) => task_seen(position, i, before, chosen)
+    none => none
+  }
+
+  Surroundings {
+    slot: slot_in_force(whale, before.minute()),
+    friends_task,
+    fondness: before.fondness(whale.id),
+    is_last_with_calf: is_companion and not has_relief,
+    is_escorting: is_companion and before.calf.body.depth > 0,
+  }
+}
+
+spec fn task_seen(by: Int, of: Int, before: Family, chosen: [Whale]) -> Task {
+  if of < by { chosen[of].choice.task } else { before.whales[of].choice.task }
+}
+
+spec fn has_chosen(position: Int, before: Family, chosen: [Whale]) -> Bool {
+  chosen[position].choice == choose(before.whales[position], known_to(position, before, chosen))
+}
+
 // The eldest chooses first, and each of the others sees what has been chosen so far.
 fn Family.make_choices(edit self) {
   claim identical(self, Family { ..old self, whales: @whales })
@@ -224,7 +286,18 @@ fn Family.make_choices(edit self) {
     identical(whale, Whale { ..old @whales[i], choice: whale.choice })
   }
 
+  claim every position in 0..@whales.size { has_chosen(position, old self, @whales) }
+
   for position in 0..@whales.size {
+    invariant identical(self, Family { ..old self, whales: @whales })
+      and @whales.size == old @whales.size
+    invariant every i, whale in @whales {
+      identical(whale, Whale { ..old @whales[i], choice: whale.choice })
+    }
+
+    invariant every i in position..@whales.size { @whales[i].choice == old @whales[i].choice }
+    invariant every i in 0..position { has_chosen(i, old self, @whales) }
+
     @whales[position].choice = choose(@whales[position], @surroundings(@whales[position]))
   }
 }
@@ -250,14 +323,18 @@ fn Family.has_sitter_besides(self, id: WhaleId) -> Bool {
 
 // She follows the present watch, unless it's time to come up for a turn at babysitting in the next.
 fn slot_to_follow(whale: Whale, minute: Minute) -> Slot {
+  claim result == slot_in_force(whale, minute)
+
   soon = whale.routine[watch_at((minute + minutes_of_notice) % minutes_a_day)]
   if soon.plan() == Task.babysit { soon } else { whale.routine[watch_at(minute)] }
 }
 
-// She has spent a minute on her task. The companion does her babysitting at the calf's depth, and
-// anyone else at the surface.
+// The companion does her babysitting at the calf's depth, and anyone else at the surface.
+spec fn minding_depth(whale: Whale, companion: WhaleId?, calf: Calf) -> Depth {
+  if companion == whale.id { calf.body.depth } else { 0 }
+}
+
 spec fn has_swum(before: Whale, after: Whale, companion: WhaleId?, calf: Calf) -> Bool {
-  minding_depth = if companion == before.id { calf.body.depth } else { 0 }
   identical(after, Whale {
     ..before,
     body: after.body,
@@ -265,7 +342,7 @@ spec fn has_swum(before: Whale, after: Whale, companion: WhaleId?, calf: Calf) -
     tiredness: after.tiredness,
   })
     and is_honest_minute(before.body, after.body)
-    and has_pursued_task(before, after.body, minding_depth)
+    and has_pursued_task(before, after.body, minding_depth(before, companion, calf))
 }
 
 fn Family.swim(edit self) {

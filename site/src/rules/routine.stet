@@ -65,6 +65,9 @@ pub fn empty_routine() -> Routine { List.filled(watches_a_day, Slot {}) }
 
 // What she means to do in this watch, if her needs allow.
 pub fn Slot.plan(self) -> Task? {
+  claim if @suggestion is not none { result == @suggestion }
+  claim if @suggestion is none { result == @habit }
+
   if @suggestion is none { @habit } else { @suggestion }
 }
 
