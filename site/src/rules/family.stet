@@ -237,6 +237,13 @@ pub fn Family.pass_minute(edit self) -> WhaleId? {
   @companion
 }
 
+// The family as it will be in a minute.
+pub spec fn after_minute(family: Family) -> Family {
+  var later = family
+  _ = later.pass_minute()
+  later
+}
+
 // The present watch's, except that a turn at babysitting takes over for the 20 minutes before it.
 spec fn slot_in_force(whale: Whale, minute: Minute) -> Slot {
   next = whale.routine[(minute / 180 + 1) % 8]

@@ -1,9 +1,10 @@
 // The family over the generations. Each calf grows up, and helps to mind the next.
 import json { Json }
-import ./family { Family, largest_family }
+import ./body { is_honest_minute }
+import ./family { Family, after_minute, largest_family }
 import ./clock { Watch, minutes_a_day }
 import ./names { WhaleId }
-import ./routine { Task }
+import ./routine { Slot, Task }
 import ./whale { Nature, Whale }
 
 // Each day that we follow stands for a couple of years of her growing.
@@ -28,11 +29,53 @@ pub Lineage is Json
 pub fn Lineage.new() -> Lineage { Lineage { family: Family(), raised: [] } }
 
 pub fn Lineage.suggest(edit self, id: WhaleId, watch: Watch, task: Task?) {
+  claim identical(self, Lineage {
+    ..old self,
+    family: with_suggestion(old @family, id, watch, task),
+  })
+
   @family.suggest(id, watch, task)
+}
+
+spec fn with_suggestion(family: Family, id: WhaleId, watch: Watch, task: Task?) -> Family {
+  var asked = family
+  asked.suggest(id, watch, task)
+  asked
 }
 
 // Lives through one minute, and returns the companion that it was credited to.
 pub fn Lineage.pass_minute(edit self) -> WhaleId? {
+  spec lived = after_minute(old @family)
+  spec is_grown = lived.logbook.length() >= 5 * 1440
+    and lived.whales.any(whale => lived.logbook.minutes_with(whale.id) > 0)
+
+  // Until she's grown, it's the family's minute and nothing more, with all that's claimed of that.
+  claim result == lived.companion
+  claim if not is_grown { identical(self, Lineage { ..old self, family: lived }) }
+
+  // Then she takes after her closest relative, and the diary gains a true entry.
+  claim if is_grown {
+    @raised.size == old @raised.size + 1
+      and identical(@raised[..@raised.size - 1], old @raised[..])
+      and any closest in lived.whales {
+        is_closest(closest, lived)
+          and is_next_generation(@family, lived, closest)
+          and is_true_entry(@raised[@raised.size - 1], lived, closest)
+      }
+  }
+
+  // Growing up or not, no adult who stays escapes the rules of breath, or changes her nature.
+  spec departures = if is_grown and lived.whales.size == 5 { 1 } else { 0 }
+  claim every i in departures..old @family.whales.size {
+    spec before = old @family.whales[i]
+    spec after = @family.whales[i - departures]
+    (after.id, after.nature) == (before.id, before.nature)
+      and is_honest_minute(before.body, after.body)
+  }
+
+  // The minute is in the logbook that's kept, or in the one from which her entry is written.
+  claim lived.logbook.minutes_with(result) == old @family.logbook.minutes_with(result) + 1
+
   companion = @family.pass_minute()
   if @family.logbook.days.size >= days_of_childhood and mentor(@family) is some(closest) {
     @raised.push(upbringing(@family, closest))
@@ -40,6 +83,15 @@ pub fn Lineage.pass_minute(edit self) -> WhaleId? {
   }
 
   companion
+}
+
+// Nobody has more minutes with the calf, and no elder has as many.
+spec fn is_closest(closest: Whale, family: Family) -> Bool {
+  most = family.logbook.minutes_with(closest.id)
+  most > 0 and every whale in family.whales {
+    minutes = family.logbook.minutes_with(whale.id)
+    minutes < most or (minutes == most and whale.id >= closest.id)
+  }
 }
 
 // The relative who has spent the most minutes with the calf, once any has. A tie goes to the elder.
@@ -54,6 +106,7 @@ pub fn mentor(family: Family) -> Whale? {
 
   // She never takes after a whale she hasn't been with.
   claim if result is some(closest) { family.logbook.minutes_with(closest.id) > 0 }
+  claim if result is some(closest) { is_closest(closest, family) }
 
   leader = try family.whales.max_by(whale => family.logbook.minutes_with(whale.id))
   if family.logbook.minutes_with(leader.id) > 0 { leader } else { none }
@@ -63,7 +116,21 @@ fn departing(family: Family) -> WhaleId? {
   if family.whales.size == largest_family { family.whales[0].id } else { none }
 }
 
+spec fn is_true_entry(entry: Upbringing, childhood: Family, closest: Whale) -> Bool {
+  (entry.calf, entry.reach) == (childhood.calf.id, childhood.calf.reach)
+    and (entry.mentor, entry.nature) == (closest.id, closest.nature)
+    and entry.minutes_with_mentor == childhood.logbook.minutes_with(closest.id)
+    and entry.minutes_alone == childhood.logbook.minutes_with(none)
+    and if childhood.whales.size == 5 {
+      entry.departed == childhood.whales[0].id
+    } else {
+      entry.departed is none
+    }
+}
+
 fn upbringing(family: Family, closest: Whale) -> Upbringing {
+  claim is_true_entry(result, family, closest)
+
   Upbringing {
     calf: family.calf.id,
     mentor: closest.id,
@@ -75,19 +142,38 @@ fn upbringing(family: Family, closest: Whale) -> Upbringing {
   }
 }
 
+spec fn is_next_generation(after: Family, before: Family, closest: Whale) -> Bool {
+  if after.whales.size != 5 { return false }
+  grown = after.whales[4]
+  is_full = before.whales.size == 5
+  takes_after_her = grown.id == before.calf.id and grown.nature == closest.nature
+  is_fresh = grown.body.is_ready_to_dive() and grown.hunger == 0 and grown.tiredness == 0
+
+  // She has all eight of the eldest's watches if she takes her place, and otherwise no habits.
+  has_her_turns = every watch, slot in grown.routine {
+    slot == (if is_full { before.whales[0].routine[watch] } else { Slot {} })
+  }
+
+  // Those who stay keep their natures and their habits.
+  others_stay = every i in 0..4 {
+    stayer = before.whales[before.whales.size - 4 + i]
+    has_lost_friend = is_full and stayer.friend == before.whales[0].id
+    identical(after.whales[i], Whale {
+      ..stayer,
+      friend: if has_lost_friend { grown.id } else { stayer.friend },
+    })
+  }
+
+  has_newborn =
+    after.logbook.length() == 0 and after.calf.body.depth == 0 and after.calf.reach == 80
+  takes_after_her and is_fresh and has_her_turns and others_stay and has_newborn
+}
+
 // The calf joins the adults. If there are already five, she takes the eldest's place, along with
 // her friends and her turns, so that the family's habits have no gap in them.
 fn next_generation(take family: Family, closest: Whale) -> Family {
   proved require mentor(family) == closest
-  spec grown = result.whales[result.whales.size - 1]
-  claim grown.id == family.calf.id and grown.nature == closest.nature
-
-  // Those who stay keep their natures and their habits.
-  claim result.whales.size == largest_family
-  claim every i in 0..4 {
-    spec before = family.whales[family.whales.size - 4 + i]
-    identical(result.whales[i], Whale { ..before, friend: result.whales[i].friend })
-  }
+  claim is_next_generation(result, family, closest)
 
   var whales = family.whales
   var adult = Whale { id: family.calf.id, nature: closest.nature, friend: closest.id }

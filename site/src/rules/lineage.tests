@@ -75,6 +75,26 @@ test "in a full family, the grown calf takes over the eldest's habits" {
   expect lineage.family.whales[4].routine.any(slot => slot.habit == Task.babysit)
 }
 
+test "each of the eldest's eight watches passes to the grown calf as it stands" {
+  var lineage = Lineage()
+  lineage.pass_days(2 * days_of_childhood - 3)
+
+  // Orla sits in every other watch, and hunts or naps between. Her last day's 03:00 is different.
+  turns = [Task.babysit, :dive, :babysit, :rest, :babysit, :dive, :babysit, :dive]
+  for day in 0..3 {
+    for watch, task in turns {
+      lineage.suggest(0, watch, if day == 2 and watch == 7 { :babysit } else { task })
+    }
+
+    lineage.pass_days(1)
+  }
+
+  expect lineage.raised.map(it => it.departed) == [none, some(0)]
+  routine = lineage.family.whales[4].routine
+  expect routine.map(slot => slot.habit) == turns.map(task => some(task))
+  expect routine.map(slot => slot.tried) == List<Task?>.filled(7, none) + [some(Task.babysit)]
+}
+
 test "generations on, everyone has a living friend and a name of her own" {
   var lineage = Lineage()
   for _ in 0..14 {
