@@ -193,6 +193,12 @@ pub fn Family.pass_minute(edit self) -> WhaleId? {
   // A practice dive is made with the companion that she had, from start to finish.
   claim if @calf.body.depth > 0 { result is not none and result == old @companion }
 
+  // A whale who's at the surface, fed and rested, is company whatever she's asked. So a newborn has
+  // someone to take after from her first minute, if the last calf has just grown up beside her.
+  claim every whale in old @whales {
+    if whale.body.depth == 0 and max(whale.hunger, whale.tiredness) < 1500 { result is not none }
+  }
+
   // Each whale chooses for herself, by the plan that's in force, and then acts on her choice.
   claim every position in 0..@whales.size { has_chosen(position, old self, @whales) }
   claim every i, whale in @whales {

@@ -1,3 +1,5 @@
+import ./choice { Surroundings, choose }
+import ./company { is_company }
 import ./clock { minutes_a_day, watches_a_day }
 import ./routine { Slot }
 
@@ -65,6 +67,31 @@ test "however the adults are sent away, she has someone to take after within a d
 
   lineage.pass_days(1)
   expect mentor(lineage.family) is not none
+}
+
+// The first calf has no fed and rested whale beside her, so this tries all that Brine could be
+// told, or see her friend do, in each minute. A calf who was alone for five days would grow up
+// late, and not at dawn, where the clock, the forecast and the diary expect it.
+test "no run of suggestions keeps Brine from the first calf for 36 minutes" {
+  options = [none, some(Task.babysit), some(Task.dive), some(Task.rest)]
+  var still_away = Set.of([Family().whales[1]])
+  for _ in 0..36 {
+    var next = Set<Whale>()
+    for brine in still_away {
+      for suggestion in options {
+        for friends_task in options {
+          around = Surroundings { slot: Slot { suggestion }, friends_task }
+          var later = Whale { ..brine, choice: choose(brine, around) }
+          later.act(0, false)
+          if not is_company(later, 0) { next.add(later) }
+        }
+      }
+    }
+
+    still_away = next
+  }
+
+  expect still_away.is_empty()
 }
 
 test "in a full family, the grown calf takes over the eldest's habits" {
