@@ -12,11 +12,20 @@ pub fn minutes_missed(real_minutes: Int) -> Int {
   claim 0 <= result <= minutes_a_day
   claim result == 0 or result <= real_minutes
   claim if 15 <= real_minutes <= 1440 { result == real_minutes }
+  claim if real_minutes < 15 { result == 0 }
+  claim if real_minutes > 1440 { result == 1440 }
 
   if real_minutes < shortest_absence { 0 } else { min(real_minutes, minutes_a_day) }
 }
 
 pub fn live_through(edit story: Lineage, time_away: Duration) -> Absence? {
+  spec missed = minutes_missed(time_away.ms() / 60_000)
+  claim (result is none) == (missed == 0)
+  claim if result is none { identical(story, old story) }
+  claim if result is some(absence) {
+    absence.minutes == missed and 0 <= absence.minutes_alone <= missed
+  }
+
   minutes = minutes_missed(time_away.ms() / 60_000)
   if minutes == 0 { return none }
 
