@@ -3,7 +3,8 @@ import json { Json }
 import ./body { is_honest_minute }
 import ./family { Family, after_minute, largest_family }
 import ./clock { Watch, minutes_a_day }
-import ./names { WhaleId }
+import ./names { WhaleId, next_born }
+import ./logbook { Logbook }
 import ./routine { Slot, Task }
 import ./whale { Nature, Whale }
 
@@ -45,6 +46,9 @@ spec fn with_suggestion(family: Family, id: WhaleId, watch: Watch, task: Task?) 
 
 // Lives through one minute, and returns the companion that it was credited to.
 pub fn Lineage.pass_minute(edit self) -> WhaleId? {
+  // Only a count that outgrows an Int could stop the clock, whatever story was played or loaded.
+  claim never panics except [Logbook.minutes_with, next_born]
+
   spec lived = after_minute(old @family)
   spec is_grown = lived.logbook.length() >= 5 * 1440
     and lived.whales.any(whale => lived.logbook.minutes_with(whale.id) > 0)
@@ -187,5 +191,5 @@ fn next_generation(take family: Family, closest: Whale) -> Family {
   }
 
   whales.push(adult)
-  Family.with_newborn(whales, family.calf.id + 1)
+  Family.with_newborn(whales, next_born(family.calf.id))
 }

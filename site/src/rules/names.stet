@@ -1,6 +1,8 @@
 // Whales are numbered in the order of their birth, and keep that number for life.
 pub type WhaleId = Int where it >= 0
 
+pub fn next_born(id: WhaleId) -> WhaleId { id + 1 }
+
 const names: List<Text> = [
   "Orla", "Brine", "Marea", "Tansy", "Coda", "Wren", "Juno", "Pearl", "Isla", "Nim", "Sorrel",
   "Tui",
