@@ -10,6 +10,9 @@ import ./sea/sea { Sea }
 import ./visits { Visits }
 import ./words
 
+// Whatever starts the family over has asked first.
+claim before game.start_over() { dialog.confirm returned true }
+
 view Page() {
   <main class="dark" on.keydown={keys.press(event)}>
     <section class="stage" aria-label="The sea">
