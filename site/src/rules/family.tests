@@ -109,63 +109,3 @@ test "whatever is suggested, the minutes add up, and the calf is never left in t
   in_company = family.whales.sum(whale => family.logbook.minutes_with(whale.id))
   expect in_company + family.logbook.minutes_with(none) == minutes
 }
-
-// A plain account of one whale's watch, with an entry for each minute that she kept a suggestion.
-data Account { kept: List<Task> = [], tried: Task? = none, habit: Task? = none }
-
-fn Account.settle(edit self) {
-  var winner: Task? = none, most = 19
-  for task in [Task.babysit, :dive, :rest] {
-    minutes = @kept.count(it => it == task)
-    if minutes > most {
-      winner = task
-      most = minutes
-    }
-  }
-
-  @kept.clear()
-  if winner is none { return }
-  if winner == @tried or winner == @habit {
-    @habit = winner
-    @tried = none
-  } else {
-    @tried = winner
-  }
-}
-
-// Lives through a minute, and checks the family against the accounts, by whale and then by watch.
-fn Family.pass_audited_minute(edit self, edit accounts: List<List<Account>>) {
-  watch = @watch()
-  standing = @whales.map(whale => whale.routine[watch].suggestion)
-  _ = @pass_minute()
-  for i, whale in @whales {
-    edit account = accounts[i][watch]
-    if standing[i] == whale.choice.task { account.kept.push(whale.choice.task) }
-    if @watch() != watch { account.settle() }
-    expect (whale.routine[watch].tried, whale.routine[watch].habit)
-      == (account.tried, account.habit)
-  }
-}
-
-type Move = suggest_now(Founder, Task?) | plan(Founder, Watch, Task?) | repeat | reload
-type Pause = Int where 0 <= it <= 60
-
-test "however the player steers, each watch teaches the suggestion that was most kept in it" (
-  days: [List<(Move, Pause)>; 3],
-) {
-  var family = Family(), accounts = List.filled(4, List.filled(watches_a_day, Account {}))
-  for day, moves in days {
-    for (move, minutes) in moves {
-      match move {
-        :suggest_now(id, task) => family.suggest(id, family.watch(), task)
-        :plan(id, watch, task) => family.suggest(id, watch, task)
-        :repeat => family.repeat_tried()
-        :reload => family = json.decode<Family>(json.encode(family))
-      }
-
-      for _ in 0..minutes { family.pass_audited_minute(edit accounts) }
-    }
-
-    while family.logbook.days.size <= day { family.pass_audited_minute(edit accounts) }
-  }
-}

@@ -1,0 +1,170 @@
+// Steers a story at random, and holds it against a plain account after every minute.
+import json
+import random
+import ./clock { Watch, minutes_a_day, watches_a_day }
+import ./family { Family }
+import ./lineage { Lineage }
+import ./routine { Task }
+
+// A plain account of one whale's watch, with an entry for each minute that she kept a suggestion.
+data Account { kept: List<Task> = [], tried: Task? = none, habit: Task? = none }
+
+fn Account.settle(edit self) {
+  var winner: Task? = none, most = 19
+  for task in [Task.babysit, :dive, :rest] {
+    minutes = @kept.count(it => it == task)
+    if minutes > most {
+      winner = task
+      most = minutes
+    }
+  }
+
+  @kept.clear()
+  if winner is none { return }
+  if winner == @tried or winner == @habit {
+    @habit = winner
+    @tried = none
+  } else {
+    @tried = winner
+  }
+}
+
+// What's expected of one adult, by watch, and her minutes with the present calf.
+data Record { watches: List<Account> = List.filled(watches_a_day, Account {}), minutes: Int = 0 }
+
+data Audit { story: Lineage, records: List<Record>, minutes_alone: Int }
+
+// The story must be at a dawn, with nothing suggested so far.
+fn Audit.new(take story: Lineage) -> Audit {
+  logbook = story.family.logbook
+  records = story.family.whales.map(whale => Record { minutes: logbook.minutes_with(whale.id) })
+  minutes_alone = logbook.minutes_with(none)
+  Audit { story, records, minutes_alone }
+}
+
+fn Audit.pass_minute(edit self) {
+  watch = @story.family.watch()
+  standing = @story.family.whales.map(whale => whale.routine[watch].suggestion)
+  if @story.family.logbook.length() == 5 * minutes_a_day - 1 {
+    // The eldest may be gone after this minute, so what she does in it is read from a copy.
+    var childhood = copy @story.family
+    _ = childhood.pass_minute()
+    @record(childhood, watch, standing)
+    expect @story.pass_minute() == childhood.companion
+    @grow_up(childhood)
+  } else {
+    _ = @story.pass_minute()
+    @record(copy @story.family, watch, standing)
+  }
+
+  @check()
+}
+
+fn Audit.record(edit self, family: Family, watch: Watch, standing: [Task?]) {
+  if family.companion is none { @minutes_alone += 1 }
+  for i, whale in family.whales {
+    if family.companion == whale.id { @records[i].minutes += 1 }
+    edit account = @records[i].watches[watch]
+    if standing[i] == whale.choice.task { account.kept.push(whale.choice.task) }
+    if family.watch() != watch { account.settle() }
+  }
+}
+
+fn Audit.grow_up(edit self, childhood: Family) {
+  var closest = 0
+  for i, record in @records {
+    if record.minutes > @records[closest].minutes { closest = i }
+  }
+
+  entry = @story.raised.last() else panic("she hasn't grown up")
+  expect (entry.calf, entry.mentor) == (childhood.calf.id, childhood.whales[closest].id)
+  expect (entry.minutes_with_mentor, entry.minutes_alone)
+    == (@records[closest].minutes, @minutes_alone)
+  expect @records.sum(record => record.minutes) + @minutes_alone == 5 * minutes_a_day
+  expect @story.family.whales[4].nature == childhood.whales[closest].nature
+
+  inherited = if @records.size == 5 { @records.remove(0) } else { Record {} }
+  @records.push(inherited)
+  for edit record in @records { record.minutes = 0 }
+  @minutes_alone = 0
+}
+
+fn Audit.check(self) {
+  family = @story.family
+  expect family.whales.size == @records.size
+  for i, whale in family.whales {
+    for watch, account in @records[i].watches {
+      expect (whale.routine[watch].tried, whale.routine[watch].habit)
+        == (account.tried, account.habit)
+    }
+  }
+
+  depth = family.calf.body.depth
+  expect depth == 0 or family.find(family.companion)?.body.depth == depth
+}
+
+// A family of four has nobody in the last place, so there it stands for the eldest.
+type Place = Int where 0 <= it < 5
+type Pause = Int where 0 <= it <= 60
+type Move = suggest_now(Place, Task?) | plan(Place, Watch, Task?) | repeat | reload
+
+fn Audit.make(edit self, move: Move) {
+  ids = @story.family.whales.map(whale => whale.id)
+  match move {
+    :suggest_now(place, task) => @story.suggest(ids[place % ids.size], @story.family.watch(), task)
+    :plan(place, watch, task) => @story.suggest(ids[place % ids.size], watch, task)
+    :repeat => @story.family.repeat_tried()
+    :reload => @story = json.decode<Lineage>(json.encode(@story))
+  }
+}
+
+type Moves = List<(Move, Pause)>
+
+// Each day's moves start at its dawn, or as soon after as the day before allows.
+fn steer(take story: Lineage, days: [Moves]) -> Lineage {
+  var audit = Audit(story), minutes = 0
+  for day, moves in days {
+    for (move, pause) in moves {
+      audit.make(move)
+      for _ in 0..pause { audit.pass_minute() }
+      minutes += pause
+    }
+
+    while minutes < (day + 1) * minutes_a_day {
+      audit.pass_minute()
+      minutes += 1
+    }
+  }
+
+  audit.story
+}
+
+fn left_alone(days: Int) -> Lineage {
+  var story = Lineage()
+  for _ in 0..days * minutes_a_day { _ = story.pass_minute() }
+  story
+}
+
+test "however the player steers, each watch teaches the suggestion that was most kept in it" (
+  days: [Moves; 3],
+) {
+  _ = steer(Lineage(), days)
+}
+
+test "steering holds up while four adults become five" (days: [Moves; 3]) {
+  expect steer(left_alone(3), days).family.whales.size == 5
+}
+
+test "steering holds up while the eldest of five gives way" (days: [Moves; 3]) {
+  expect steer(left_alone(8), days).raised[1].departed == 0
+}
+
+// Drawn moves seldom fill a day, so this changes every whale's suggestion every half hour or so.
+test "restless steering holds up over three childhoods" (seed: u8) {
+  var rng = random.new(seed), moves: Moves = []
+  for _ in 0..16 * minutes_a_day / 6 {
+    moves.push((:suggest_now(rng.below(5), Task.all.get(rng.below(4))), 6))
+  }
+
+  expect steer(Lineage(), [moves]).raised.size == 3
+}
