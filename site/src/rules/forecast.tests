@@ -1,4 +1,5 @@
 import ./clock { Watch }
+import ./lineage { Lineage }
 import ./routine { Task }
 
 data Suggestion { id: Int where 0 <= it < 4, watch: Watch, task: Task }
@@ -19,4 +20,31 @@ test "the forecast is what then happens, minute for minute" (plan: List<Suggesti
   gap = is_alone.find(true)
     .map(i => Gap { start: from + i, minutes: is_alone[i..].find(false) else is_alone.size - i })
   expect expected.next_gap(from) == gap
+}
+
+test "it holds for five adults too, on the day that ends with the calf growing up" (
+  plan: List<(Suggestion, Bool)>,
+  from: Minute,
+) {
+  var story = Lineage()
+  for _ in 0..9 * minutes_a_day + from { _ = story.pass_minute() }
+  for (it, is_younger) in plan {
+    story.suggest(if is_younger { it.id + 1 } else { it.id }, it.watch, it.task)
+  }
+
+  expected = forecast(story.family)
+  companions = expected.day.spells.flat_map(spell => List.filled(spell.minutes, spell.companion))
+  for minute in from..minutes_a_day {
+    expect story.pass_minute() == companions[minute]
+
+    // The eldest has left after the last minute, and the other four have moved up.
+    glimpses = expected.whales.map(it => it[minute - from])
+    staying = if minute == minutes_a_day - 1 { glimpses[1..] } else { glimpses[..] }
+    for i, glimpse in staying {
+      whale = story.family.whales[i]
+      expect glimpse == Glimpse { depth: whale.body.depth, is_napping: whale.is_napping() }
+    }
+  }
+
+  expect story.raised.size == 2
 }
