@@ -92,6 +92,17 @@ test "two tabs follow one family, and only one of them runs its clock" {
   expect plan_in(second, "Tansy at 06:00") == "Dive suggested"
 }
 
+test "a skip or a repeat reaches the other tab at once, before it can save over it" {
+  (first, second) = (open_game(), open_game())
+  first.click("Babysit, Tansy")
+  first.click("Skip to dawn")
+  wait(100ms)
+  expect clock(second) == "Day 2 of 5, 06:00"
+  first.click("Suggest the same again")
+  wait(100ms)
+  expect plan_in(second, "Tansy at 06:00") == "Babysit suggested, Babysit tried once"
+}
+
 test "a save in which a whale couldn't reach the surface is refused" {
   good = json.encode(Visit { story: Lineage(), left_at: Clock.now() })
   bad = good.replace(`"depth":1400,"breath":37`, `"depth":1400,"breath":5`)

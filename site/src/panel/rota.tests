@@ -56,6 +56,24 @@ test "the outlook leaves out what's past, and starts afresh at dawn" {
   expect tab.texts(css(".outlook")) == [warning(minutes_alone(family))]
 }
 
+test "the outlook follows a repeat, and is the same after a reload" {
+  var family = Family()
+  for watch in 0..8 { family.suggest(3 - watch % 4, watch, :babysit) }
+  for _ in 0..1440 { _ = family.pass_minute() }
+  tab = open_game()
+  suggest_turns(tab)
+  tab.click("Skip to dawn")
+  unrepeated = warning(minutes_alone(family))
+  expect tab.texts(css(".outlook")) == [unrepeated]
+
+  for watch in 0..8 { family.suggest(3 - watch % 4, watch, :babysit) }
+  repeated = warning(minutes_alone(family))
+  tab.click("Suggest the same again")
+  expect repeated != unrepeated and tab.texts(css(".outlook")) == [repeated]
+  tab.reload()
+  expect tab.texts(css(".outlook")) == [repeated]
+}
+
 test "a good enough plan leaves no gap" {
   tab = open_game()
   suggest_turns(tab)
@@ -94,6 +112,20 @@ test "each lane draws its own whale's dives and naps" {
   // Orla has 53 minutes of air, and naps until only 4 are left.
   naps = tab.attribute(css(".lane:nth-of-type(3) .naps"), "points") else ""
   expect naps.starts_with("0,0 1,220 49,220 50,0 ")
+}
+
+test "a grown calf has a lane of her own, and takes suggestions" {
+  tab = open_game()
+  for _ in 0..5 { tab.click("Skip to dawn") }
+  tab.click("Dive, Coda")
+  expect plan_in(tab, "Coda at 06:00") == "Dive suggested"
+  expect plan_in(tab, "Tansy at 06:00") == "Her own choice"
+
+  // She starts out full, so she takes the baby down to 86 m first. It's 69 minutes before she has
+  // the 15% of hunger that a dive takes.
+  points = tab.attribute(css(".lane:nth-of-type(7) .dives"), "points") else ""
+  expect points.starts_with("0,0 1,0 19,0 20,8 21,16 ")
+  expect points.contains(" 29,80 30,86 31,6 32,0 69,0 70,80 71,160 ")
 }
 
 expect profile(10, [0, 0, 80, 80, 80, 0]) == "10,0 11,0 12,0 13,80 15,80 16,0 1440,0"
