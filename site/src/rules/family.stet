@@ -172,6 +172,7 @@ pub fn Family.pass_minute(edit self) -> WhaleId? {
   claim @whales.size == old @whales.size and is_honest_minute(old @calf.body, @calf.body)
   claim every i, whale in @whales { is_honest_minute(old @whales[i].body, whale.body) }
   claim @logbook.length() == old @logbook.length() + 1 and @companion == result
+  claim @calf.id == old @calf.id
 
   // The minute is credited to one companion, or marked as alone, and to nobody else.
   claim @logbook.minutes_with(result) == old @logbook.minutes_with(result) + 1
@@ -360,6 +361,7 @@ spec fn has_swum(before: Whale, after: Whale, companion: WhaleId?, calf: Calf) -
 
 fn Family.swim(edit self) {
   claim identical(@logbook, old @logbook) and @companion == old @companion
+  claim @calf.id == old @calf.id
   claim @whales.size == old @whales.size and is_honest_minute(old @calf.body, @calf.body)
   claim every i, whale in @whales { is_honest_minute(old @whales[i].body, whale.body) }
   claim every i, whale in @whales { has_swum(old @whales[i], whale, @companion, @calf) }

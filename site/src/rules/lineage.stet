@@ -151,7 +151,7 @@ spec fn is_next_generation(after: Family, before: Family, closest: Whale) -> Boo
   grown = after.whales[4]
   is_full = before.whales.size == 5
   takes_after_her = grown.id == before.calf.id and grown.nature == closest.nature
-  is_fresh = grown.body.is_ready_to_dive() and grown.hunger == 0 and grown.tiredness == 0
+  is_fresh = grown.body.depth == 0 and grown.hunger == 0 and grown.tiredness == 0
 
   // She has all eight of the eldest's watches if she takes her place, and otherwise no habits.
   has_her_turns = every watch, slot in grown.routine {
