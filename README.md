@@ -31,7 +31,7 @@ The keys are 1 to 5 to pick a whale, B, D and R to make a suggestion, and P to p
   then to a volunteer, and last to a hunter who is passing or catching her breath.
 - "That relative", whom the calf takes after, is the one with the most minutes. A tie goes to the
   elder. Until some adult has a minute with her, she takes after nobody, and can't grow up. In play
-  that never holds her back, since hunters come up to breathe beside her.
+  that never holds her back, since someone is always with her in her first 36 minutes.
 - The mother takes suggestions too, and gets hungry faster. The eldest is called the grandmother,
   and all the rest are aunts.
 - There are at most five adults. After that, each grown calf takes the place of the eldest, along
@@ -49,38 +49,63 @@ The keys are 1 to 5 to pick a whale, B, D and R to make a suggestion, and P to p
 
 ## The rules, and how they're checked
 
-The rules are in site/src/rules, which has no vars or views. These are proved, for every call that
-returns:
+The rules are in site/src/rules, which has no vars or views. The proofs go as far as the calls that
+the page makes: a minute of the story, a suggestion and a repeat. They hold for four adults or five,
+in any generation, and for every call that returns. A minute is proved not to panic, unless a count
+of minutes or of calves outgrows an integer.
 
 - **A whale always has the breath to surface,** with two minutes to spare, whatever is suggested.
-  Each minute under water costs her one of air, and once she has had to turn up, she rises at full
-  speed until she's out. That goes for the calf too.
+  She goes down with full lungs, each minute under water costs her one of air, and once she has had
+  to turn up, she rises at full speed until she's out. That goes for the calf too, except that she
+  starts adult life at the surface, wherever she was. That a whale turns no sooner than she must is
+  only tested.
+- **The calf is never alone under water.** The companion that she had at the surface stays at her
+  depth for the whole dive.
 - **Every minute is credited to one companion, or marked as alone.** Each minute adds one to exactly
   one total, and a finished day has 1,440. The whale who's credited was within 60 m and not resting,
-  and the calf is marked alone only if no whale was. Which of several gets it is only tested.
-- **Left alone, a whale follows her habit,** and with a suggestion she follows that. The exceptions
-  are a pressing need, a practice dive that's under way, and a dive or a nap that she hardly needs.
-  No arrangement keeps a starving or worn-out whale babysitting, beyond the end of a practice dive.
-  What she does with no plan, and that she's given the right watch's plan, are only tested.
+  and the calf is marked alone only if no whale was. Of several, it goes to the first in the order
+  above. Which of two equals gets it is only tested.
+- **A suggestion is recorded for just that whale and watch,** unless the watch is over. A repeat
+  suggests just what was tried once, in each watch that isn't over and has no suggestion, and is
+  offered just when there is one. Neither moves a whale, or alters a total or a habit.
+- **A whale follows her suggestion, or else her habit,** for the present watch, or for the next if
+  she's to babysit in it within 20 minutes. The exceptions are a practice dive that's under way, a
+  pressing need, and a dive or a nap for a need under 15%. With air to spare, she then swims for the
+  depth that her task calls for.
+- **A need presses from its notch, and no sooner.** Once it has driven her off, it presses until
+  it's 20% below. No arrangement keeps her babysitting then, beyond the end of a practice dive. The
+  notch is between 60% and 96%, and is higher for a more willing or fonder whale. Its exact place,
+  how fondness grows, and which of two pressing needs comes first are only tested.
+- **With no plan, she goes by her needs.** She finishes a dive or a nap that she has begun. If she's
+  the last with the calf, she stays for as long as her devotion allows. Otherwise she sees to her
+  greater need from 50%, or joins her friend from 15%. How fast needs grow and ease is only tested.
 - **The suggestion that's most kept in its watch counts, whatever is pressed afterward,** if it has
   20 minutes or more, with ties as above. A minute adds to a task's total only if she spent it on
-  that task while it was suggested. Making, changing, repeating or taking back a suggestion alters
-  no total.
-- **An arrangement becomes a habit when it's kept twice,** with no other kept in between, and a
-  watch in which no suggestion was kept never makes or changes a habit. For this rule and the last,
-  that the family notes each minute in the right watch, and closes it on time, is only tested.
-- **The calf can never reach the squid,** and goes no deeper without a teacher. That her teacher is
-  her companion, and that practice does deepen her dives, are only tested.
-- **The grown calf has the hunting depth and willingness of a relative with the most minutes,** and
-  the adults who stay keep their natures and habits. That this happens after five days is only
-  tested.
+  that task while it was suggested, and only in the watch that it belongs to.
+- **An arrangement becomes a habit when it's kept twice,** with no other kept in between. A habit
+  changes only in its watch's last minute, and never in a watch in which no suggestion was kept.
+- **The calf can never reach the squid,** and goes no deeper without a teacher. That she does
+  practice, and how much that deepens her dives, are only tested.
+- **After five days, she has the hunting depth and willingness of the relative with the most
+  minutes,** and a tie goes to the elder. The adults who stay keep their natures and habits, and if
+  she takes the eldest's place, she has all eight of her watches. The diary gains one entry, with
+  the true mentor, minutes, depth and departure. Whom the grown calf follows is only tested.
 - **She never takes after a whale she hasn't been with,** and takes after someone as soon as any
-  adult has a minute with her. That the panel says so is only tested.
+  adult has a minute with her. Every calf but the first has company in her first minute. For the
+  first, a test tries all that Brine could be told, and finds her there within 36.
+- **An absence counts for its whole minutes,** from 15 up to a day, and a shorter one changes
+  nothing. That the family then lives through just those minutes is only tested.
+- **Starting over always asks first.** This one relies on Stet's experimental model of a page.
 
-Everything else is only tested. That includes the forecast, which is compared with what then
-happens, saving, opening older saves, catching up between visits, and the figures, lanes and ribbons
-in the panel, which page tests read back. On the canvas, tests check the whales' poses and a few
-pixels, and the rest has only been looked at.
+**Checked as a save is opened.** It's refused if a whale hasn't the breath to surface, the calf is
+under water without an escort, two whales share a number, or a day's minutes don't add up.
+
+**Only tested.** No proof says that the page makes the right call for a press, runs the clock at its
+pace, or draws what the rules hold. Page tests read back the figures, notches, lanes, ribbons and
+diary, and cover saving, older saves, a second tab and catching up between visits. The forecast is
+compared with what then happens. Stories are also steered at random against a plain account of
+habits and minutes, with four adults and with five, and across both kinds of growing up. On the
+canvas, tests check the whales' poses and a few pixels, and the rest has only been looked at.
 
 ## The code
 
