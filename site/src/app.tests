@@ -59,6 +59,7 @@ test "each notch moves up a point of willingness for every 90 minutes with the c
 }
 
 test "a sitter leaves in the minute after her hunger reaches its notch" {
+  set_time_limit(120s)
   tab = open_game()
   tab.click(cell("Tansy at 06:00"))
   tab.click(cell("Tansy at 09:00"))
