@@ -103,6 +103,27 @@ test "a skip or a repeat reaches the other tab at once, before it can save over 
   expect plan_in(second, "Tansy at 06:00") == "Babysit suggested, Babysit tried once"
 }
 
+// Another tab plays on to Day 4, with Orla asked to rest at noon. A tab that's frozen, or in the
+// back/forward cache, isn't told.
+fn play_on_unheard(tab: BrowserTab) {
+  var story = Lineage()
+  for _ in 0..3 * 1440 { _ = story.pass_minute() }
+  story.suggest(0, 2, :rest)
+  tab.store(:local, "family", json.encode(Visit { story, left_at: Clock.now() }), is_heard: false)
+}
+
+test "a tab that has slept for an hour doesn't undo the days that were played in another" {
+  tab = open_game()
+  tab.click("Skip to dawn")
+  tab.hide()
+  wait(1h)
+  play_on_unheard(tab)
+  tab.show()
+  expect clock(tab) == "Day 4 of 5, 06:00"
+  tab.reload()
+  expect clock(tab) == "Day 4 of 5, 06:00"
+}
+
 test "a save in which a whale couldn't reach the surface is refused" {
   good = json.encode(Visit { story: Lineage(), left_at: Clock.now() })
   bad = good.replace(`"depth":1400,"breath":37`, `"depth":1400,"breath":5`)
