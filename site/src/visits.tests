@@ -124,6 +124,24 @@ test "a tab that has slept for an hour doesn't undo the days that were played in
   expect clock(tab) == "Day 4 of 5, 06:00"
 }
 
+test "however a tab fell asleep, and for however long, it goes on from the newest save" {
+  first_press = each("Close", "Babysit, Tansy", "12×")
+  (asleep, unwatched, time) = each((1s, 0s, "06:00"), (1h, 0s, "06:00"), (1h, 20m, "06:20"))
+  tab = open_game()
+  tab.click(first_press)
+  tab.hide()
+  wait(asleep)
+  play_on_unheard(tab)
+  wait(unwatched)
+  tab.show()
+  wait(3s)
+  tab.click("Dive, Brine")
+  tab.reload()
+  expect clock(tab) == "Day 4 of 5, {time}"
+  expect plan_in(tab, "Orla at 12:00") == "Rest suggested"
+  expect plan_in(tab, "Brine at 06:00") == "Dive suggested"
+}
+
 test "a save in which a whale couldn't reach the surface is refused" {
   good = json.encode(Visit { story: Lineage(), left_at: Clock.now() })
   bad = good.replace(`"depth":1400,"breath":37`, `"depth":1400,"breath":5`)
