@@ -30,6 +30,9 @@ pub view Visits() {
   }
 
   fn come_back() {
+    // A tab that was frozen, or in the back/forward cache, hasn't yet heard of other tabs' saves.
+    @saved.read_again()
+
     left_at = @last?.left_at else return
     var story = game.story
     absence = live_through(edit story, Clock.now() - left_at) else return
