@@ -103,6 +103,16 @@ test "a skip or a repeat reaches the other tab at once, before it can save over 
   expect plan_in(second, "Tansy at 06:00") == "Babysit suggested, Babysit tried once"
 }
 
+test "closing a tab that was only keeping up doesn't stop the one that's played, or set it back" {
+  (first, second) = (open_game(), open_game())
+  first.click("12×")
+  wait(5500ms)
+  expect clock(first) == "Day 1 of 5, 09:18"
+  second.close()
+  wait(1s)
+  expect clock(first) == "Day 1 of 5, 09:54" and first.is_visible("Pause")
+}
+
 // Another tab plays on to Day 4, with Orla asked to rest at noon. A tab that's frozen, or in the
 // back/forward cache, isn't told.
 fn play_on_unheard(tab: BrowserTab) {
