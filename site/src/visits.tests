@@ -1,4 +1,4 @@
-import test_tabs { BrowserTab, css, open_blank_tab, wait }
+import test_tabs { BrowserTab, css, open_blank_tab, open_tab, wait }
 import ./helpers { clock, open_game, plan_in, play_for, play_until, suggest_turns }
 import ./rules/family { Family }
 
@@ -111,6 +111,32 @@ test "closing a tab that was only keeping up doesn't stop the one that's played,
   second.close()
   wait(1s)
   expect clock(first) == "Day 1 of 5, 09:54" and first.is_visible("Pause")
+}
+
+type Glance = hide | hide_and_show | reload | close | open_another
+
+fn glance_at(tab: BrowserTab, glance: Glance) {
+  match glance {
+    :hide => tab.hide()
+    :hide_and_show => {
+      tab.hide()
+      tab.show()
+    }
+    :reload => tab.reload()
+    :close => tab.close()
+    :open_another => open_game().close()
+  }
+}
+
+test "a tab in which nothing is pressed makes no difference to the one that's played" {
+  (press, glance) = (each("12×", "Skip to dawn"), each(Glance.all))
+  (played, idle, only) = (open_game(), open_game(), open_tab("/", browser: "another"))
+  only.set_frame_rate(4)
+  for tab in [played, only] { tab.click(press) }
+  wait(3s)
+  glance_at(idle, glance)
+  wait(1s)
+  expect played.screen() == only.screen()
 }
 
 // Another tab plays on to Day 4, with Orla asked to rest at noon. A tab that's frozen, or in the
