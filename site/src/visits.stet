@@ -12,6 +12,10 @@ Visit is Json { is_saved = true }
 pub view Visits() {
   live saved = storage.slot<Visit?>("family", none, on.outside_change: take_up_saved(:elsewhere))
 
+  // When the family was last in sight, in any tab. It's kept apart from the story, so that a tab
+  // with nothing new to save never writes its copy over that of the tab that's being played.
+  live last_seen = storage.slot<Moment?>("last_seen", none, shows_notice: false)
+
   // What was last saved or loaded. It's none until the player has done something.
   var last: Visit? = none
 
@@ -32,12 +36,19 @@ pub view Visits() {
   fn come_back() {
     // A tab that was frozen, or in the back/forward cache, hasn't yet heard of other tabs' saves.
     @saved.read_again()
+    @last_seen.read_again()
 
-    left_at = @last?.left_at else return
+    saved_at = @last?.left_at else return
+    left_at = max(saved_at, @last_seen.value else saved_at)
     var story = game.story
     absence = live_through(edit story, Clock.now() - left_at) else return
     game.take_up(story, :back(absence))
     save()
+  }
+
+  fn leave() {
+    if has_changed() or @saved.has_failed { save() }
+    @last_seen.set(Clock.now())
   }
 
   task follow_visits {
@@ -46,11 +57,7 @@ pub view Visits() {
     var was_visible = false
     loop {
       is_visible = Window.is_visible()
-      if is_visible and not was_visible {
-        come_back()
-      } else if was_visible and (@last is not none or has_changed()) {
-        save()
-      }
+      if is_visible and not was_visible { come_back() } else if was_visible { leave() }
 
       was_visible = is_visible
       await Window.wait_for(["visibilitychange", "pagehide"])

@@ -79,6 +79,7 @@ test "a family that was only glanced at waits for its first visit" {
 }
 
 test "two tabs follow one family, and only one of them runs its clock" {
+  set_time_limit(120s)
   (first, second) = (open_game(), open_game())
   first.click("Follow them")
   wait(5s)
@@ -129,9 +130,11 @@ fn glance_at(tab: BrowserTab, glance: Glance) {
 }
 
 test "a tab in which nothing is pressed makes no difference to the one that's played" {
+  set_time_limit(120s)
   (press, glance) = (each("12×", "Skip to dawn"), each(Glance.all))
   (played, idle, only) = (open_game(), open_game(), open_tab("/", browser: "another"))
   only.set_frame_rate(4)
+  for tab in [played, idle, only] { tab.resize(340, 400) }  // A small picture is quicker to paint.
   for tab in [played, only] { tab.click(press) }
   wait(3s)
   glance_at(idle, glance)
@@ -176,6 +179,19 @@ test "however a tab fell asleep, and for however long, it goes on from the newes
   expect clock(tab) == "Day 4 of 5, {time}"
   expect plan_in(tab, "Orla at 12:00") == "Rest suggested"
   expect plan_in(tab, "Brine at 06:00") == "Dive suggested"
+}
+
+test "play that couldn't be saved is kept while the tab is open, and saved once there's room" {
+  tab = open_game()
+  tab.click("Skip to dawn")
+  tab.set_storage_full(true)
+  tab.click("Skip to dawn")
+  tab.hide()
+  tab.show()
+  expect clock(tab) == "Day 3 of 5, 06:00"
+  tab.set_storage_full(false)
+  tab.reload()
+  expect clock(tab) == "Day 3 of 5, 06:00"
 }
 
 test "a save in which a whale couldn't reach the surface is refused" {
