@@ -10,6 +10,12 @@ fn return_after(tab: BrowserTab, time: Duration) -> BrowserTab {
   open_game()
 }
 
+fn watch_for(tab: BrowserTab, time: Duration) {
+  tab.set_frame_rate(1)
+  tab.resize(320, 200)  // A small picture is quicker to paint a thousand times.
+  wait(time)
+}
+
 fn notice(tab: BrowserTab) -> List<Text> { tab.texts(css(".notice :is(h2, p)")) }
 
 test "a reload keeps the time, and a suggestion that was made just before it" {
@@ -65,12 +71,18 @@ test "a hidden tab catches up when it's shown again" {
 test "time spent paused in plain sight isn't an absence" {
   set_time_limit(120s)
   tab = open_game()
-  tab.set_frame_rate(1)
   tab.click("Dive, Orla")
-  tab.resize(320, 200)  // A small picture is quicker to paint a thousand times.
-  wait(16m)
+  watch_for(tab, 16m)
   tab.reload()
   expect clock(tab) == "Day 1 of 5, 06:00"
+}
+
+test "opening a second window doesn't move on a family that's paused in the first" {
+  set_time_limit(120s)
+  tab = open_game()
+  tab.click("Dive, Orla")
+  watch_for(tab, 16m)
+  expect clock(open_game()) == "Day 1 of 5, 06:00" and clock(tab) == "Day 1 of 5, 06:00"
 }
 
 test "a family that was only glanced at waits for its first visit" {
