@@ -85,6 +85,20 @@ test "opening a second window doesn't move on a family that's paused in the firs
   expect clock(open_game()) == "Day 1 of 5, 06:00" and clock(tab) == "Day 1 of 5, 06:00"
 }
 
+test "an absence is the time in which no tab was in sight, whichever tab ends it" {
+  set_time_limit(120s)
+  (unwatched, time) = each((0m, "06:00"), (20m, "06:20"))
+  (played, other) = (open_game(), open_game())
+  played.click("Dive, Orla")
+  (watched, hidden) = if each(true, false) { (played, other) } else { (other, played) }
+  hidden.hide()
+  watch_for(watched, 16m)
+  if unwatched > 0m { watched.hide() }
+  wait(unwatched)
+  hidden.show()
+  expect clock(hidden) == "Day 1 of 5, {time}" and clock(watched) == clock(hidden)
+}
+
 test "a family that was only glanced at waits for its first visit" {
   tab = return_after(open_game(), 48h)
   expect clock(tab) == "Day 1 of 5, 06:00" and notice(tab)[0] == "Coda can’t follow them down"
