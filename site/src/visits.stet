@@ -19,6 +19,9 @@ pub view Visits() {
   // What was last saved or loaded. It's none until the player has done something.
   var last: Visit? = none
 
+  // This only turns true once the tab has caught up.
+  var is_in_sight = false
+
   fn save() {
     visit = Visit { story: game.story, left_at: Clock.now() }
     @saved.set(visit)
@@ -54,13 +57,21 @@ pub view Visits() {
   task follow_visits {
     if @saved.is_unreadable { game.take_up(Lineage(), :unreadable) }
     take_up_saved(none)
-    var was_visible = false
     loop {
       is_visible = Window.is_visible()
-      if is_visible and not was_visible { come_back() } else if was_visible { leave() }
-
-      was_visible = is_visible
+      if is_visible and not @is_in_sight { come_back() } else if @is_in_sight { leave() }
+      @is_in_sight = is_visible
       await Window.wait_for(["visibilitychange", "pagehide"])
+    }
+  }
+
+  // A paused game saves nothing, so without this another window would take it for an absence.
+  task note_being_seen {
+    run while @is_in_sight
+
+    loop {
+      await sleep(1m)
+      @last_seen.set(Clock.now())
     }
   }
 
