@@ -68,6 +68,17 @@ test "a devoted sitter waits for her relief to arrive" {
   for _ in 0..30 { expect family.pass_minute() is not none }
 }
 
+test "a devoted aunt doesn't follow the sitter down, if that would leave the calf alone" {
+  var family = Family()
+  family.suggest(2, 0, :babysit)
+  for _ in 0..12 { _ = family.pass_minute() }
+  expect family.companion == 2 and family.whales[3].choice.reason == :leisure
+
+  // Tansy follows Marea, but her hunger is 21%, and she puts up with 32% for the calf.
+  family.suggest(2, 0, :dive)
+  expect family.pass_minute() == 3 and family.whales[3].choice.reason == :devotion
+}
+
 test "it's too late to make a suggestion for a watch that's over" {
   var family = Family()
   for _ in 0..180 { _ = family.pass_minute() }
