@@ -200,6 +200,14 @@ pub fn Family.pass_minute(edit self) -> WhaleId? {
     if whale.body.depth == 0 and max(whale.hunger, whale.tiredness) < 1500 { result is not none }
   }
 
+  // The calf is never left by a last sitter who was free and willing to stay. The youngest of the
+  // sitters is the last, since she sees what the others have chosen.
+  claim every i, whale in old @whales {
+    if is_youngest_sitter(i, old self) and is_willing_to_stay(whale, old self) {
+      result is not none
+    }
+  }
+
   // Each whale chooses for herself, by the plan that's in force, and then acts on her choice.
   claim every position in 0..@whales.size { has_chosen(position, old self, @whales) }
   claim every i, whale in @whales {
@@ -242,6 +250,21 @@ pub fn Family.pass_minute(edit self) -> WhaleId? {
   @companion = find_companion(@whales, @calf.body.depth, @companion)
   @logbook.credit(@companion)
   @companion
+}
+
+spec fn is_youngest_sitter(position: Int, family: Family) -> Bool {
+  every i in position..family.whales.size {
+    whale = family.whales[i]
+    (whale.choice.task == :babysit and is_company(whale, family.calf.body.depth)) == (i == position)
+  }
+}
+
+// She has no plan, and puts up with 0.4% of need for each point of her devotion.
+spec fn is_willing_to_stay(whale: Whale, family: Family) -> Bool {
+  devotion = whale.nature.willingness + family.fondness(whale.id)
+  slot_in_force(whale, family.minute()).plan() is none
+    and not is_pressed(whale, family.fondness(whale.id))
+    and max(whale.hunger, whale.tiredness) < devotion * 40
 }
 
 // The family as it will be in a minute.
