@@ -1,7 +1,7 @@
 # Someone Stays With the Calf
 
 A small game about a sperm whale family whose food lies deeper than the baby can dive. Left to
-themselves they hunt and nap together, and she spends about nine hours a day alone. You suggest who
+themselves they hunt and nap together, and she spends eight or nine hours a day alone. You suggest who
 babysits, dives or rests, until she always has company and the family no longer needs you.
 
 It's a web page with no server, written in Stet and drawn on a 2D canvas. Stet's pages are

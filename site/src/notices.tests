@@ -28,7 +28,7 @@ test "a day's arrangements are repeated with one press, and become habits" {
   tab = open_game()
   suggest_turns(tab)
   tab.click("Skip to dawn")
-  expect tab.is_visible("Coda was alone for 55 min")
+  expect tab.is_visible("Coda was alone for 45 min")
   expect tab.has_text(css(".notice"), "Day 1 is over, and she can dive to {reach_after_turns()} m.")
     and tab.has_text(css(".notice"), "no habits yet")
 

@@ -17,8 +17,8 @@ test "a finished day is written down" {
   tab.click("Skip to dawn")
   tab.click("Diary")
 
-  // Taking turns leaves her alone for 55 minutes, and 1,385 of 1,440 is 96%.
-  expect tab.texts(css(".days p")) == ["Day 1 In company for 96% of it, and alone for 55 min."]
+  // Taking turns leaves her alone for 45 minutes, and 1,395 of 1,440 is 96%.
+  expect tab.texts(css(".days p")) == ["Day 1 In company for 96% of it, and alone for 45 min."]
 }
 
 test "a grown calf's entry agrees with a count of her minutes" {

@@ -19,7 +19,7 @@ pub data Surroundings {
   slot: Slot = Slot {},
   friends_task: Task? = none,
   fondness: Fondness = 0,
-  is_last_with_calf: Bool = false,  // No other babysitter is near.
+  is_last_with_calf: Bool = false,  // She's near the calf, and no other babysitter is.
   is_escorting: Bool = false,       // She has taken the calf down on a practice dive.
 }
 

@@ -200,12 +200,9 @@ pub fn Family.pass_minute(edit self) -> WhaleId? {
     if whale.body.depth == 0 and max(whale.hunger, whale.tiredness) < 1500 { result is not none }
   }
 
-  // The calf is never left by a last sitter who was free and willing to stay. The youngest of the
-  // sitters is the last, since she sees what the others have chosen.
+  // The calf is never left alone by a whale who could have stayed, and was willing to.
   claim every i, whale in old @whales {
-    if is_youngest_sitter(i, old self) and is_willing_to_stay(whale, old self) {
-      result is not none
-    }
+    if has_last_word(i, old self) and is_willing_to_stay(whale, old self) { result is not none }
   }
 
   // Each whale chooses for herself, by the plan that's in force, and then acts on her choice.
@@ -252,11 +249,14 @@ pub fn Family.pass_minute(edit self) -> WhaleId? {
   @companion
 }
 
-spec fn is_youngest_sitter(position: Int, family: Family) -> Bool {
-  every i in position..family.whales.size {
-    whale = family.whales[i]
-    (whale.choice.task == :babysit and is_company(whale, family.calf.body.depth)) == (i == position)
-  }
+// She's babysitting or catching her breath beside the calf, and no sitter there chooses after her.
+spec fn has_last_word(position: Int, family: Family) -> Bool {
+  (whale, depth) = (family.whales[position], family.calf.body.depth)
+  is_company(whale, depth)
+    and (whale.choice.task == :babysit or whale.body.depth == 0)
+    and not any i, other in family.whales {
+      i > position and other.choice.task == :babysit and is_company(other, depth)
+    }
 }
 
 // She has no plan, and puts up with 0.4% of need for each point of her devotion.
@@ -286,7 +286,6 @@ spec fn slot_in_force(whale: Whale, minute: Minute) -> Slot {
 // `chosen`, and everything else as it was before the minute.
 spec fn known_to(position: Int, before: Family, chosen: [Whale]) -> Surroundings {
   whale = before.whales[position]
-  is_companion = before.companion == whale.id
   has_relief = any i, other in before.whales {
     i != position
       and task_seen(position, i, before, chosen) == :babysit
@@ -302,8 +301,8 @@ spec fn known_to(position: Int, before: Family, chosen: [Whale]) -> Surroundings
     slot: slot_in_force(whale, before.minute()),
     friends_task,
     fondness: before.fondness(whale.id),
-    is_last_with_calf: is_companion and not has_relief,
-    is_escorting: is_companion and before.calf.body.depth > 0,
+    is_last_with_calf: is_company(whale, before.calf.body.depth) and not has_relief,
+    is_escorting: before.companion == whale.id and before.calf.body.depth > 0,
   }
 }
 
@@ -344,7 +343,7 @@ fn Family.surroundings(self, whale: Whale) -> Surroundings {
     slot: slot_to_follow(whale, @minute()),
     friends_task: @find(whale.friend)?.choice.task,
     fondness: @fondness(whale.id),
-    is_last_with_calf: @companion == whale.id and not @has_sitter_besides(whale.id),
+    is_last_with_calf: is_company(whale, @calf.body.depth) and not @has_sitter_besides(whale.id),
     is_escorting: @companion == whale.id and @calf.body.depth > 0,
   }
 }
