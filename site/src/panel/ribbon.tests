@@ -1,0 +1,21 @@
+import test_tabs { BrowserTab, css, role, wait }
+import ../helpers { open_game }
+
+with test_tabs
+
+fn tip_after(tab: BrowserTab, key: Str) -> List<Text> {
+  tab.press(key)
+  wait(500ms)
+  tab.texts(role(:tooltip))
+}
+
+test "the keys tell who was with the calf in a day, and for how long, as the pointer does" {
+  tab = open_game()
+  tab.click("Babysit, Tansy")
+  tab.click("Skip to dawn")
+  tab.click("Diary")
+  tab.focus("Start a new family")
+  expect tip_after(tab, "shift+tab") == ["Tansy, 3 h"]
+  expect tip_after(tab, "right")[0].starts_with("Alone, ")
+  expect tip_after(tab, "left") == ["Tansy, 3 h"]
+}
