@@ -19,3 +19,14 @@ test "the keys tell who was with the calf in a day, and for how long, as the poi
   expect tip_after(tab, "right")[0].starts_with("Alone, ")
   expect tip_after(tab, "left") == ["Tansy, 3 h"]
 }
+
+test "whatever has a tip for the pointer can take the keyboard's focus" {
+  tab = open_game()
+  tab.click("Skip to dawn")
+  tab.click(each("Today", "Diary"))
+
+  // A notice's day is in the diary too, and the day so far is drawn over the same in the plan.
+  with_tips = ":is([title], [data-tip]):not(.notice .ribbon *, .so-far *)"
+  expect tab.count(css(".panel .ribbon {with_tips}")) > 0
+  expect tab.count(css("{with_tips}:not(button, [tabindex])")) == 0
+}
