@@ -23,6 +23,7 @@ experimental, and this one has only been tried in Chromium.
   to mind.
 
 The keys are 1 to 5 to pick a whale, B, D and R to make a suggestion, and P to play or pause.
+The arrow keys go along the calf's row, or a day in the diary, once Tab has reached it.
 
 ## Choices that the brief left open
 

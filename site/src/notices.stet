@@ -82,7 +82,7 @@ view DaySummary(day: Day) {
       "{@calf} was alone for {words.duration(day.minutes_alone())}"
     }
   </h2>
-  <Ribbon day={day} aria-hidden="true"/>
+  <Ribbon day={day}/>
   <p>
     "Day {game.family.logbook.days.size} is over, and she can dive to {words.meters(game.family.calf.reach)}. "
     if @habits == 0 {

@@ -6,7 +6,7 @@ import ../rules/lineage { Upbringing, days_of_childhood }
 import ../rules/names { name_of }
 import ../tints { tint_of }
 import ../words
-import ./ribbon { Ribbon }
+import ./ribbon { ReadableRibbon }
 
 pub view Diary() {
   <section>
@@ -26,7 +26,7 @@ pub view Diary() {
               "alone for {words.duration(day.minutes_alone())}."
             }
           </p>
-          <Ribbon day={day} aria-hidden="true"/>
+          <ReadableRibbon day={day} id="day-{i + 1}" aria-label="Her company on day {i + 1}"/>
         </li>
       }
     </ol>

@@ -1,5 +1,5 @@
 import test_tabs { BrowserTab, css, role, wait }
-import ../helpers { open_game }
+import ../helpers { cell, open_game, suggest_turns }
 
 with test_tabs
 
@@ -29,4 +29,15 @@ test "whatever has a tip for the pointer can take the keyboard's focus" {
   with_tips = ":is([title], [data-tip]):not(.notice .ribbon *, .so-far *)"
   expect tab.count(css(".panel .ribbon {with_tips}")) > 0
   expect tab.count(css("{with_tips}:not(button, [tabindex])")) == 0
+}
+
+test "the plan's ribbon stays in reach when a suggestion leaves it with fewer spells" {
+  tab = open_game()
+  tab.press_in(css(".expected > :first-child"), "end")
+  expect tab.is_focused(css(".expected > :last-child"))
+  spells = tab.count(css(".expected > *"))
+  suggest_turns(tab)
+  expect tab.count(css(".expected > *")) < spells
+  tab.press_in(cell("Orla at 06:00"), "shift+tab")
+  expect tab.is_focused(css(".expected > :last-child"))
 }

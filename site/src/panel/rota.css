@@ -19,7 +19,7 @@ b { font: 600 0.92rem var(--font-heading); color: var(--tint); }
 }
 
 .expected, .so-far { position: absolute; inset: 3px 0; }
-.expected { opacity: 0.62; clip-path: inset(0 0 0 var(--now)); }
+.expected { opacity: 0.62; }
 .so-far { pointer-events: none; }
 
 .track > svg {

@@ -7,7 +7,7 @@ import ../rules/routine { Slot, Task }
 import ../rules/whale { Whale }
 import ../tints { tint_of }
 import ../words
-import ./ribbon { Ribbon, percent_of_day }
+import ./ribbon { ReadableRibbon, Ribbon, percent_of_day }
 import ./tasks { TaskIcon }
 
 // A nap is too shallow to see in a lane, so it's drawn as a pale bar of this depth.
@@ -25,8 +25,13 @@ pub view Rota() {
     <div class="lane" style.--tint={tint_of(game.family.calf.id)}>
       <b>{game.family.calf.name()}</b>
       <div class="track calf">
-        <Ribbon day={game.outlook.day} class="expected" aria-hidden="true"/>
-        <Ribbon day={game.family.logbook.today} class="so-far" aria-hidden="true"/>
+        <ReadableRibbon
+          day={game.outlook.day}
+          id="today"
+          class="expected"
+          aria-label="Her company today"
+        />
+        <Ribbon day={game.family.logbook.today} class="so-far"/>
       </div>
     </div>
     for position, whale in game.family.whales key whale.id {
