@@ -44,6 +44,19 @@ test "the keys pick a whale, make a suggestion and run the clock" {
   expect clock(tab) == "Day 1 of 5, 06:03"
 }
 
+fn hold(tab: BrowserTab, key: Str, repeats: Int) {
+  tab.key_down(key)
+  for _ in 0..repeats { tab.key_repeat(key) }
+  tab.key_up(key)
+}
+
+test "holding B doesn't take the suggestion back" {
+  tab = open_game()
+  tab.press("3")
+  hold(tab, "b", 1)
+  expect plan_in(tab, "Marea at 06:00") == "Babysit suggested"
+}
+
 test "a picked whale who has left the family is no longer offered" {
   tab = open_game()
   tab.press("1")
