@@ -1,4 +1,4 @@
-import test_tabs { BrowserTab, css, wait }
+import test_tabs { BrowserTab, css, open_tab, wait }
 import ./helpers { clock, open_game, plan_in }
 
 with test_tabs
@@ -55,6 +55,16 @@ test "holding B doesn't take the suggestion back" {
   tab.press("3")
   hold(tab, "b", 1)
   expect plan_in(tab, "Marea at 06:00") == "Babysit suggested"
+}
+
+test "any shortcut does the same when it's held as when it's tapped" {
+  set_time_limit(120s)
+  (tapped, held) = (open_game(), open_tab("/", browser: "another"))
+  for key in ["1", "b", "2", "d", "3", "r", "4", "5", "escape", "p", "p"] {
+    tapped.press(key)
+    hold(held, key, 3)
+    expect held.screen() == tapped.screen()
+  }
 }
 
 test "a picked whale who has left the family is no longer offered" {
