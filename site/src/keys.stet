@@ -28,6 +28,9 @@ fn picks() -> List<Command<Order>> {
 
 pub fn press(event: KeyEvent) {
   order = @listener.press(event, @commands) else return
+
+  // A second press undoes most orders, so a key that's held counts once.
+  if event.repeat { return }
   match order {
     :pick(position) => picking.pick(game.family.whales[position].id)
     :suggest(task) => if picking.picked is some(whale) { game.toggle_now(whale.id, task) }
