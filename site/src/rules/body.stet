@@ -30,6 +30,9 @@ pub fn Body.minutes_to_surface(self) -> Int { (@depth + top_speed - 1) / top_spe
 
 // Another minute on the way down would use one minute of air, and add one to the way back.
 pub fn Body.must_turn_up(self) -> Bool {
+  // She turns just when such a minute would cut into her two spare ones.
+  claim result == (@depth > 0 and (@breath - 1 - 2) * top_speed < @depth + top_speed)
+
   @depth > 0 and @breath - 2 < @minutes_to_surface() + spare_breath
 }
 
@@ -52,6 +55,10 @@ pub spec fn is_honest_minute(before: Body, after: Body) -> Bool {
 pub fn Body.swim(edit self, target: Depth, sinking_speed: Speed = top_speed) {
   claim @lungs == old @lungs and is_honest_minute(old self, self)
   claim @depth <= max(target, old @depth)
+
+  // She could surface with two minutes of air left, and up there she gets her breath back.
+  claim (@breath - 2) * top_speed >= @depth
+  claim if max(old @depth, @depth) == 0 { @breath > old @breath or @breath == @lungs }
 
   // With air to spare, she does go where she wants.
   claim if old @is_ready_to_dive() or (old @depth > 0 and not old @must_turn_up()) {

@@ -62,7 +62,12 @@ pub fn Family.with_newborn(take whales: List<Whale>, calf_id: WhaleId) -> Family
   Family { whales, calf: Calf(calf_id), companion, logbook: Logbook() }
 }
 
-pub fn Family.minute(self) -> Minute { @logbook.today.length }
+pub fn Family.minute(self) -> Minute {
+  claim result == @logbook.length() % 1440
+
+  @logbook.today.length
+}
+
 pub fn Family.watch(self) -> Watch { watch_at(@minute()) }
 
 pub fn Family.find(self, id: WhaleId?) -> Whale? { @whales.first_where(whale => id == whale.id) }
