@@ -103,20 +103,50 @@ test "a saved family is refused if the calf has no escort in the deep, or two wh
 
 data Meddling { id: Founder, task: Task?, then_minutes: u8 }
 
-test "whatever is suggested, the minutes add up, and the calf is never left in the deep" (
-  meddlings: List<Meddling>,
-) {
-  var family = Family(), minutes = 0
+// Returns the most minutes on end that any whale's hunger stood at 100%.
+fn meddle(meddlings: [Meddling]) -> Int {
+  var family = Family(), minutes = 0, famished = List.filled(4, 0), longest = 0
   for meddling in meddlings {
     family.suggest(meddling.id, family.watch(), meddling.task)
     for _ in 0..meddling.then_minutes {
       companion = family.pass_minute()
       minutes += 1
       expect companion is not none or family.calf.body.depth == 0
-      expect family.whales.all(whale => whale.hunger < worst_need)
+      for i, whale in family.whales {
+        expect whale.hunger < worst_need or whale.choice.reason == :urgent_need
+        famished[i] = if whale.hunger < worst_need { 0 } else { famished[i] + 1 }
+        longest = max(longest, famished[i])
+      }
     }
   }
 
   in_company = family.whales.sum(whale => family.logbook.minutes_with(whale.id))
   expect in_company + family.logbook.minutes_with(none) == minutes
+  longest
+}
+
+test "whatever is suggested, the minutes add up, and the calf is never left in the deep" (
+  meddlings: List<Meddling>,
+) {
+  // An urgent nap, a dive on half a breath and a full one take under 90 minutes to reach the squid,
+  // and hunger takes 45 of those to climb from the highest notch.
+  expect meddle(meddlings) < 45
+}
+
+test "a devoted sitter's hunger can reach 100% after an urgent nap, until she gets to the squid" {
+  (tansy, brine, nobody) = (3, 1, 0)
+  presses = [(nobody, 2), (tansy, 231), (brine, 231), (nobody, 231)]
+    + List.filled(7, (tansy, 231))
+    + [(tansy, 230), (tansy, 228), (tansy, 231), (tansy, 115), (tansy, 0)]
+    + [nobody, tansy, nobody, tansy, nobody, nobody, tansy, nobody, nobody].map(id => (id, 231))
+    + [(tansy, 97)]
+    + List.filled(9, (nobody, 231))
+  meddlings = presses.map(((id, minutes)) => Meddling {
+    id,
+    task: if id == nobody { none } else { Task.babysit },
+    then_minutes: u8(minutes),
+  })
+
+  // It's full at 640 m, and she feeds at 800 m.
+  expect meddle(meddlings) == 2
 }
