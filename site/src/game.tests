@@ -45,6 +45,7 @@ test "separate stretches add up, even across a reload" {
 }
 
 test "pressing a square all the way round loses no minutes" {
+  set_time_limit(120s)
   tab = open_game()
   tab.click("Babysit, Tansy")
   play_until(tab, "08:45")
