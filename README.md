@@ -1,8 +1,8 @@
 # Someone Stays With the Calf
 
 A small game about a sperm whale family whose food lies deeper than the baby can dive. Left to
-themselves they hunt and nap together, and she spends eight or nine hours a day alone. You suggest who
-babysits, dives or rests, until she always has company and the family no longer needs you.
+themselves they hunt and nap together, and she spends eight or nine hours a day alone. You suggest
+who babysits, dives or rests, until she always has company and the family no longer needs you.
 
 It's a web page with no server, written in Stet and drawn on a 2D canvas. Stet's pages are
 experimental, and this one has only been tried in Chromium.
@@ -11,6 +11,21 @@ experimental, and this one has only been tried in Chromium.
     stet prove          # proves the rules
     stet test           # needs Node 22.15 or later, and Chromium
     stet release        # writes the site to site/dist
+
+## Open questions
+
+The spec settles none of these, so each is left as it was built.
+
+1. **Should a calf finish her dive before she grows up?** She grows up at the fifth dawn, and starts
+   adult life at the surface, wherever she was. About one in five is on a practice dive then, as
+   deep as 625 m, and skips the way up. She could surface as an adult instead, but then the newborn
+   might start out alone.
+2. **May a need reach 100%?** A whale finishes a practice dive, or sees to one pressing need, before
+   she turns to another. So a devoted sitter's gauge can fill, which has no further effect. In
+   random play, hunger stayed full for up to 21 minutes, and tiredness for up to 139. Lower notches
+   could prevent it, and make a day with no red harder.
+3. **Should the diary keep a grown calf's days?** It keeps only her summary, so her first four days'
+   ribbons go when she grows up, and her fifth is never written down. It could keep all five.
 
 ## How to play
 
@@ -44,9 +59,12 @@ The arrow keys go along the calf's row, or a day in the diary, once Tab has reac
 - A suggestion lapses when its watch ends, and the totals start again from nothing. Habits never
   fade, and can only be replaced.
 - The next sitter starts up 20 minutes before her watch, whatever was planned for the one before.
-- While the page is closed or hidden, the family lives on by the real clock, even if it was paused.
-  Less than 15 minutes doesn't count, and more than a day counts as a day.
-- The family is saved in the browser. With two tabs open, the one that was last used runs the clock.
+- While no tab has it in sight, the family lives on by the real clock, even if it was paused. Less
+  than 15 minutes doesn't count, and more than a day counts as a day. The first family waits for the
+  player's first move.
+- The family is saved in the browser. With two tabs open, the one that was last used runs the clock,
+  and showing, hiding or closing the other makes no difference to it.
+- A save that can't be read gives way to a new family, and is set aside under "family.unread".
 
 ## The rules, and how they're checked
 
@@ -58,8 +76,8 @@ of minutes or of calves outgrows an integer.
 - **A whale always has the breath to surface,** with two minutes to spare, whatever is suggested.
   She goes down with full lungs, each minute under water costs her one of air, and once she has had
   to turn up, she rises at full speed until she's out. That goes for the calf too, except that she
-  starts adult life at the surface, wherever she was. That a whale turns no sooner than she must is
-  only tested.
+  starts adult life at the surface, wherever she was. A whale has to turn just when another minute
+  of going down would cut into those two, and gets her breath back at the surface.
 - **The calf is never alone under water.** The companion that she had at the surface stays at her
   depth for the whole dive.
 - **Every minute is credited to one companion, or marked as alone.** Each minute adds one to exactly
@@ -78,8 +96,10 @@ of minutes or of calves outgrows an integer.
   notch is between 60% and 96%, and is higher for a more willing or fonder whale. Its exact place,
   how fondness grows, and which of two pressing needs comes first are only tested.
 - **With no plan, she goes by her needs.** She finishes a dive or a nap that she has begun. If she's
-  the last with the calf, she stays for as long as her devotion allows. Otherwise she sees to her
-  greater need from 50%, or joins her friend from 15%. How fast needs grow and ease is only tested.
+  with the calf and no other sitter is, she stays for as long as her devotion allows. The eldest
+  chooses first, so she may leave the calf to a younger sitter who then leaves too. Otherwise she
+  sees to her greater need from 50%, or joins her friend from 15%. How fast needs grow and ease is
+  only tested.
 - **The suggestion that's most kept in its watch counts, whatever is pressed afterward,** if it has
   20 minutes or more, with ties as above. A minute adds to a task's total only if she spent it on
   that task while it was suggested, and only in the watch that it belongs to.
@@ -96,17 +116,19 @@ of minutes or of calves outgrows an integer.
   first, a test tries all that Brine could be told, and finds her there within 36.
 - **An absence counts for its whole minutes,** from 15 up to a day, and a shorter one changes
   nothing. That the family then lives through just those minutes is only tested.
-- **Starting over always asks first.** This one relies on Stet's experimental model of a page.
+- **"Start a new family" always asks first.** This one relies on Stet's experimental model of a
+  page, and doesn't cover taking up a save, or replacing one that can't be read.
 
 **Checked as a save is opened.** It's refused if a whale hasn't the breath to surface, the calf is
 under water without an escort, two whales share a number, or a day's minutes don't add up.
 
 **Only tested.** No proof says that the page makes the right call for a press, runs the clock at its
 pace, or draws what the rules hold. Page tests read back the figures, notches, lanes, ribbons and
-diary, and cover saving, older saves, a second tab and catching up between visits. The forecast is
-compared with what then happens. Stories are also steered at random against a plain account of
-habits and minutes, with four adults and with five, and across both kinds of growing up. On the
-canvas, tests check the whales' poses and a few pixels, and the rest has only been looked at.
+diary, and cover the keys, saving, older saves, a second tab, a tab that has slept, and catching up
+between visits. The forecast is compared with what then happens. Stories are also steered at random
+against a plain account of habits and minutes, with four adults and with five, and across both kinds
+of growing up. On the canvas, tests check the whales' poses and a few pixels, and the rest has only
+been looked at.
 
 ## The code
 
@@ -117,7 +139,7 @@ canvas, tests check the whales' poses and a few pixels, and the rest has only be
 | sea/ | The canvas |
 | panel/ | The plan, the whales' cards, the diary and the help |
 
-The page uses Stet's look, icons, dialog, tabs, tooltips and shortcuts. It leaves out
+The page uses Stet's look, icons, dialog, tabs, tooltips, list keys and shortcuts. It leaves out
 extra/data_table, since the plan is a timeline with dives drawn across its squares, and has no
 records to sort or filter. It also leaves out toasts, since a notice here waits with the paused game
 and shows a ribbon of the day.

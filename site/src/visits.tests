@@ -228,6 +228,10 @@ test "a save in which a whale couldn't reach the surface is refused" {
   tab.store(:local, "family", bad)
   tab.visit("/")
   expect tab.is_visible("The family that was saved here couldn’t be read, so this is a new one.")
+
+  // The new family takes its place, but the text is set aside.
+  tab.click("Follow them")
+  expect tab.stored(:local, "family.unread") == bad
 }
 
 // The page saved this while a slot had a single count of minutes. It's 06:15 on Wren's second day.
