@@ -42,6 +42,21 @@ test "she's a calf until the last minute of her fifth day" {
   expect lineage.raised.size == 1
 }
 
+// Orla, Brine, Marea and Tansy are 0 to 3. They take day 1's watches in that order, twice round.
+fn after_turns(order: [WhaleId], minutes: Int) -> Lineage {
+  var lineage = Lineage()
+  for watch in 0..watches_a_day { lineage.suggest(order[watch % 4], watch, :babysit) }
+  for _ in 0..minutes { _ = lineage.pass_minute() }
+  lineage
+}
+
+test "she doesn't jump out of the deep as she grows up" {
+  var lineage = after_turns([3, 2, 1, 0], 7199)
+  depth = lineage.family.calf.body.depth
+  _ = lineage.pass_minute()
+  expect depth - lineage.family.whales[4].body.depth <= 80
+}
+
 test "a tie goes to the elder" {
   var family = Family()
   expect family.pass_minute() == 3 and mentor(family)?.name() == "Tansy"
