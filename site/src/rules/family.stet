@@ -48,6 +48,12 @@ fn is_escort(whale: Whale, calf: Calf) -> Bool {
     and whale.body.breath >= calf.body.breath
 }
 
+// The calf isn't on a dive that her air could stretch past the fifth dawn. This isn't claimed of
+// every Family, since an older save may hold such a dive, and it still has to open.
+pub spec fn will_surface_in_time(family: Family) -> Bool {
+  family.calf.body.depth == 0 or family.logbook.length() + family.calf.body.breath <= 5 * 1440
+}
+
 pub Family is Json
 
 pub fn Family.new() -> Family { Family.with_newborn(founders(), 4) }

@@ -1,7 +1,7 @@
 // The family over the generations. Each calf grows up, and helps to mind the next.
 import json { Json }
 import ./body { is_honest_minute }
-import ./family { Family, after_minute, largest_family }
+import ./family { Family, after_minute, largest_family, will_surface_in_time }
 import ./clock { Watch, minutes_a_day }
 import ./names { WhaleId, next_born }
 import ./logbook { Logbook }
@@ -27,7 +27,11 @@ pub Upbringing is Json
 pub data Lineage { family: Family, raised: List<Upbringing> }
 pub Lineage is Json
 
-pub fn Lineage.new() -> Lineage { Lineage { family: Family(), raised: [] } }
+pub fn Lineage.new() -> Lineage {
+  claim will_surface_in_time(result.family)
+
+  Lineage { family: Family(), raised: [] }
+}
 
 pub fn Lineage.suggest(edit self, id: WhaleId, watch: Watch, task: Task?) {
   claim identical(self, Lineage {
@@ -75,6 +79,12 @@ pub fn Lineage.pass_minute(edit self) -> WhaleId? {
     spec after = @family.whales[i - departures]
     (after.id, after.nature) == (before.id, before.nature)
       and is_honest_minute(before.body, after.body)
+  }
+
+  // Nor does the calf jump, in this minute or any later one, even as she grows up.
+  claim if will_surface_in_time(old @family) {
+    spec her_depth = if is_grown { @family.whales[4].body.depth } else { @family.calf.body.depth }
+    (her_depth - old @family.calf.body.depth).abs() <= 80 and will_surface_in_time(@family)
   }
 
   // The minute is in the logbook that's kept, or in the one from which her entry is written.

@@ -4,6 +4,7 @@ import random
 import ./clock { Watch, minutes_a_day, watches_a_day }
 import ./family { Family }
 import ./lineage { Lineage }
+import ./names { WhaleId }
 import ./routine { Task }
 
 // A plain account of one whale's watch, with an entry for each minute that she kept a suggestion.
@@ -42,7 +43,14 @@ fn Audit.new(take story: Lineage) -> Audit {
   Audit { story, records, minutes_alone }
 }
 
+fn depths(family: Family) -> Map<WhaleId, Int> {
+  var found = Map.of(family.whales, whale => (whale.id, Int(whale.body.depth)))
+  found[family.calf.id] = family.calf.body.depth
+  found
+}
+
 fn Audit.pass_minute(edit self) {
+  depths_before = depths(@story.family)
   watch = @story.family.watch()
   standing = @story.family.whales.map(whale => whale.routine[watch].suggestion)
   if @story.family.logbook.length() == 5 * minutes_a_day - 1 {
@@ -55,6 +63,11 @@ fn Audit.pass_minute(edit self) {
   } else {
     _ = @story.pass_minute()
     @record(copy @story.family, watch, standing)
+  }
+
+  // Nobody jumps, whether she's an adult, a calf, or has just gone from one to the other.
+  for id, depth in depths(@story.family) {
+    if depths_before.get(id) is some(before) { expect (depth - before).abs() <= 80 }
   }
 
   @check()
