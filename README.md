@@ -16,15 +16,11 @@ experimental, and this one has only been tried in Chromium.
 
 The spec settles none of these, so each is left as it was built.
 
-1. **Should a calf finish her dive before she grows up?** She grows up at the fifth dawn, and starts
-   adult life at the surface, wherever she was. About one in five is on a practice dive then, as
-   deep as 625 m, and skips the way up. She could surface as an adult instead, but then the newborn
-   might start out alone.
-2. **May a need reach 100%?** A whale finishes a practice dive, or sees to one pressing need, before
+1. **May a need reach 100%?** A whale finishes a practice dive, or sees to one pressing need, before
    she turns to another. So a devoted sitter's gauge can fill, which has no further effect. In
    random play, hunger stayed full for up to 21 minutes, and tiredness for up to 139. Lower notches
    could prevent it, and make a day with no red harder.
-3. **Should the diary keep a grown calf's days?** It keeps only her summary, so her first four days'
+2. **Should the diary keep a grown calf's days?** It keeps only her summary, so her first four days'
    ribbons go when she grows up, and her fifth is never written down. It could keep all five.
 
 ## How to play
@@ -75,9 +71,16 @@ of minutes or of calves outgrows an integer.
 
 - **A whale always has the breath to surface,** with two minutes to spare, whatever is suggested.
   She goes down with full lungs, each minute under water costs her one of air, and once she has had
-  to turn up, she rises at full speed until she's out. That goes for the calf too, except that she
-  starts adult life at the surface, wherever she was. A whale has to turn just when another minute
-  of going down would cut into those two, and gets her breath back at the surface.
+  to turn up, she rises at full speed until she's out. That goes for the calf too. A whale has to
+  turn just when another minute of going down would cut into those two, and gets her breath back at
+  the surface.
+- **No whale moves more than 80 m up or down in a minute,** not even in the one in which she grows
+  up. The one exception is an older save, made in the middle of a dive that began after 05:30 on the
+  calf's fifth day. It still opens, and at dawn she starts adult life at the surface, wherever she
+  was.
+- **From 05:30 on her fifth day, a calf starts no practice dive.** One that's under way goes on.
+  Until then, she starts one whenever it's due and she and her sitter have full lungs at the surface,
+  so her first four dawns hold none back. How often one is due is only tested.
 - **The calf is never alone under water.** The companion that she had at the surface stays at her
   depth for the whole dive.
 - **Every minute is credited to one companion, or marked as alone.** Each minute adds one to exactly
@@ -105,8 +108,8 @@ of minutes or of calves outgrows an integer.
   that task while it was suggested, and only in the watch that it belongs to.
 - **An arrangement becomes a habit when it's kept twice,** with no other kept in between. A habit
   changes only in its watch's last minute, and never in a watch in which no suggestion was kept.
-- **The calf can never reach the squid,** and goes no deeper without a teacher. That she does
-  practice, and how much that deepens her dives, are only tested.
+- **The calf can never reach the squid,** and goes no deeper without a teacher. How much practice
+  deepens her dives is only tested.
 - **After five days, she has the hunting depth and willingness of the relative with the most
   minutes,** and a tie goes to the elder. The adults who stay keep their natures and habits, and if
   she takes the eldest's place, she has all eight of her watches. The diary gains one entry, with

@@ -1,8 +1,7 @@
 // The clock, and the buttons that set its pace.
 import icons { Icon }
 import ./game { Pace }
-import ./rules/clock { time_of_day }
-import ./rules/lineage { days_of_childhood }
+import ./rules/clock { days_of_childhood, time_of_day }
 
 pub view Controls() {
   <div class="controls">

@@ -10,6 +10,14 @@ fn return_after(tab: BrowserTab, time: Duration) -> BrowserTab {
   open_game()
 }
 
+fn open_save(save: Str) -> BrowserTab {
+  tab = open_blank_tab()
+  tab.store(:local, "family", save)
+  tab.visit("/")
+  tab.set_frame_rate(4)
+  tab
+}
+
 fn watch_for(tab: BrowserTab, time: Duration) {
   tab.set_frame_rate(1)
   tab.resize(320, 200)  // A small picture is quicker to paint a thousand times.
@@ -238,16 +246,12 @@ test "a save in which a whale couldn't reach the surface is refused" {
 // Since 06:00, Orla has babysat as she was asked to the day before, and Brine has dived as asked.
 const story_v1: [u8] = embed "story_v1.json"
 
-fn open_old_save() -> BrowserTab {
-  tab = open_blank_tab()
-  tab.store(:local, "family", "\{\"story\":{story_v1.utf8_lossy()},\"left_at\":\"{Clock.now()}\"}")
-  tab.visit("/")
-  tab.set_frame_rate(4)
-  tab
+fn open_old_save(story: [u8]) -> BrowserTab {
+  open_save("\{\"story\":{story.utf8_lossy()},\"left_at\":\"{Clock.now()}\"}")
 }
 
 test "an older save opens with its habits and its diary" {
-  tab = open_old_save()
+  tab = open_old_save(story_v1)
   expect clock(tab) == "Day 2 of 5, 06:15"
   expect plan_in(tab, "Orla at 06:00") == "Babysit suggested, Babysit tried once"
   expect plan_in(tab, "Tansy at 06:00") == "Babysit by habit"
@@ -262,13 +266,45 @@ test "an older save's 15 minutes count toward the suggestion that stood" {
     ("06:19", "Babysit tried once", "Her own choice"),
     ("06:20", "Babysit by habit", "Dive tried once"),
   )
-  tab = open_old_save()
+  tab = open_old_save(story_v1)
   play_until(tab, time)
   tab.click("Babysit, Orla")
   tab.click("Dive, Brine")
   tab.reload()
   tab.click("Skip to dawn")
   expect plan_in(tab, "Orla at 06:00") == orla and plan_in(tab, "Brine at 06:00") == brine
+}
+
+test "the calf waits at the surface for her fifth dawn" {
+  var story = Lineage()
+  for watch in 0..8 { story.suggest(3 - watch % 4, watch, :babysit) }
+  for _ in 0..5 * 1440 - 2 { _ = story.pass_minute() }
+  tab = open_save(json.encode(Visit { story, left_at: Clock.now() }))
+  expect clock(tab) == "Day 5 of 5, 05:58" and tab.is_visible("Coda is with Tansy")
+  tab.click("Skip to dawn")
+  tab.click("Diary")
+  expect tab.has_text(css(".raised"), "Coda spent 32 h 28 min with Orla")
+  expect tab.has_text(css(".raised"), "for 71% of her childhood, and practiced down to 489 m.")
+}
+
+test "an earlier dawn doesn't hold back a dive" {
+  var story = Lineage()
+  for _ in 0..4 * 1440 - 20 { _ = story.pass_minute() }
+  tab = open_save(json.encode(Visit { story, left_at: Clock.now() }))
+  expect clock(tab) == "Day 4 of 5, 05:40" and tab.is_visible("Coda is diving with Orla")
+}
+
+// The page saved this while a calf could start a dive at any time. It's 05:58 on day 5, and Coda is
+// 420 m down with Tansy.
+const story_late_dive: [u8] = embed "story_late_dive.json"
+
+test "an older save in the middle of a late dive opens, and she grows up at dawn" {
+  tab = open_old_save(story_late_dive)
+  expect clock(tab) == "Day 5 of 5, 05:58" and tab.is_visible("Coda is diving with Tansy")
+  tab.click("Skip to dawn")
+  expect clock(tab) == "Day 1 of 5, 06:00" and notice(tab)[0] == "Coda has grown up"
+  tab.click("Diary")
+  expect tab.has_text(css(".raised"), "practiced down to 493 m.")
 }
 
 test "starting over asks first, and then forgets the family for good" {

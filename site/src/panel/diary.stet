@@ -1,8 +1,8 @@
 // The calf's finished days, and the calves who came before her.
 import widgets/dialog
 import ../game
-import ../rules/clock { minutes_a_day }
-import ../rules/lineage { Upbringing, days_of_childhood }
+import ../rules/clock { days_of_childhood, minutes_a_day }
+import ../rules/lineage { Upbringing }
 import ../rules/names { name_of }
 import ../tints { tint_of }
 import ../words

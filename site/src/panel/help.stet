@@ -3,8 +3,8 @@ import icons { Icon }
 import widgets/dialog { Dialog }
 import ../game
 import ../keys { KeyList }
+import ../rules/clock { days_of_childhood }
 import ../rules/company { company_range }
-import ../rules/lineage { days_of_childhood }
 import ../rules/routine { minutes_to_count }
 
 pub view Help() {

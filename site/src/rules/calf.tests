@@ -3,7 +3,7 @@ import ./whale { HuntingDepth, Nature }
 fn reach_after(minutes: Int, hunting_depth: HuntingDepth) -> Int {
   teacher = Whale { id: 0, nature: Nature { hunting_depth, willingness: 50 }, friend: 1 }
   var calf = Calf(4)
-  for _ in 0..minutes { calf.act(teacher) }
+  for age in 0..minutes { calf.act(teacher, age) }
   calf.reach
 }
 
@@ -18,8 +18,8 @@ test "no amount of practice takes her down to the squid" { expect reach_after(20
 test "she gives up a dive when her teacher has gone" {
   teacher = Whale { id: 0, nature: Nature { hunting_depth: 900, willingness: 50 }, friend: 1 }
   var calf = Calf(4)
-  for _ in 0..20 { calf.act(teacher) }
+  for age in 0..20 { calf.act(teacher, age) }
   expect calf.is_practicing() and calf.body.depth == 8
-  calf.act(none)
+  calf.act(none, 20)
   expect not calf.is_practicing() and calf.body.depth == 0
 }

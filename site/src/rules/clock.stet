@@ -4,6 +4,9 @@ pub const minutes_a_day = 1440
 pub const minutes_a_watch = 180
 pub const watches_a_day = 8
 
+// Each day that we follow stands for a couple of years of the calf's growing.
+pub const days_of_childhood = 5
+
 const dawn_hour = 6
 
 // Minutes since dawn.

@@ -1,7 +1,7 @@
 // The whole family, and what happens to it in a minute.
 import json { Json }
 import ./body { Depth, is_honest_minute }
-import ./calf { Calf, calf_lungs }
+import ./calf { Calf, calf_lungs, is_due_to_dive }
 import ./choice { Fondness, Surroundings, choose, is_pressed }
 import ./clock { Minute, Watch, minutes_a_day, minutes_a_watch, watch_at, watches_a_day }
 import ./company { find_companion, is_company, is_due_credit }
@@ -205,6 +205,9 @@ pub fn Family.pass_minute(edit self) -> WhaleId? {
   // A practice dive is made with the companion that she had, from start to finish.
   claim if @calf.body.depth > 0 { result is not none and result == old @companion }
 
+  // She starts one just when she and her sitter are ready, until 05:30 on her fifth day.
+  claim if old @calf.body.depth == 0 { (@calf.body.depth > 0) == starts_dive(old self, @whales) }
+
   // A whale who's at the surface, fed and rested, is company whatever she's asked. So a newborn has
   // someone to take after from her first minute, if the last calf has just grown up beside her.
   claim every whale in old @whales {
@@ -258,6 +261,16 @@ pub fn Family.pass_minute(edit self) -> WhaleId? {
   @companion = find_companion(@whales, @calf.body.depth, @companion)
   @logbook.credit(@companion)
   @companion
+}
+
+// A dive is due, and her companion has full lungs and has chosen to babysit. It's not yet 05:30 on
+// her fifth day.
+spec fn starts_dive(before: Family, chosen: [Whale]) -> Bool {
+  has_teacher = any i, whale in before.whales {
+    before.companion == whale.id and whale.body.is_ready_to_dive() and chosen[i].choice.task == :babysit
+  }
+
+  is_due_to_dive(before.calf) and has_teacher and before.logbook.length() < 5 * 1440 - 30
 }
 
 // She's babysitting or catching her breath beside the calf, and no sitter there chooses after her.
@@ -398,11 +411,14 @@ fn Family.swim(edit self) {
   claim @whales.size == old @whales.size and is_honest_minute(old @calf.body, @calf.body)
   claim every i, whale in @whales { is_honest_minute(old @whales[i].body, whale.body) }
   claim every i, whale in @whales { has_swum(old @whales[i], whale, @companion, @calf) }
+  claim if old @calf.body.depth == 0 {
+    (@calf.body.depth > 0) == starts_dive(old self, old @whales)
+  }
 
   mother = @mother_at()
   teacher: read Whale? =
     @whales.first_where(whale => @companion == whale.id and whale.choice.task == :babysit)
-  @calf.act(teacher)
+  @calf.act(teacher, @logbook.length())
   for position in 0..@whales.size {
     invariant @whales.size == old @whales.size
     invariant every i in 0..position { has_swum(old @whales[i], @whales[i], @companion, @calf) }

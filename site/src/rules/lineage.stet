@@ -2,14 +2,11 @@
 import json { Json }
 import ./body { is_honest_minute }
 import ./family { Family, after_minute, largest_family, will_surface_in_time }
-import ./clock { Watch, minutes_a_day }
+import ./clock { Watch, days_of_childhood, minutes_a_day }
 import ./names { WhaleId, next_born }
 import ./logbook { Logbook }
 import ./routine { Slot, Task }
 import ./whale { Nature, Whale }
-
-// Each day that we follow stands for a couple of years of her growing.
-pub const days_of_childhood = 5
 
 // How one calf's childhood turned out.
 pub data Upbringing {

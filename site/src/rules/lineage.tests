@@ -57,6 +57,32 @@ test "she doesn't jump out of the deep as she grows up" {
   expect depth - lineage.family.whales[4].body.depth <= 80
 }
 
+// Her depth as the clock shows each minute from 05:29 to 05:59 on day 5, and then her entry.
+fn last_half_hour(order: [WhaleId]) -> (List<Int>, Upbringing) {
+  var lineage = after_turns(order, 7169), depths = List<Int>()
+  while lineage.raised.is_empty() {
+    depths.push(lineage.family.calf.body.depth)
+    _ = lineage.pass_minute()
+  }
+
+  (depths, lineage.raised[0])
+}
+
+test "from 05:30 on her fifth day, she starts no dive" {
+  // She'd have been under water at 05:49, and at 05:31.
+  (order, reach) = each(([3, 2, 1, 0], 489), ([2, 0, 1, 3], 490))
+  (depths, entry) = last_half_hour(order.map(id => WhaleId(id)))
+  expect depths == List.filled(31, 0) and entry.reach == reach
+}
+
+test "a dive that's under way at 05:30 on her fifth day goes on as usual" {
+  (depths, entry) = last_half_hour([1, 3, 2, 0])
+  expect depths[..2] == [0, 42] and after_turns([1, 3, 2, 0], 7170).family.companion == 3
+
+  // Her last minute under water is 05:47.
+  expect depths.find_last_where(depth => depth > 0) == 47 - 29 and entry.reach == 495
+}
+
 test "a tie goes to the elder" {
   var family = Family()
   expect family.pass_minute() == 3 and mentor(family)?.name() == "Tansy"
