@@ -12,17 +12,6 @@ experimental, and this one has only been tried in Chromium.
     stet test           # needs Node 22.15 or later, and Chromium
     stet release        # writes the site to site/dist
 
-## Open questions
-
-The spec settles none of these, so each is left as it was built.
-
-1. **May a need reach 100%?** A whale finishes a practice dive, or sees to one pressing need, before
-   she turns to another. So a devoted sitter's gauge can fill, which has no further effect. In
-   random play, hunger stayed full for up to 21 minutes, and tiredness for up to 139. Lower notches
-   could prevent it, and make a day with no red harder.
-2. **Should the diary keep a grown calf's days?** It keeps only her summary, so her first four days'
-   ribbons go when she grows up, and her fifth is never written down. It could keep all five.
-
 ## How to play
 
 - **Suggest.** Press a whale in the sea, or a button on her card, to make a suggestion for the
@@ -31,7 +20,7 @@ The spec settles none of these, so each is left as it was built.
   nobody. It changes with each suggestion. A day with no red is possible, if each sitter eats first.
 - **Repeat.** Time stops at each dawn. Suggest the same again, and it becomes a habit.
 - **Raise her.** After five days she's grown, takes after her closest companion, and has a new baby
-  to mind.
+  to mind. The card at dawn shows her last day, and her entry in the diary unfolds to all five.
 
 The keys are 1 to 5 to pick a whale, B, D and R to make a suggestion, and P to play or pause.
 The arrow keys go along the calf's row, or a day in the diary, once Tab has reached it.
@@ -46,6 +35,8 @@ The arrow keys go along the calf's row, or a day in the diary, once Tab has reac
   that never holds her back, since someone is always with her in her first 36 minutes.
 - The mother takes suggestions too, and gets hungry faster. The eldest is called the grandmother,
   and all the rest are aunts.
+- A need may reach 100%, which has no further effect. A whale finishes a practice dive, or sees to
+  one pressing need, before she turns to another, so a devoted sitter's gauge can fill.
 - There are at most five adults. After that, each grown calf takes the place of the eldest, along
   with her habits.
 - Only one arrangement counts for a whale in a watch. Each minute in which she keeps the suggestion
@@ -60,6 +51,8 @@ The arrow keys go along the calf's row, or a day in the diary, once Tab has reac
   player's first move.
 - The family is saved in the browser. With two tabs open, the one that was last used runs the clock,
   and showing, hiding or closing the other makes no difference to it.
+- A grown calf's five days are saved with the family, never change, and go only with "Start a new
+  family". A calf who was already grown in an older save keeps her sentence, with nothing to unfold.
 - A save that can't be read gives way to a new family, and is set aside under "family.unread".
 
 ## The rules, and how they're checked
