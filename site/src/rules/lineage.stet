@@ -4,7 +4,7 @@ import ./body { is_honest_minute }
 import ./family { Family, after_minute, largest_family, will_surface_in_time }
 import ./clock { Watch, days_of_childhood, minutes_a_day }
 import ./names { WhaleId, next_born }
-import ./logbook { Logbook }
+import ./logbook { Day, Logbook }
 import ./routine { Slot, Task }
 import ./whale { Nature, Whale }
 
@@ -16,7 +16,8 @@ pub data Upbringing {
   minutes_with_mentor: Int,
   minutes_alone: Int,
   reach: Int,
-  departed: WhaleId?,  // The elder whose place she took, if the family was full.
+  departed: WhaleId?,    // The elder whose place she took, if the family was full.
+  days: List<Day> = [],  // There are none if she was already grown in an older save.
 }
 
 pub Upbringing is Json
@@ -67,6 +68,15 @@ pub fn Lineage.pass_minute(edit self) -> WhaleId? {
           and is_next_generation(@family, lived, closest)
           and is_true_entry(@raised[@raised.size - 1], lived, closest)
       }
+  }
+
+  // At her fifth dawn, the entry has five whole days, and they add up to its figures.
+  claim if is_grown and lived.logbook.length() == 5 * 1440 {
+    spec entry = @raised[@raised.size - 1]
+    entry.days.size == 5
+      and entry.days.all(day => day.length == 1440)
+      and entry.days.sum(day => day.minutes_with(entry.mentor)) == entry.minutes_with_mentor
+      and entry.days.sum(day => day.minutes_with(none)) == entry.minutes_alone
   }
 
   // Growing up or not, no adult who stays escapes the rules of breath, or changes her nature.
@@ -132,6 +142,7 @@ spec fn is_true_entry(entry: Upbringing, childhood: Family, closest: Whale) -> B
     and (entry.mentor, entry.nature) == (closest.id, closest.nature)
     and entry.minutes_with_mentor == childhood.logbook.minutes_with(closest.id)
     and entry.minutes_alone == childhood.logbook.minutes_with(none)
+    and identical(entry.days, childhood.logbook.days)
     and if childhood.whales.size == 5 {
       entry.departed == childhood.whales[0].id
     } else {
@@ -150,6 +161,7 @@ fn upbringing(family: Family, closest: Whale) -> Upbringing {
     minutes_alone: family.logbook.minutes_with(none),
     reach: family.calf.reach,
     departed: departing(family),
+    days: family.logbook.days,
   }
 }
 

@@ -19,6 +19,8 @@ fn Day.new() -> Day { Day { spells: [], length: 0 } }
 fn Day.is_over(self) -> Bool { @length == minutes_a_day }
 
 pub fn Day.minutes_with(self, companion: WhaleId?) -> Int {
+  claim 0 <= result <= @length
+
   @spells.sum(spell => if spell.companion == companion { spell.minutes } else { 0 })
 }
 

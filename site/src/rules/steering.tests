@@ -3,7 +3,8 @@ import json
 import random
 import ./clock { Watch, minutes_a_day, watches_a_day }
 import ./family { Family }
-import ./lineage { Lineage }
+import ./lineage { Lineage, Upbringing }
+import ./logbook { Day }
 import ./names { WhaleId }
 import ./routine { Task }
 
@@ -33,14 +34,26 @@ fn Account.settle(edit self) {
 // What's expected of one adult, by watch, and her minutes with the present calf.
 data Record { watches: List<Account> = List.filled(watches_a_day, Account {}), minutes: Int = 0 }
 
-data Audit { story: Lineage, records: List<Record>, minutes_alone: Int }
+data Audit {
+  story: Lineage,
+  records: List<Record>,
+  minutes_alone: Int,
+  companions: List<WhaleId?>,  // One for each minute of the present calf's life.
+  diary: List<Upbringing>,     // Each entry as it was first written.
+}
+
+fn minute_by_minute(days: [Day]) -> List<WhaleId?> {
+  days.flat_map(day => day.spells.flat_map(spell => List.filled(spell.minutes, spell.companion)))
+}
 
 // The story must be at a dawn, with nothing suggested so far.
 fn Audit.new(take story: Lineage) -> Audit {
   logbook = story.family.logbook
   records = story.family.whales.map(whale => Record { minutes: logbook.minutes_with(whale.id) })
   minutes_alone = logbook.minutes_with(none)
-  Audit { story, records, minutes_alone }
+  companions = minute_by_minute(logbook.days)
+  diary = story.raised
+  Audit { story, records, minutes_alone, companions, diary }
 }
 
 fn depths(family: Family) -> Map<WhaleId, Int> {
@@ -74,6 +87,7 @@ fn Audit.pass_minute(edit self) {
 }
 
 fn Audit.record(edit self, family: Family, watch: Watch, standing: [Task?]) {
+  @companions.push(family.companion)
   if family.companion is none { @minutes_alone += 1 }
   for i, whale in family.whales {
     if family.companion == whale.id { @records[i].minutes += 1 }
@@ -95,11 +109,14 @@ fn Audit.grow_up(edit self, childhood: Family) {
     == (@records[closest].minutes, @minutes_alone)
   expect @records.sum(record => record.minutes) + @minutes_alone == 5 * minutes_a_day
   expect @story.family.whales[4].nature == childhood.whales[closest].nature
+  expect entry.days.size == 5 and minute_by_minute(entry.days) == @companions
+  @diary.push(entry)
 
   inherited = if @records.size == 5 { @records.remove(0) } else { Record {} }
   @records.push(inherited)
   for edit record in @records { record.minutes = 0 }
   @minutes_alone = 0
+  @companions.clear()
 }
 
 fn Audit.check(self) {
@@ -149,6 +166,7 @@ fn steer(take story: Lineage, days: [Moves]) -> Lineage {
     }
   }
 
+  expect audit.story.raised == audit.diary
   audit.story
 }
 
