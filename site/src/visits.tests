@@ -261,6 +261,22 @@ test "an older save opens with its habits and its diary" {
   expect tab.has_text(css(".raised"), "Coda spent 31 h 17 min with Orla")
 }
 
+test "in an older save, a grown calf has nothing to unfold, and the growing one gets five days" {
+  tab = open_old_save(story_v1)
+  tab.click("Diary")
+  (coda, first_day) = (tab.texts(css(".raised > li")), tab.texts(css(".days p")))
+  expect tab.count(css(".raised summary")) == 0
+
+  for _ in 0..4 { tab.click("Skip to dawn") }
+  tab.reload()
+  tab.click("Diary")
+  expect tab.texts(css(".raised summary")) == ["Wren’s five days"]
+  tab.click("Wren’s five days")
+  days = tab.texts(css(".raised .days p"))
+  expect days.size == 5 and days[..1] == first_day
+  expect tab.texts(css(".raised > li"))[1..] == coda
+}
+
 test "an older save's 15 minutes count toward the suggestion that stood" {
   (time, orla, brine) = each(
     ("06:19", "Babysit tried once", "Her own choice"),

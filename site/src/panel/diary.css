@@ -5,3 +5,6 @@ li { display: grid; gap: 6px; margin: 0; padding: 10px 12px; background: var(--r
 p { margin: 0; font-size: 0.86rem; color: #c5d8e4; }
 section > p { color: var(--faint); }
 b { margin-right: 4px; font: 600 1rem var(--font-heading); color: white; }
+details { padding: 0; border: 0; }
+summary { padding: 4px 0; font-size: 0.86rem; }
+details li { padding: 4px 0; }

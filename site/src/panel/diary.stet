@@ -3,7 +3,8 @@ import widgets/dialog
 import ../game
 import ../rules/clock { days_of_childhood, minutes_a_day }
 import ../rules/lineage { Upbringing }
-import ../rules/names { name_of }
+import ../rules/logbook { Day }
+import ../rules/names { WhaleId, name_of }
 import ../tints { tint_of }
 import ../words
 import ./ribbon { ReadableRibbon }
@@ -14,22 +15,7 @@ pub view Diary() {
     if game.family.logbook.days.is_empty() {
       <p>"Each day is written down here at the next dawn."</p>
     }
-    <ol class="days">
-      for i, day in game.family.logbook.days key i {
-        <li>
-          <p>
-            <b>"Day {i + 1}"</b>
-            " In company for {words.share_in_company(day.minutes_alone(), day.length)} of it, and "
-            if day.minutes_alone() == 0 {
-              "never alone."
-            } else {
-              "alone for {words.duration(day.minutes_alone())}."
-            }
-          </p>
-          <ReadableRibbon day={day} id="day-{i + 1}" aria-label="Her company on day {i + 1}"/>
-        </li>
-      }
-    </ol>
+    <Days calf={game.family.calf.id} days={game.family.logbook.days}/>
   </section>
   <section>
     <h2>"Raised by this family"</h2>
@@ -57,6 +43,30 @@ fn ask_to_start_over() {
   }
 }
 
+view Days(calf: WhaleId, days: [Day]) {
+  <ol class="days">
+    for i, day in days key i {
+      <li>
+        <p>
+          <b>"Day {i + 1}"</b>
+          " In company for {words.share_in_company(day.minutes_alone(), day.length)} of it, and "
+          if day.minutes_alone() == 0 {
+            "never alone."
+          } else {
+            "alone for {words.duration(day.minutes_alone())}."
+          }
+        </p>
+        // The arrow keys find a ribbon by its id, and names come round again, so it has her number.
+        <ReadableRibbon
+          day={day}
+          id="calf-{calf}-day-{i + 1}"
+          aria-label="Her company on day {i + 1}"
+        />
+      </li>
+    }
+  </ol>
+}
+
 view Raised(upbringing: Upbringing) {
   <li>
     <p>
@@ -66,5 +76,20 @@ view Raised(upbringing: Upbringing) {
       {words.share_in_company(upbringing.minutes_alone, days_of_childhood * minutes_a_day)}
       " of her childhood, and practiced down to {words.meters(upbringing.reach)}."
     </p>
+    if not upbringing.days.is_empty() {
+      <Childhood calf={upbringing.calf} days={upbringing.days}/>
+    }
   </li>
+}
+
+// The diary only grows, so days that are folded away aren't drawn at all.
+view Childhood(calf: WhaleId, days: [Day]) {
+  var is_unfolded = false
+
+  <details open={@is_unfolded}>
+    <summary on.click.prevent={@is_unfolded = not @is_unfolded}>
+      "{name_of(calf)}’s five days"
+    </summary>
+    if @is_unfolded { <Days calf={calf} days={days}/> }
+  </details>
 }

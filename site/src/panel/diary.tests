@@ -1,4 +1,4 @@
-import test_tabs { css }
+import test_tabs { BrowserTab, css, role, wait }
 import ../helpers { open_game, suggest_turns }
 import ../rules/family { Family }
 
@@ -38,4 +38,92 @@ test "a grown calf's entry agrees with a count of her minutes" {
       + "practiced down to {family.calf.reach} m.",
   ]
   expect tab.is_visible("Wren’s days") and tab.count(css(".days li")) == 0
+}
+
+fn open_diary_after(days: Int) -> BrowserTab {
+  tab = open_game()
+  for _ in 0..days { tab.click("Skip to dawn") }
+  tab.click("Diary")
+  tab
+}
+
+fn tip(tab: BrowserTab) -> List<Text> {
+  wait(1s)
+  tab.texts(role(:tooltip))
+}
+
+// These are her days if nothing is suggested.
+const codas_days: List<Text> = [
+  "Day 1 In company for 60% of it, and alone for 9 h 28 min.",
+  "Day 2 In company for 66% of it, and alone for 7 h 57 min.",
+  "Day 3 In company for 59% of it, and alone for 9 h 46 min.",
+  "Day 4 In company for 68% of it, and alone for 7 h 34 min.",
+  "Day 5 In company for 65% of it, and alone for 8 h 19 min.",
+]
+
+test "a grown calf's five days are folded away at first, and are the same after a reload" {
+  tab = open_diary_after(5)
+  expect not tab.is_visible(codas_days[4])
+  tab.click("Coda’s five days")
+  expect tab.texts(css(".raised .days p")) == codas_days and tab.is_visible(codas_days[4])
+
+  tab.reload()
+  tab.click("Diary")
+  tab.focus("Start a new family")
+  tab.press("shift+tab")
+  tab.press("enter")
+  expect tab.texts(css(".raised .days p")) == codas_days
+  tab.press("enter")
+  expect not tab.is_visible(codas_days[4])
+}
+
+test "each entry unfolds by itself, and stays as it is when the next calf grows up" {
+  tab = open_diary_after(9)
+  tab.click("Coda’s five days")
+  tab.click("Skip to dawn")
+  expect tab.texts(css(".raised .days p")) == codas_days
+
+  tab.click("Wren’s five days")
+  lines = tab.texts(css(".raised .days p"))
+  expect lines[4] == "Day 5 In company for 71% of it, and alone for 6 h 50 min."
+  expect lines[5..] == codas_days
+  tab.click("Coda’s five days")
+  expect tab.texts(css(".raised .days p")) == lines[..5]
+}
+
+// A stretch of the first day in the oldest entry, counting from 1.
+fn codas_stretch(place: Int) -> Text {
+  css(".raised > :last-child .days > :first-child .ribbon > :nth-child({place})")
+}
+
+test "the keys and the pointer read a grown calf's ribbon, with a companion who has left" {
+  set_time_limit(120s)
+
+  // Juno, Wren and Coda each have a first day drawn, and Tab has to scroll to reach Coda's.
+  tab = open_diary_after(11)
+  tab.resize(1280, 720)
+  tab.click("Wren’s five days")
+  tab.press_in("Coda’s five days", "enter")
+  expect tab.count(css(".days li")) == 11 and tab.bounding_box(codas_stretch(1)).y > 720.0
+
+  for (key, place, text) in [
+    ("tab", 1, "Tansy, 50 min"),
+    ("right", 2, "Orla, 58 min"),
+    ("right", 3, "Alone, 43 min"),
+  ] {
+    tab.press(key)
+    expect tab.is_focused(codas_stretch(place)) and tip(tab) == [text]
+  }
+
+  tab.hover(codas_stretch(2))
+  expect tip(tab) == ["Orla, 58 min"]
+  expect (tab.attribute(codas_stretch(2), "style") else "").contains("rgb(196, 176, 255)")
+}
+
+test "starting a new family forgets a grown calf's days" {
+  tab = open_diary_after(5)
+  expect tab.is_visible("Coda’s five days")
+  tab.click("Start a new family")
+  tab.click("Start over")
+  expect not tab.is_visible("Coda’s five days")
 }

@@ -1,4 +1,5 @@
 // A day as a strip of colors, one for each of the calf's companions.
+import browser
 import widgets/list_keys
 import ../rules/clock { minutes_a_day }
 import ../rules/logbook { Day, Spell }
@@ -28,7 +29,25 @@ pub view ReadableRibbon(day: Day, id: Str, ...div) {
     Window.focus("spell-{id}-{next}")
   }
 
-  <div class="ribbon" role="group" on.keydown={press(event)} ...>
+  // Tab may have scrolled to get here, and a scroll hides the tip until the focus comes again.
+  action restore_tip() {
+    restart if running
+
+    _ = await Window.next_frame()
+    stripe = document.get_element_by_id("spell-{id}-{@current}")?.as<HTMLElement>() else return
+    if stripe.matches(":focus") and document.query_selector("[role=tooltip]") is none {
+      stripe.blur()
+      stripe.focus()
+    }
+  }
+
+  <div
+    class="ribbon"
+    role="group"
+    on.keydown={press(event)}
+    on.keyup={if event.key == "Tab" { restore_tip() }}
+    ...
+  >
     for i, spell in day.spells key i {
       <Stripe
         spell={spell}
