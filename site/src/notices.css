@@ -5,7 +5,9 @@
   display: grid;
   gap: 8px;
   width: min(350px, 100% - 32px);
+  max-height: calc(100% - 116px);  /* On a phone, this clears the clock and the calf's status. */
   padding: 16px 18px;
+  overflow-y: auto;
   background: #0c2238e6;
   border: 1px solid var(--line);
   border-radius: 14px;

@@ -101,6 +101,16 @@ view GrownUp(upbringing: Upbringing) {
     "{name_of(upbringing.mentor)} kept her company the most. Like her, {@name} "
     "{words.describe_nature(upbringing.nature)}."
   </p>
+  if upbringing.days.last() is some(day) {
+    <Ribbon day={day}/>
+    <p>
+      if day.minutes_alone() == 0 {
+        "On her last day she was never alone."
+      } else {
+        "On her last day she was alone for {words.duration(day.minutes_alone())}."
+      }
+    </p>
+  }
   if upbringing.departed is some(elder) {
     <p>"Old {name_of(elder)} has made her last dive, and {@name} takes over her watches."</p>
   }

@@ -1,4 +1,4 @@
-import test_tabs { css, wait }
+import test_tabs { BrowserTab, css, wait }
 import ./helpers { cell, clock, open_game, plan_in, suggest_turns }
 import ./rules/family { Family }
 
@@ -60,6 +60,7 @@ test "the calf grows up, joins the adults, and later becomes a mother" {
   expect tab.texts(css(".notice :is(h2, p)")) == [
     "Coda has grown up",
     "Orla kept her company the most. Like her, Coda hunts at 1,200 m, and is patient with babies.",
+    "On her last day she was alone for 8 h 19 min.",
     "Now there’s a new baby, Wren.",
   ]
   expect tab.texts(css(".nature"))[4] == "1,200 m · patient · follows Orla"
@@ -68,4 +69,19 @@ test "the calf grows up, joins the adults, and later becomes a mother" {
   expect tab.is_visible("Old Orla has made her last dive, and Wren takes over her watches.")
   expect tab.texts(css(".whales h3"))
     == ["Brine grandmother", "Marea aunt", "Tansy aunt", "Coda mother", "Wren aunt"]
+}
+
+fn stretches(tab: BrowserTab, ribbon: Str, attribute: Str) -> List<Text?> {
+  List.filled_by(
+    tab.count(css("{ribbon} > *")),
+    i => tab.attribute(css("{ribbon} > :nth-child({i + 1})"), attribute),
+  )
+}
+
+test "the card for a grown calf has the ribbon that the plan forecast for her fifth day" {
+  tab = open_game()
+  for _ in 0..4 { tab.click("Skip to dawn") }
+  planned = stretches(tab, ".expected", "aria-label")
+  tab.click("Skip to dawn")
+  expect planned.size > 1 and stretches(tab, ".notice .ribbon", "title") == planned
 }

@@ -18,6 +18,10 @@ fn open_save(save: Str) -> BrowserTab {
   tab
 }
 
+fn open_story(take story: Lineage) -> BrowserTab {
+  open_save(json.encode(Visit { story, left_at: Clock.now() }))
+}
+
 fn watch_for(tab: BrowserTab, time: Duration) {
   tab.set_frame_rate(1)
   tab.resize(320, 200)  // A small picture is quicker to paint a thousand times.
@@ -65,6 +69,46 @@ test "a long absence counts as one day, in which the calf may grow up" {
   expect notice(tab)[1]
     == "The family carried on for 24 h, and the calf was alone for {alone / 60} h {alone % 60} min."
   expect notice(tab)[2] == "Coda has grown up" and clock(tab) == "Day 1 of 5, 06:00"
+}
+
+test "the card shows a grown calf's last day, even if the absence went on past it" {
+  (minutes, time) = each((0, "06:00"), (600, "16:00"))
+  var story = Lineage()
+  for _ in 0..4 * 1440 + minutes { _ = story.pass_minute() }
+  tab = return_after(open_story(story), 24h)
+  expect clock(tab) == "Day 1 of 5, {time}" and notice(tab)[2] == "Coda has grown up"
+  expect notice(tab)[4] == "On her last day she was alone for 8 h 19 min."
+  expect tab.count(css(".notice .ribbon")) == 1
+}
+
+test "the card says so if she was never alone on her last day" {
+  // Each sitter is rested and fed before her turn.
+  var story = Lineage()
+  for minute in 0..5 * 1440 - 1 {
+    if minute % 1440 == 0 {
+      for watch, id in [3, 1, 2, 0, 3, 1, 2, 0] {
+        story.suggest(id, watch, :babysit)
+        story.suggest(id, (watch + 7) % 8, :dive)
+        story.suggest(id, (watch + 6) % 8, :rest)
+      }
+    }
+
+    _ = story.pass_minute()
+  }
+
+  tab = open_story(story)
+  tab.click("Skip to dawn")
+  expect notice(tab)[2] == "On her last day she was never alone."
+}
+
+test "the longest card fits a small phone" {
+  var story = Lineage()
+  for _ in 0..9 * 1440 { _ = story.pass_minute() }
+  tab = return_after(open_story(story), 24h)
+  tab.resize(340, 640)
+  expect tab.has_text(css(".notice"), "Old Orla has made her last dive")
+  card = tab.bounding_box(css(".notice"))
+  expect card.y >= 0.0 and not card.overlaps(tab.bounding_box(css(".stage > header")))
 }
 
 test "a hidden tab catches up when it's shown again" {
@@ -295,7 +339,7 @@ test "the calf waits at the surface for her fifth dawn" {
   var story = Lineage()
   for watch in 0..8 { story.suggest(3 - watch % 4, watch, :babysit) }
   for _ in 0..5 * 1440 - 2 { _ = story.pass_minute() }
-  tab = open_save(json.encode(Visit { story, left_at: Clock.now() }))
+  tab = open_story(story)
   expect clock(tab) == "Day 5 of 5, 05:58" and tab.is_visible("Coda is with Tansy")
   tab.click("Skip to dawn")
   tab.click("Diary")
@@ -306,7 +350,7 @@ test "the calf waits at the surface for her fifth dawn" {
 test "an earlier dawn doesn't hold back a dive" {
   var story = Lineage()
   for _ in 0..4 * 1440 - 20 { _ = story.pass_minute() }
-  tab = open_save(json.encode(Visit { story, left_at: Clock.now() }))
+  tab = open_story(story)
   expect clock(tab) == "Day 4 of 5, 05:40" and tab.is_visible("Coda is diving with Orla")
 }
 
