@@ -259,6 +259,21 @@ test "however a tab fell asleep, and for however long, it goes on from the newes
   expect plan_in(tab, "Brine at 06:00") == "Dive suggested"
 }
 
+test "a tab that has slept doesn't count the time in which another showed the paused family" {
+  (unwatched, time) = each((0m, "06:00"), (20m, "06:20"))
+  tab = open_game()
+  tab.click("Dive, Orla")
+  tab.hide()
+  wait(1h)
+
+  // With nothing pressed, this is all that the other tab writes.
+  tab.store(:local, "last_seen", json.encode(Clock.now()), is_heard: false)
+  wait(unwatched)
+  tab.show()
+  expect clock(tab) == "Day 1 of 5, {time}"
+  expect tab.is_visible("While you were away") == (unwatched > 0m)
+}
+
 test "play that couldn't be saved is kept while the tab is open, and saved once there's room" {
   tab = open_game()
   tab.click("Skip to dawn")
