@@ -53,6 +53,7 @@ The arrow keys go along the calf's row, or a day in the diary, once Tab has reac
   and showing, hiding or closing the other makes no difference to it.
 - A grown calf's five days are saved with the family, never change, and go only with "Start a new
   family". A calf who was already grown in an older save keeps her sentence, with nothing to unfold.
+  Each calf adds about 7 KB to the save, so a browser's 5 MB has room for some 700.
 - A save that can't be read gives way to a new family, and is set aside under "family.unread".
 
 ## The rules, and how they're checked
@@ -71,9 +72,10 @@ of minutes or of calves outgrows an integer.
   up. The one exception is an older save, made in the middle of a dive that began after 05:30 on the
   calf's fifth day. It still opens, and at dawn she starts adult life at the surface, wherever she
   was.
-- **From 05:30 on her fifth day, a calf starts no practice dive.** One that's under way goes on.
-  Until then, she starts one whenever it's due and she and her sitter have full lungs at the surface,
-  so her first four dawns hold none back. How often one is due is only tested.
+- **From 05:30 on her fifth day, a calf starts no practice dive.** Until then, she starts one
+  whenever it's due and she and her sitter have full lungs at the surface, so her first four dawns
+  hold none back. When one is due, and that one that's under way at 05:30 goes on as usual, are only
+  tested.
 - **The calf is never alone under water.** The companion that she had at the surface stays at her
   depth for the whole dive.
 - **Every minute is credited to one companion, or marked as alone.** Each minute adds one to exactly
@@ -107,7 +109,10 @@ of minutes or of calves outgrows an integer.
   minutes,** and a tie goes to the elder. The adults who stay keep their natures and habits, and if
   she takes the eldest's place, she has all eight of her watches. The diary gains one entry, with
   the true mentor, minutes, depth and departure. Whom the grown calf follows is only tested.
-- **She never takes after a whale she hasn't been with,** and takes after someone as soon as any
+- **A grown calf's five days are the ones in her logbook,** with its last minute. They add up to her
+  entry's minutes with her mentor and alone, and no later minute or suggestion changes them. That
+  the logbook keeps her minutes in order, and that they come back from a save, are only tested.
+ she hasn't been with,** and takes after someone as soon as any
   adult has a minute with her. Every calf but the first has company in her first minute. For the
   first, a test tries all that Brine could be told, and finds her there within 36.
 - **An absence counts for its whole minutes,** from 15 up to a day, and a shorter one changes
@@ -122,9 +127,9 @@ under water without an escort, two whales share a number, or a day's minutes don
 pace, or draws what the rules hold. Page tests read back the figures, notches, lanes, ribbons and
 diary, and cover the keys, saving, older saves, a second tab, a tab that has slept, and catching up
 between visits. The forecast is compared with what then happens. Stories are also steered at random
-against a plain account of habits and minutes, with four adults and with five, and across both kinds
-of growing up. On the canvas, tests check the whales' poses and a few pixels, and the rest has only
-been looked at.
+against a plain account of habits, depths and each minute's companion, with four adults and with
+five, and across both kinds of growing up. On the canvas, tests check the whales' poses and a few
+pixels, and the rest has only been looked at.
 
 ## The code
 
