@@ -267,7 +267,9 @@ pub fn Family.pass_minute(edit self) -> WhaleId? {
 // her fifth day.
 spec fn starts_dive(before: Family, chosen: [Whale]) -> Bool {
   has_teacher = any i, whale in before.whales {
-    before.companion == whale.id and whale.body.is_ready_to_dive() and chosen[i].choice.task == :babysit
+    before.companion == whale.id
+      and whale.body.is_ready_to_dive()
+      and chosen[i].choice.task == :babysit
   }
 
   is_due_to_dive(before.calf) and has_teacher and before.logbook.length() < 5 * 1440 - 30
