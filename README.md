@@ -112,7 +112,7 @@ of minutes or of calves outgrows an integer.
 - **A grown calf's five days are the ones in her logbook,** with its last minute. They add up to her
   entry's minutes with her mentor and alone, and no later minute or suggestion changes them. That
   the logbook keeps her minutes in order, and that they come back from a save, are only tested.
- she hasn't been with,** and takes after someone as soon as any
+- **She never takes after a whale she hasn't been with,** and takes after someone as soon as any
   adult has a minute with her. Every calf but the first has company in her first minute. For the
   first, a test tries all that Brine could be told, and finds her there within 36.
 - **An absence counts for its whole minutes,** from 15 up to a day, and a shorter one changes
