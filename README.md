@@ -19,11 +19,33 @@ experimental, and this one has only been tried in Chromium.
 - **Read the plan.** The calf's row shows who will be with her, and is striped red where it's
   nobody. It changes with each suggestion. A day with no red is possible, if each sitter eats first.
 - **Repeat.** Time stops at each dawn. Suggest the same again, and it becomes a habit.
+- **Make a ring.** From the third day, orcas come for 90 minutes a day. She's frightened unless three
+  adults are with her. The plan marks the visit, and her frights under it. Nobody is ever hurt.
 - **Raise her.** After five days she's grown, takes after her closest companion, and has a new baby
-  to mind. The card at dawn shows her last day, and her entry in the diary unfolds to all five.
+  to mind. How long she was frightened and alone decides how well she guards it. The card at dawn
+  shows her last day, and her entry in the diary unfolds to all five.
 
 The keys are 1 to 5 to pick a whale, B, D and R to make a suggestion, and P to play or pause.
 The arrow keys go along the calf's row, or a day in the diary, once Tab has reached it.
+
+## Orcas and courage
+
+- **Visits.** On the family's third day they come at 10:00, and then at 19:00, 04:00, 13:00, 22:00,
+  07:00, 16:00 and 01:00, and round again, from calf to calf and during absences. The calf starts no
+  practice dive from 30 minutes before they arrive until they leave.
+- **The ring** holds in each minute of a visit in which three or more adults are company for her.
+  Otherwise she's frightened. Either way, the minute is credited to one companion or marked as alone.
+- **Guarding.** While orcas are there, a bold whale guards, breaking off any dive or nap. A steady
+  one guards whenever she begins a minute at the surface, and a timid one chooses as usual. Of the
+  founders, Orla is bold, Brine is timid, and the others are steady.
+- **Guarding is babysitting.** It comes after breath and pressing needs, and before a suggestion or
+  habit to dive or rest. If Babysit is her plan anyway, she's following that. Otherwise she ranks as
+  a volunteer. Her minutes count toward a habit only while Babysit is suggested.
+- **A calf grows up bold** with at most 15 minutes frightened and at most 6 hours alone, timid with
+  over 90 minutes frightened or over 24 hours alone, and otherwise steady. That never changes.
+- **An older save** has no orcas on the day on which it was saved, and later days have their usual
+  times. Its adults who aren't founders are steady, and their entries read as they did. The growing
+  calf is judged on her totals.
 
 ## Choices that the brief left open
 
@@ -33,6 +55,11 @@ The arrow keys go along the calf's row, or a day in the diary, once Tab has reac
 - "That relative", whom the calf takes after, is the one with the most minutes. A tie goes to the
   elder. Until some adult has a minute with her, she takes after nobody, and can't grow up. In play
   that never holds her back, since someone is always with her in her first 36 minutes.
+- The calf's status and the whales' cards tell of the minute that has just passed. So for a visit
+  at 19:00, they speak of the ring and of guarding from 19:01 to 20:30.
+- A guard's card says "Guarding Coda" on her way up too, unless she's rising for air.
+- Once the orcas have come, the plan says when they'll leave, and afterward how the visit went.
+- An absence that takes in parts of two visits adds up their frightened minutes.
 - The mother takes suggestions too, and gets hungry faster. The eldest is called the grandmother,
   and all the rest are aunts.
 - A need may reach 100%, which has no further effect. A whale finishes a practice dive, or sees to
