@@ -9,10 +9,10 @@ test "the first screen introduces each whale and what she's doing" {
   expect tab.texts(css(".whales h3"))
     == ["Orla grandmother", "Brine aunt", "Marea mother", "Tansy aunt"]
   expect tab.texts(css(".nature")) == [
-    "1,200 m · patient · follows Marea",
-    "1,400 m · reluctant · follows Orla",
-    "1,000 m · obliging · follows Brine",
-    "800 m · devoted · follows Marea",
+    "1,200 m · patient · bold · follows Marea",
+    "1,400 m · reluctant · timid · follows Orla",
+    "1,000 m · obliging · steady · follows Brine",
+    "800 m · devoted · steady · follows Marea",
   ]
   expect tab.texts(css(".doing")) == [
     "Napping upright, to ease her tiredness.",

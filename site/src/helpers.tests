@@ -24,6 +24,11 @@ pub fn play_until(tab: BrowserTab, time: Str) {
 
 pub fn clock(tab: BrowserTab) -> Text { tab.texts(css(".clock > *")).join(", ") }
 
+// What each adult's card says of her courage, eldest first.
+pub fn courages(tab: BrowserTab) -> List<Text> {
+  tab.texts(css(".nature")).map(line => Text(line.split_text(" · ").list()[2]))
+}
+
 // A button in the rota, given as "Orla at 09:00".
 pub fn cell(place: Str) -> Text { css(".rota [aria-label^='{place}']") }
 

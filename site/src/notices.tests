@@ -63,7 +63,7 @@ test "the calf grows up, joins the adults, and later becomes a mother" {
     "On her last day she was alone for 8 h 19 min.",
     "Now there’s a new baby, Wren.",
   ]
-  expect tab.texts(css(".nature"))[4] == "1,200 m · patient · follows Orla"
+  expect tab.texts(css(".nature"))[4] == "1,200 m · patient · steady · follows Orla"
 
   for _ in 0..5 { tab.click("Skip to dawn") }
   expect tab.is_visible("Old Orla has made her last dive, and Wren takes over her watches.")

@@ -1,5 +1,5 @@
 import test_tabs { BrowserTab, css, open_blank_tab, open_tab, wait }
-import ./helpers { clock, open_game, plan_in, play_for, play_until, suggest_turns }
+import ./helpers { clock, courages, open_game, plan_in, play_for, play_until, suggest_turns }
 import ./rules/family { Family }
 
 with test_tabs
@@ -318,6 +318,25 @@ test "an older save opens with its habits and its diary" {
   tab.click("Diary")
   expect tab.texts(css(".days p")) == ["Day 1 In company for 99% of it, and alone for 8 min."]
   expect tab.has_text(css(".raised"), "Coda spent 31 h 17 min with Orla")
+}
+
+test "in an older save, Orla is bold, Brine is timid, and everyone else is steady" {
+  tab = open_old_save(story_v1)
+  expect courages(tab) == ["bold", "timid", "steady", "steady", "steady"]
+  tab.click("Dive, Coda")
+  tab.reload()
+  expect courages(tab) == ["bold", "timid", "steady", "steady", "steady"]
+}
+
+test "in an older save, a whale who only has a founder's name is steady" {
+  var story: List<u8> = story_v1
+  for (id, later) in [(3, 12), (4, 13), (5, 14)] {
+    story = story.replace("\"id\":{id},", "\"id\":{later},")
+  }
+
+  tab = open_old_save(story)
+  expect tab.texts(css(".whales h3"))[3..] == ["Orla mother", "Brine aunt"]
+  expect courages(tab)[3..] == ["steady", "steady"]
 }
 
 test "in an older save, a grown calf has nothing to unfold, and the growing one gets five days" {

@@ -24,7 +24,7 @@ view WhaleCard(whale: Whale, kin: Kin) {
       <h3>{whale.name()} " " <small>{kin.name}</small></h3>
       <p class="nature">
         "{words.meters(whale.nature.hunting_depth)} · {words.temperament(whale.nature.willingness)}"
-        " · follows {name_of(whale.friend)}"
+        " · {whale.courage.name} · follows {name_of(whale.friend)}"
       </p>
     </div>
     <SuggestButtons whale={whale}/>

@@ -8,6 +8,7 @@ pub fn founders() -> List<Whale> {
     id: 0,
     nature: Nature { hunting_depth: 1200, willingness: 55 },
     friend: 2,
+    courage: :bold,
     hunger: 1200,
     tiredness: 5200,
   }
@@ -16,6 +17,7 @@ pub fn founders() -> List<Whale> {
     id: 1,
     nature: Nature { hunting_depth: 1400, willingness: 15 },
     friend: 0,
+    courage: :timid,
     hunger: 5200,
     tiredness: 1000,
   }

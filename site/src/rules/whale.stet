@@ -1,6 +1,7 @@
 // A grown whale: her nature, her needs, and what a minute of each task does to her.
 import json { Json }
 import ./body { Body, Depth, deepest_dive, is_honest_minute, top_speed }
+import ./courage { Courage }
 import ./names { WhaleId, name_of }
 import ./routine { Routine, Task, empty_routine }
 
@@ -35,6 +36,7 @@ pub data Whale {
   id: WhaleId,
   nature: Nature,
   friend: WhaleId,  // She likes to dive and nap when this whale does.
+  courage: Courage = :steady,
   body: Body = Body(adult_lungs),
   hunger: Need = 0,
   tiredness: Need = 0,
@@ -42,7 +44,30 @@ pub data Whale {
   routine: Routine = empty_routine(),
 }
 
-pub Whale is Json
+pub Whale is Json {
+  version = 2
+  fn upgrade(take old: WhaleV1) -> Whale {
+    WhaleV1 { id, nature, friend, body, hunger, tiredness, choice, routine } = take old
+
+    // The first two founders are Orla and Brine.
+    courage: Courage = if id == 0 { :bold } else if id == 1 { :timid } else { :steady }
+    Whale { id, nature, friend, courage, body, hunger, tiredness, choice, routine }
+  }
+}
+
+// A whale in an older save, from before there were orcas.
+data WhaleV1 {
+  id: WhaleId,
+  nature: Nature,
+  friend: WhaleId,
+  body: Body = Body(adult_lungs),
+  hunger: Need = 0,
+  tiredness: Need = 0,
+  choice: Choice = Choice { task: :babysit, reason: :leisure },
+  routine: Routine = empty_routine(),
+}
+
+pub WhaleV1 is Json
 
 pub fn Whale.name(self) -> Text { name_of(@id) }
 
