@@ -7,7 +7,8 @@ import ./clock { Minute, Watch, minutes_a_day, minutes_a_watch, watch_at, watche
 import ./company { find_companion, is_company, is_due_credit }
 import ./founders { founders }
 import ./logbook { Logbook }
-import ./names { WhaleId }
+import ./names { WhaleId, first_calf }
+import ./orcas { arrival_after, family_day, is_timetabled }
 import ./routine { Routine, Slot, Task, closed, noted }
 import ./whale { Choice, Whale, has_pursued_task }
 
@@ -56,7 +57,7 @@ pub spec fn will_surface_in_time(family: Family) -> Bool {
 
 pub Family is Json
 
-pub fn Family.new() -> Family { Family.with_newborn(founders(), 4) }
+pub fn Family.new() -> Family { Family.with_newborn(founders(), first_calf) }
 
 // The baby starts out beside the youngest adult.
 pub fn Family.with_newborn(take whales: List<Whale>, calf_id: WhaleId) -> Family {
@@ -65,13 +66,18 @@ pub fn Family.with_newborn(take whales: List<Whale>, calf_id: WhaleId) -> Family
   proved require every whale in whales { whale.body.lungs >= calf_lungs }
 
   companion = whales[whales.size - 1].id
-  Family { whales, calf: Calf(calf_id), companion, logbook: Logbook() }
+  Family { whales, calf: Calf(calf_id), companion, logbook: Logbook(arrival_after(calf_id, 0)) }
 }
 
 pub fn Family.minute(self) -> Minute {
   claim result == @logbook.length() % 1440
 
   @logbook.today.length
+}
+
+// Today's visit, or the lack of one, is the one that belongs to this day of the family's.
+pub spec fn keeps_timetable(family: Family) -> Bool {
+  is_timetabled(family.logbook.today.orcas, family_day(family.calf.id, family.logbook.days.size))
 }
 
 pub fn Family.watch(self) -> Watch { watch_at(@minute()) }
@@ -185,6 +191,13 @@ pub fn Family.pass_minute(edit self) -> WhaleId? {
   claim @logbook.length() == old @logbook.length() + 1 and @companion == result
   claim @calf.id == old @calf.id
 
+  // Each dawn fixes the day's visit, and nothing moves it.
+  claim if @minute() == 0 {
+    keeps_timetable(self)
+  } else {
+    @logbook.today.orcas == old @logbook.today.orcas
+  }
+
   // The minute is credited to one companion, or marked as alone, and to nobody else.
   claim @logbook.minutes_with(result) == old @logbook.minutes_with(result) + 1
   claim every other: WhaleId? {
@@ -259,7 +272,7 @@ pub fn Family.pass_minute(edit self) -> WhaleId? {
   @swim()
   @learn()
   @companion = find_companion(@whales, @calf.body.depth, @companion)
-  @logbook.credit(@companion)
+  @logbook.credit(@companion, arrival_after(@calf.id, @logbook.days.size + 1))
   @companion
 }
 

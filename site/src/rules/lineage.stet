@@ -1,7 +1,7 @@
 // The family over the generations. Each calf grows up, and helps to mind the next.
 import json { Json }
 import ./body { is_honest_minute }
-import ./family { Family, after_minute, largest_family, will_surface_in_time }
+import ./family { Family, after_minute, keeps_timetable, largest_family, will_surface_in_time }
 import ./clock { Watch, days_of_childhood, minutes_a_day }
 import ./names { WhaleId, next_born }
 import ./logbook { Day, Logbook }
@@ -26,7 +26,7 @@ pub data Lineage { family: Family, raised: List<Upbringing> }
 pub Lineage is Json
 
 pub fn Lineage.new() -> Lineage {
-  claim will_surface_in_time(result.family)
+  claim will_surface_in_time(result.family) and keeps_timetable(result.family)
 
   Lineage { family: Family(), raised: [] }
 }
@@ -189,7 +189,8 @@ spec fn is_next_generation(after: Family, before: Family, closest: Whale) -> Boo
 
   has_newborn =
     after.logbook.length() == 0 and after.calf.body.depth == 0 and after.calf.reach == 80
-  takes_after_her and is_fresh and has_her_turns and others_stay and has_newborn
+  orcas_carry_on = after.calf.id == before.calf.id + 1 and keeps_timetable(after)
+  takes_after_her and is_fresh and has_her_turns and others_stay and has_newborn and orcas_carry_on
 }
 
 // The calf joins the adults. If there are already five, she takes the eldest's place, along with

@@ -1,5 +1,5 @@
 fn day_of(minutes: [WhaleId?]) -> Day {
-  var day = Day()
+  var day = Day(none)
   for companion in minutes { day.credit(companion) }
   day
 }
@@ -27,9 +27,9 @@ test "a day is over after 1,440 minutes" {
 }
 
 test "the logbook turns its page at dawn, and keeps counting across days" {
-  var logbook = Logbook()
+  var logbook = Logbook(none)
   for minute in 0..1450 {
-    logbook.credit(if minute < 40 { none } else { 2 })
+    logbook.credit(if minute < 40 { none } else { 2 }, none)
   }
 
   expect (logbook.days.size, logbook.today.length, logbook.length()) == (1, 10, 1450)

@@ -1,6 +1,9 @@
 // Whales are numbered in the order of their birth, and keep that number for life.
 pub type WhaleId = Int where it >= 0
 
+// The four founders come before her.
+pub const first_calf = 4
+
 pub fn next_born(id: WhaleId) -> WhaleId { id + 1 }
 
 const names: List<Text> = [
