@@ -60,7 +60,7 @@ test "the calf grows up, joins the adults, and later becomes a mother" {
   expect tab.texts(css(".notice :is(h2, p)")) == [
     "Coda has grown up",
     "Orla kept her company the most. Like her, Coda hunts at 1,200 m, and is patient with babies.",
-    "On her last day she was alone for 8 h 19 min.",
+    "On her last day she was alone for 8 h 11 min.",
     "Now there’s a new baby, Wren.",
   ]
   expect tab.texts(css(".nature"))[4] == "1,200 m · patient · steady · follows Orla"

@@ -18,7 +18,7 @@ fn open_save(save: Str) -> BrowserTab {
   tab
 }
 
-fn open_story(take story: Lineage) -> BrowserTab {
+pub fn open_story(take story: Lineage) -> BrowserTab {
   open_save(json.encode(Visit { story, left_at: Clock.now() }))
 }
 
@@ -47,15 +47,18 @@ test "habits carry on between visits" {
     first.click("Skip to dawn")
   }
 
-  tab = return_after(first, 10h)
-  expect clock(tab) == "Day 3 of 5, 16:00"
+  (away, time, news) = each(
+    (3h, "09:00", "The family carried on for 3 h, and the calf was never alone."),
+    (10h, "16:00", "The family carried on for 10 h, and the calf was alone for 1 h 8 min."),
+  )
+  tab = return_after(first, away)
+  expect clock(tab) == "Day 3 of 5, {time}"
   expect plan_in(tab, "Orla at 15:00") == "Babysit by habit"
-  expect notice(tab)
-    == ["While you were away", "The family carried on for 10 h, and the calf was never alone."]
+  expect notice(tab) == ["While you were away", news]
 
   // The same absence isn't lived through twice.
   tab.reload()
-  expect clock(tab) == "Day 3 of 5, 16:00"
+  expect clock(tab) == "Day 3 of 5, {time}"
 }
 
 test "a long absence counts as one day, in which the calf may grow up" {
@@ -77,7 +80,7 @@ test "the card shows a grown calf's last day, even if the absence went on past i
   for _ in 0..4 * 1440 + minutes { _ = story.pass_minute() }
   tab = return_after(open_story(story), 24h)
   expect clock(tab) == "Day 1 of 5, {time}" and notice(tab)[2] == "Coda has grown up"
-  expect notice(tab)[4] == "On her last day she was alone for 8 h 19 min."
+  expect notice(tab)[4] == "On her last day she was alone for 8 h 11 min."
   expect tab.count(css(".notice .ribbon")) == 1
 }
 
@@ -86,7 +89,7 @@ test "the card says so if she was never alone on her last day" {
   var story = Lineage()
   for minute in 0..5 * 1440 - 1 {
     if minute % 1440 == 0 {
-      for watch, id in [3, 1, 2, 0, 3, 1, 2, 0] {
+      for watch, id in [3, 2, 1, 0, 3, 2, 1, 0] {
         story.suggest(id, watch, :babysit)
         story.suggest(id, (watch + 7) % 8, :dive)
         story.suggest(id, (watch + 6) % 8, :rest)
@@ -371,21 +374,22 @@ test "an older save's 15 minutes count toward the suggestion that stood" {
 
 test "the calf waits at the surface for her fifth dawn" {
   var story = Lineage()
-  for watch in 0..8 { story.suggest(3 - watch % 4, watch, :babysit) }
+  for watch in 0..8 { story.suggest([0, 3, 2, 1][watch % 4], watch, :babysit) }
   for _ in 0..5 * 1440 - 2 { _ = story.pass_minute() }
   tab = open_story(story)
-  expect clock(tab) == "Day 5 of 5, 05:58" and tab.is_visible("Coda is with Tansy")
+  expect clock(tab) == "Day 5 of 5, 05:58" and tab.is_visible("Coda is with Brine")
   tab.click("Skip to dawn")
   tab.click("Diary")
-  expect tab.has_text(css(".raised"), "Coda spent 32 h 28 min with Orla")
-  expect tab.has_text(css(".raised"), "for 71% of her childhood, and practiced down to 489 m.")
+  expect tab.has_text(css(".raised"), "Coda spent 34 h 52 min with Orla")
+  expect tab.has_text(css(".raised"), "for 71% of her childhood, and practiced down to 492 m.")
 }
 
 test "an earlier dawn doesn't hold back a dive" {
   var story = Lineage()
+  for watch in 0..8 { story.suggest([2, 1, 0, 3][watch % 4], watch, :babysit) }
   for _ in 0..4 * 1440 - 20 { _ = story.pass_minute() }
   tab = open_story(story)
-  expect clock(tab) == "Day 4 of 5, 05:40" and tab.is_visible("Coda is diving with Orla")
+  expect clock(tab) == "Day 4 of 5, 05:40" and tab.is_visible("Coda is diving with Tansy")
 }
 
 // The page saved this while a calf could start a dive at any time. It's 05:58 on day 5, and Coda is

@@ -61,6 +61,7 @@ fn activity(family: Family, whale: Whale) -> Text {
     :dive => if is_up { "Breathing up to dive" } else { "Diving" }
     :rest if whale.is_napping() => "Napping upright"
     :rest => if is_up { "Breathing up to nap" } else { "Coming up to nap" }
+    :babysit if whale.choice.reason == :guarding => "Guarding {calf}"
     :babysit if family.companion == whale.id => if family.calf.body.depth > 0 {
       "Teaching {calf} to dive"
     } else {
@@ -85,7 +86,7 @@ fn motive(whale: Whale) -> Text {
     :need => if is_dive { ", to ease her hunger" } else { ", to ease her tiredness" }
     :friend => ", following {name_of(whale.friend)}’s lead"
     :devotion => ", since nobody else is"
-    :leisure | :escorting => ""
+    :leisure | :escorting | :guarding => ""
   }
 }
 

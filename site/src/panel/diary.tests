@@ -56,9 +56,9 @@ fn tip(tab: BrowserTab) -> List<Text> {
 const codas_days: List<Text> = [
   "Day 1 In company for 60% of it, and alone for 9 h 28 min.",
   "Day 2 In company for 66% of it, and alone for 7 h 57 min.",
-  "Day 3 In company for 59% of it, and alone for 9 h 46 min.",
-  "Day 4 In company for 68% of it, and alone for 7 h 34 min.",
-  "Day 5 In company for 65% of it, and alone for 8 h 19 min.",
+  "Day 3 In company for 57% of it, and alone for 10 h 5 min.",
+  "Day 4 In company for 70% of it, and alone for 7 h 3 min.",
+  "Day 5 In company for 65% of it, and alone for 8 h 11 min.",
 ]
 
 test "a grown calf's five days are folded away at first, and are the same after a reload" {
@@ -85,7 +85,7 @@ test "each entry unfolds by itself, and stays as it is when the next calf grows 
 
   tab.click("Wren’s five days")
   lines = tab.texts(css(".raised .days p"))
-  expect lines[4] == "Day 5 In company for 71% of it, and alone for 6 h 50 min."
+  expect lines[4] == "Day 5 In company for 67% of it, and alone for 7 h 52 min."
   expect lines[5..] == codas_days
   tab.click("Coda’s five days")
   expect tab.texts(css(".raised .days p")) == lines[..5]

@@ -46,7 +46,7 @@ pub spec fn is_due_to_dive(calf: Calf) -> Bool {
 
 // Spends a minute. The teacher is her companion, if that whale is free to babysit, and her age is
 // in minutes.
-pub fn Calf.act(edit self, teacher: read Whale?, age: Int) {
+pub fn Calf.act(edit self, teacher: read Whale?, age: Int, are_orcas_near: Bool = false) {
   claim @id == old @id and is_honest_minute(old @body, @body)
   claim @reach == max(old @reach, @body.depth)
 
@@ -65,7 +65,7 @@ pub fn Calf.act(edit self, teacher: read Whale?, age: Int) {
   match teacher {
     none => @goal = 0
     some(adult) => if @minutes_until_dive == 0 and @body.is_ready_to_dive() {
-      if adult.body.is_ready_to_dive() and age < age_to_stay_up {
+      if adult.body.is_ready_to_dive() and age < age_to_stay_up and not are_orcas_near {
         @goal = min(@reach + stretch(adult), furthest_reach)
         @minutes_until_dive = minutes_between_dives
       }

@@ -21,6 +21,7 @@ pub data Surroundings {
   fondness: Fondness = 0,
   is_last_with_calf: Bool = false,  // She's near the calf, and no other babysitter is.
   is_escorting: Bool = false,       // She has taken the calf down on a practice dive.
+  are_orcas_here: Bool = false,
 }
 
 // The need at which she breaks any arrangement. Her card shows it as a notch.
@@ -57,6 +58,18 @@ spec fn has_suitable_plan(whale: Whale, slot: Slot) -> Bool {
   has_appetite(whale, task)
 }
 
+// While orcas are there, a bold whale guards wherever she is, and a steady one at the surface.
+pub spec fn is_called_to_guard(whale: Whale, are_orcas_here: Bool) -> Bool {
+  are_orcas_here
+    and (whale.courage == :bold or (whale.courage == :steady and whale.body.depth == 0))
+}
+
+pub proof fn orcas_make_no_difference_to_the_timid(whale: Whale, around: Surroundings) {
+  claim if whale.courage == :timid {
+    choose(whale, around) == choose(whale, Surroundings { ..around, are_orcas_here: false })
+  }
+}
+
 pub fn choose(whale: Whale, around: Surroundings) -> Choice {
   spec is_free = not around.is_escorting and not is_pressed(whale, around.fondness)
 
@@ -64,17 +77,24 @@ pub fn choose(whale: Whale, around: Surroundings) -> Choice {
   claim (result.reason == :urgent_need) == (not is_free and not around.is_escorting)
   claim if result.reason == :urgent_need { is_pressing(whale, result.task, around.fondness) }
 
-  // She follows a suggestion that suits her, and with no suggestion she follows her habit.
-  claim if is_free and around.slot.suggestion is some(task) and has_appetite(whale, task) {
+  // Guarding comes next, and is babysitting. If that's her plan anyway, she's just following it.
+  spec is_called = is_free and is_called_to_guard(whale, around.are_orcas_here)
+  spec is_guarding = is_called and around.slot.plan() != Task.babysit
+  claim if is_called { result.task == :babysit }
+  claim (result.reason == :guarding) == is_guarding
+
+  // Otherwise she follows a suggestion that suits her, and with no suggestion, her habit.
+  spec may_follow = is_free and not is_guarding
+  claim if may_follow and around.slot.suggestion is some(task) and has_appetite(whale, task) {
     result == Choice { task, reason: :suggestion }
   }
 
-  claim if is_free and around.slot.suggestion is none and around.slot.habit is some(task) {
+  claim if may_follow and around.slot.suggestion is none and around.slot.habit is some(task) {
     if has_appetite(whale, task) { result == Choice { task, reason: :habit } }
   }
 
   // With no plan that suits her, she finishes what she has begun, or else weighs her needs.
-  spec is_left_to_herself = is_free and not has_suitable_plan(whale, around.slot)
+  spec is_left_to_herself = may_follow and not has_suitable_plan(whale, around.slot)
   claim if is_left_to_herself and is_partway_through(whale) { result.task == whale.choice.task }
   claim if is_left_to_herself and not is_partway_through(whale) {
     result == own_choice(whale, around)
@@ -91,7 +111,7 @@ pub fn choose(whale: Whale, around: Surroundings) -> Choice {
   claim if result.task != :babysit { whale.need_for(result.task) > 0 }
   claim if whale.body.depth == 0 and result.task != :babysit { whale.need_for(result.task) >= 1500 }
 
-  // No suggestion or habit can keep a starving or worn-out whale babysitting.
+  // No suggestion, habit or orca can keep a starving or worn-out whale babysitting.
   claim if max(whale.hunger, whale.tiredness) >= 9600 and not around.is_escorting {
     result.task != :babysit
   }
@@ -101,6 +121,10 @@ pub fn choose(whale: Whale, around: Surroundings) -> Choice {
 
   if around.is_escorting { return Choice { task: :babysit, reason: :escorting } }
   if urgent_task(whale, around) is some(task) { return Choice { task, reason: :urgent_need } }
+  if around.are_orcas_here and dares_to_guard(whale) and around.slot.plan() != Task.babysit {
+    return Choice { task: :babysit, reason: :guarding }
+  }
+
   if around.slot.plan() is some(task) and has_appetite(whale, task) {
     return Choice {
       task,
@@ -129,6 +153,14 @@ fn urgent_task(whale: Whale, around: Surroundings) -> Task? {
   }
 
   if whale.hunger >= limit { :dive } else if whale.tiredness >= limit { :rest } else { none }
+}
+
+fn dares_to_guard(whale: Whale) -> Bool {
+  match whale.courage {
+    :bold => true
+    :steady => whale.body.depth == 0
+    :timid => false
+  }
 }
 
 // A dive or a nap that has begun goes on until she has had enough, or until she surfaces for air.

@@ -1,3 +1,4 @@
+import ./courage { Courage }
 import ./whale { Nature }
 
 fn aunt(hunger: Need = 0, tiredness: Need = 0, willingness: Percent = 50) -> Whale {
@@ -56,4 +57,38 @@ test "she finishes a dive that she has begun, but comes up early if she's asked 
   whale.body.swim(1000)
   expect choose(whale, Surroundings {}) == Choice { task: :dive, reason: :need }
   expect choose(whale, asked(:babysit)).task == :babysit
+}
+
+fn with_orcas(slot: Slot) -> Surroundings { Surroundings { slot, are_orcas_here: true } }
+
+const guarding = Choice { task: :babysit, reason: :guarding }
+
+test "the bold break off a dive or a nap to guard, and the steady guard only from the surface" {
+  task = each(Task.dive, Task.rest)
+  (courage, guards_from_surface, guards_from_below) =
+    each((Courage.bold, true, true), (Courage.steady, true, false), (Courage.timid, false, false))
+  around = with_orcas(each(Slot { suggestion: task }, Slot { habit: task }))
+  var whale = Whale { ..aunt(hunger: 6000, tiredness: 6000), courage }
+  usual = choose(whale, Surroundings { slot: around.slot })
+  expect choose(whale, around) == (if guards_from_surface { guarding } else { usual })
+
+  whale.choice = usual
+  whale.act(0, false)
+  expect choose(whale, around) == (if guards_from_below { guarding } else { usual })
+}
+
+test "if Babysit is her plan anyway, she's following it" {
+  expect choose(aunt(), with_orcas(Slot { suggestion: :babysit })).reason == :suggestion
+  expect choose(aunt(), with_orcas(Slot { habit: :babysit })).reason == :habit
+  expect choose(aunt(), with_orcas(Slot { suggestion: :dive, habit: :babysit })) == guarding
+}
+
+test "even a bold guard leaves at her notch" {
+  bold = Whale { ..aunt(hunger: 7499, tiredness: 7499), courage: :bold }
+  around = with_orcas(Slot {})
+  expect choose(bold, around) == guarding
+  expect choose(Whale { ..bold, hunger: 7500 }, around)
+    == Choice { task: :dive, reason: :urgent_need }
+  expect choose(Whale { ..bold, tiredness: 7500 }, around)
+    == Choice { task: :rest, reason: :urgent_need }
 }

@@ -30,3 +30,10 @@ test "she doesn't change companions in the middle of a practice dive" {
   whales = [adult(0, :babysit, :leisure), adult(1, :babysit, :suggestion)]
   expect find_companion(whales, 40, 0) == 0
 }
+
+test "a guard ranks as a volunteer" {
+  guard = adult(0, :babysit, :guarding)
+  expect find_companion([guard, adult(1, :babysit, :habit)], 0, 0) == 1
+  expect find_companion([guard, adult(1, :babysit, :leisure)], 0, 1) == 1
+  expect find_companion([guard, adult(1, :dive, :need)], 0, 1) == 0
+}

@@ -2,13 +2,13 @@
 import json { Json }
 import ./body { Depth, is_honest_minute }
 import ./calf { Calf, calf_lungs, is_due_to_dive }
-import ./choice { Fondness, Surroundings, choose, is_pressed }
+import ./choice { Fondness, Surroundings, choose, is_called_to_guard, is_pressed }
 import ./clock { Minute, Watch, minutes_a_day, minutes_a_watch, watch_at, watches_a_day }
 import ./company { find_companion, is_company, is_due_credit }
 import ./founders { founders }
 import ./logbook { Logbook }
 import ./names { WhaleId, first_calf }
-import ./orcas { arrival_after, family_day, is_timetabled }
+import ./orcas { are_near, arrival_after, family_day, is_timetabled, is_visiting }
 import ./routine { Routine, Slot, Task, closed, noted }
 import ./whale { Choice, Whale, has_pursued_task }
 
@@ -34,6 +34,10 @@ pub type Family {
   // The calf is never alone under water.
   claim @calf.body.depth == 0
     or @whales.any(whale => @companion == whale.id and is_escort(whale, @calf))
+  // She's at the surface throughout a visit, since her air can't stretch a dive into one.
+  claim if @calf.body.depth > 0 and @logbook.today.orcas is some(arrival) {
+    @logbook.today.length + @calf.body.breath <= arrival or @logbook.today.length > arrival + 90
+  }
 
 // No two whales share a number, so a minute or a suggestion can only belong to one.
 fn is_in_birth_order(whales: [Whale], calf_id: WhaleId) -> Bool {
@@ -79,6 +83,9 @@ pub fn Family.minute(self) -> Minute {
 pub spec fn keeps_timetable(family: Family) -> Bool {
   is_timetabled(family.logbook.today.orcas, family_day(family.calf.id, family.logbook.days.size))
 }
+
+// This is about the minute that's to come.
+fn Family.are_orcas_here(self) -> Bool { is_visiting(@logbook.today.orcas, @minute()) }
 
 pub fn Family.watch(self) -> Watch { watch_at(@minute()) }
 
@@ -218,8 +225,13 @@ pub fn Family.pass_minute(edit self) -> WhaleId? {
   // A practice dive is made with the companion that she had, from start to finish.
   claim if @calf.body.depth > 0 { result is not none and result == old @companion }
 
-  // She starts one just when she and her sitter are ready, until 05:30 on her fifth day.
+  // She starts one just when she and her sitter are ready, until 05:30 on her fifth day, unless
+  // orcas are near.
   claim if old @calf.body.depth == 0 { (@calf.body.depth > 0) == starts_dive(old self, @whales) }
+
+  // She's at the surface from the start of each minute of a visit to its end.
+  spec is_visit = is_visiting(old @logbook.today.orcas, old @minute())
+  claim if is_visit { old @calf.body.depth == 0 and @calf.body.depth == 0 }
 
   // A whale who's at the surface, fed and rested, is company whatever she's asked. So a newborn has
   // someone to take after from her first minute, if the last calf has just grown up beside her.
@@ -237,10 +249,11 @@ pub fn Family.pass_minute(edit self) -> WhaleId? {
   claim every i, whale in @whales {
     spec before = Whale { ..old @whales[i], choice: whale.choice }
     (whale.id, whale.nature, whale.friend) == (before.id, before.nature, before.friend)
+      and whale.courage == before.courage
       and has_pursued_task(before, whale.body, minding_depth(whale, old @companion, @calf))
   }
 
-  // So she's sent off by the notch on her card, and otherwise does as that plan says.
+  // So she's sent off by the notch on her card, guards if she dares, or does as that plan says.
   claim every i, before in old @whales {
     spec choice = @whales[i].choice
     spec slot = slot_in_force(before, old @minute())
@@ -248,10 +261,23 @@ pub fn Family.pass_minute(edit self) -> WhaleId? {
       choice == Choice { task: :babysit, reason: :escorting }
     } else if is_pressed(before, (old self).fondness(before.id)) {
       choice.reason == :urgent_need
+    } else if is_called_to_guard(before, is_visit) and slot.plan() != Task.babysit {
+      choice == Choice { task: :babysit, reason: :guarding }
     } else if slot.plan() is some(task) and (task == :babysit or before.need_for(task) >= 1500) {
       choice == Choice { task, reason: if slot.suggestion is none { :habit } else { :suggestion } }
     }
   }
+
+  // Guarding does her no harm. She has the air to surface, and no need that presses goes unmet.
+  claim every i, whale in @whales {
+    if is_visit and whale.choice.task == :babysit {
+      (whale.body.breath - 2) * 80 >= whale.body.depth
+        and not is_pressed(old @whales[i], (old self).fondness(whale.id))
+    }
+  }
+
+  // Nobody guards when no orcas are there.
+  claim is_visit or every whale in @whales { whale.choice.reason != :guarding }
 
   // Each whale learns from what she really did.
   claim every i, whale in @whales {
@@ -277,7 +303,7 @@ pub fn Family.pass_minute(edit self) -> WhaleId? {
 }
 
 // A dive is due, and her companion has full lungs and has chosen to babysit. It's not yet 05:30 on
-// her fifth day.
+// her fifth day, and no orcas are there, or due within 30 minutes.
 spec fn starts_dive(before: Family, chosen: [Whale]) -> Bool {
   has_teacher = any i, whale in before.whales {
     before.companion == whale.id
@@ -285,7 +311,11 @@ spec fn starts_dive(before: Family, chosen: [Whale]) -> Bool {
       and chosen[i].choice.task == :babysit
   }
 
-  is_due_to_dive(before.calf) and has_teacher and before.logbook.length() < 5 * 1440 - 30
+  is_wary = before.logbook.today.orcas is some(arrival) and -30 <= before.minute() - arrival < 90
+  is_due_to_dive(before.calf)
+    and has_teacher
+    and before.logbook.length() < 5 * 1440 - 30
+    and not is_wary
 }
 
 // She's babysitting or catching her breath beside the calf, and no sitter there chooses after her.
@@ -342,6 +372,7 @@ spec fn known_to(position: Int, before: Family, chosen: [Whale]) -> Surroundings
     fondness: before.fondness(whale.id),
     is_last_with_calf: is_company(whale, before.calf.body.depth) and not has_relief,
     is_escorting: before.companion == whale.id and before.calf.body.depth > 0,
+    are_orcas_here: is_visiting(before.logbook.today.orcas, before.minute()),
   }
 }
 
@@ -384,6 +415,7 @@ fn Family.surroundings(self, whale: Whale) -> Surroundings {
     fondness: @fondness(whale.id),
     is_last_with_calf: is_company(whale, @calf.body.depth) and not @has_sitter_besides(whale.id),
     is_escorting: @companion == whale.id and @calf.body.depth > 0,
+    are_orcas_here: @are_orcas_here(),
   }
 }
 
@@ -433,7 +465,7 @@ fn Family.swim(edit self) {
   mother = @mother_at()
   teacher: read Whale? =
     @whales.first_where(whale => @companion == whale.id and whale.choice.task == :babysit)
-  @calf.act(teacher, @logbook.length())
+  @calf.act(teacher, @logbook.length(), are_orcas_near: are_near(@logbook.today.orcas, @minute()))
   for position in 0..@whales.size {
     invariant @whales.size == old @whales.size
     invariant every i in 0..position { has_swum(old @whales[i], @whales[i], @companion, @calf) }

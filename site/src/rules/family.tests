@@ -134,19 +134,14 @@ test "whatever is suggested, the minutes add up, and the calf is never left in t
 }
 
 test "a devoted sitter's hunger can reach 100% after an urgent nap, until she gets to the squid" {
-  (tansy, brine, nobody) = (3, 1, 0)
-  presses = [(nobody, 2), (tansy, 231), (brine, 231), (nobody, 231)]
-    + List.filled(7, (tansy, 231))
-    + [(tansy, 230), (tansy, 228), (tansy, 231), (tansy, 115), (tansy, 0)]
-    + [nobody, tansy, nobody, tansy, nobody, nobody, tansy, nobody, nobody].map(id => (id, 231))
-    + [(tansy, 97)]
-    + List.filled(9, (nobody, 231))
-  meddlings = presses.map(((id, minutes)) => Meddling {
-    id,
-    task: if id == nobody { none } else { Task.babysit },
-    then_minutes: u8(minutes),
+  // She's asked to babysit every 244 minutes, apart from a few times.
+  skipped = [1, 9, 12, 13, 14, 18, 21, 22]
+  meddlings = List.filled_by(25, i => if skipped.has(i) {
+    Meddling { id: 0, task: none, then_minutes: 244 }
+  } else {
+    Meddling { id: 3, task: Task.babysit, then_minutes: 244 }
   })
 
-  // It's full at 640 m, and she feeds at 800 m.
-  expect meddle(meddlings) == 2
+  // It's full at 720 m, and she feeds at 800 m.
+  expect meddle(meddlings) == 1
 }

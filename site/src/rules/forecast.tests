@@ -51,11 +51,11 @@ test "it holds for five adults too, on the day that ends with the calf growing u
 
 test "it shows no practice dive that would start after 05:30 on her fifth day" {
   var family = Family()
-  for watch in 0..8 { family.suggest(3 - watch % 4, watch, :babysit) }
+  for watch in 0..8 { family.suggest([0, 3, 2, 1][watch % 4], watch, :babysit) }
   for _ in 0..4 * minutes_a_day { _ = family.pass_minute() }
 
-  // Tansy has the calf for the last 20 minutes, and on any other day would take her down.
+  // Brine has the calf for the last 20 minutes, and on any other day would take her down.
   expected = forecast(family)
-  expect expected.day.spells.last()?.companion == 3
-  expect expected.whales[3][1420..].map(glimpse => Int(glimpse.depth)) == List.filled(20, 0)
+  expect expected.day.spells.last()?.companion == 1
+  expect expected.whales[1][1420..].map(glimpse => Int(glimpse.depth)) == List.filled(20, 0)
 }

@@ -42,45 +42,48 @@ test "she's a calf until the last minute of her fifth day" {
   expect lineage.raised.size == 1
 }
 
-// Orla, Brine, Marea and Tansy are 0 to 3. They take day 1's watches in that order, twice round.
-fn after_turns(order: [WhaleId], minutes: Int) -> Lineage {
+// Orla, Brine, Marea, Tansy and Coda are 0 to 4. They take the watches of a calf's first day in the
+// given order, twice round.
+fn after_turns(calf: Str, order: [WhaleId], minutes: Int) -> Lineage {
   var lineage = Lineage()
+  while lineage.family.calf.name() != calf { lineage.pass_days(days_of_childhood) }
   for watch in 0..watches_a_day { lineage.suggest(order[watch % 4], watch, :babysit) }
   for _ in 0..minutes { _ = lineage.pass_minute() }
   lineage
 }
 
 test "she doesn't jump out of the deep as she grows up" {
-  var lineage = after_turns([3, 2, 1, 0], 7199)
+  var lineage = after_turns("Coda", [0, 3, 2, 1], 7199)
   depth = lineage.family.calf.body.depth
   _ = lineage.pass_minute()
   expect depth - lineage.family.whales[4].body.depth <= 80
 }
 
 // Her depth as the clock shows each minute from 05:29 to 05:59 on day 5, and then her entry.
-fn last_half_hour(order: [WhaleId]) -> (List<Int>, Upbringing) {
-  var lineage = after_turns(order, 7169), depths = List<Int>()
-  while lineage.raised.is_empty() {
+fn last_half_hour(calf: Str, order: [WhaleId]) -> (List<Int>, Upbringing) {
+  var lineage = after_turns(calf, order, 7169), depths = List<Int>()
+  while lineage.family.calf.name() == calf {
     depths.push(lineage.family.calf.body.depth)
     _ = lineage.pass_minute()
   }
 
-  (depths, lineage.raised[0])
+  (depths, lineage.raised[lineage.raised.size - 1])
 }
 
 test "from 05:30 on her fifth day, she starts no dive" {
-  // She'd have been under water at 05:49, and at 05:31.
-  (order, reach) = each(([3, 2, 1, 0], 489), ([2, 0, 1, 3], 490))
-  (depths, entry) = last_half_hour(order.map(id => WhaleId(id)))
+  // Coda would have been under water at 05:58, and Wren at 05:31.
+  (calf, order, reach) = each(("Coda", [0, 3, 2, 1], 492), ("Wren", [1, 4, 3, 0], 476))
+  (depths, entry) = last_half_hour(calf, order.map(id => WhaleId(id)))
   expect depths == List.filled(31, 0) and entry.reach == reach
 }
 
+// It's Wren's, since orcas keep Coda up until 05:30 on her fifth day.
 test "a dive that's under way at 05:30 on her fifth day goes on as usual" {
-  (depths, entry) = last_half_hour([1, 3, 2, 0])
-  expect depths[..2] == [0, 42] and after_turns([1, 3, 2, 0], 7170).family.companion == 3
+  (depths, entry) = last_half_hour("Wren", [4, 2, 3, 1])
+  expect depths[..2] == [0, 38] and after_turns("Wren", [4, 2, 3, 1], 7170).family.companion == 0
 
-  // Her last minute under water is 05:47.
-  expect depths.find_last_where(depth => depth > 0) == 47 - 29 and entry.reach == 495
+  // Her last minute under water is 05:46.
+  expect depths.find_last_where(depth => depth > 0) == 46 - 29 and entry.reach == 446
 }
 
 test "a tie goes to the elder" {

@@ -1,5 +1,5 @@
 // When the orcas come.
-import ./clock { days_of_childhood, minutes_a_day }
+import ./clock { Minute, days_of_childhood, minutes_a_day }
 import ./names { WhaleId, first_calf }
 
 pub const minutes_a_visit = 90
@@ -39,4 +39,11 @@ pub fn is_visiting(orcas: Arrival?, minute: Int) -> Bool {
   claim result == (orcas is some(arrival) and 0 <= minute - arrival < 90)
 
   orcas is some(arrival) and arrival <= minute < arrival + minutes_a_visit
+}
+
+// They're here, or will be too soon for the calf to dive.
+pub fn are_near(orcas: Arrival?, minute: Minute) -> Bool {
+  claim result == (orcas is some(arrival) and -30 <= minute - arrival < 90)
+
+  orcas is some(arrival) and arrival - minutes_of_warning <= minute < arrival + minutes_a_visit
 }

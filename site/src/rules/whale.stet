@@ -26,7 +26,17 @@ pub type Percent = Int where 0 <= it <= 100
 pub data Nature { hunting_depth: HuntingDepth, willingness: Percent }
 pub Nature is Json
 
-pub type Reason = suggestion | habit | urgent_need | need | friend | devotion | leisure | escorting
+pub type Reason =
+  | suggestion
+  | habit
+  | urgent_need
+  | need
+  | friend
+  | devotion
+  | leisure
+  | escorting
+  | guarding
+
 pub Reason is Json
 
 pub data Choice { task: Task, reason: Reason }
