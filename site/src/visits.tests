@@ -1,6 +1,7 @@
 import test_tabs { BrowserTab, css, open_blank_tab, open_tab, wait }
 import ./helpers { clock, courages, open_game, plan_in, play_for, play_until, suggest_turns }
 import ./rules/family { Family }
+import ./rules/stories { live_until }
 
 with test_tabs
 
@@ -387,7 +388,9 @@ test "the calf waits at the surface for her fifth dawn" {
 test "an earlier dawn doesn't hold back a dive" {
   var story = Lineage()
   for watch in 0..8 { story.suggest([2, 1, 0, 3][watch % 4], watch, :babysit) }
-  for _ in 0..4 * 1440 - 20 { _ = story.pass_minute() }
+  live_until(edit story, 4, "05:30")
+  expect story.family.calf.body.depth == 0
+  live_until(edit story, 4, "05:40")
   tab = open_story(story)
   expect clock(tab) == "Day 4 of 5, 05:40" and tab.is_visible("Coda is diving with Tansy")
 }
