@@ -11,6 +11,7 @@
   --line: #ffffff24;
   --faint: #94aec2;
   --alone: #ff7262;
+  --frightened: #ffe94d;
 }
 
 body { background: var(--abyss); }
@@ -39,6 +40,7 @@ main { display: grid; grid-template-columns: minmax(0, 1fr) 520px; height: 100dv
   transition: background 300ms;
 }
 
+.company.frightened { color: var(--abyss); background: var(--frightened); }
 .company.alone { color: var(--abyss); background: var(--alone); }
 
 @media (max-width: 1000px) {

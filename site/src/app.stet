@@ -18,7 +18,11 @@ view Page() {
     <section class="stage" aria-label="The sea">
       <Sea/>
       <header>
-        <p class="company" class.alone={game.family.companion is none}>
+        <p
+          class="company"
+          class.alone={game.family.companion is none}
+          class.frightened={game.family.logbook.today.plight() is some(:frightened)}
+        >
           {words.calf_status(game.family)}
         </p>
         <Controls/>

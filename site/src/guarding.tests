@@ -15,6 +15,22 @@ test "a guard's card says so, from the moment that she turns back" {
     == ["Guarding Coda.", "Lolling at the surface.", "Guarding Coda.", "Guarding Coda."]
 }
 
+test "the calf's status follows the ring, from the first minute of a visit to the last" {
+  tab = open_story(unguided_until(4, "18:59"))
+  for (time, status) in [
+    ("19:00", "Coda is alone"),
+    ("19:01", "Coda is alone and frightened"),
+    ("19:05", "Coda is alone and frightened"),
+    ("19:20", "Coda is frightened"),
+    ("19:45", "Coda is safe in the ring"),
+    ("20:30", "Coda is safe in the ring"),
+    ("20:31", "Coda is diving with Orla"),
+  ] {
+    play_until(tab, time)
+    expect tab.texts(css(".company")) == [status]
+  }
+}
+
 test "guarding counts toward no habit, and nor does the dive that it puts off" {
   set_time_limit(120s)
   (is_taken_back, marea) = each((true, "Her own choice"), (false, "Dive tried once"))

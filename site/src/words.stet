@@ -1,6 +1,7 @@
 // How the page puts the family's state into words.
 import ./rules/choice { slight_need }
 import ./rules/family { Family }
+import ./rules/logbook { Plight }
 import ./rules/names { WhaleId, name_of }
 import ./rules/routine { Task }
 import ./rules/whale { Nature, Percent, Whale }
@@ -38,8 +39,18 @@ pub fn describe_nature(nature: Nature) -> Text {
 
 pub fn companion_name(companion: WhaleId?) -> Text { companion.map(name_of) else "Alone" }
 
+table describe_plight(plight: Plight, is_alone: Bool) -> Str {
+  :safe       | _     => "safe in the ring"
+  :frightened | false => "frightened"
+  :frightened | true  => "alone and frightened"
+}
+
 pub fn calf_status(family: Family) -> Text {
   calf = family.calf
+  if family.logbook.today.plight() is some(plight) {
+    return "{calf.name()} is {describe_plight(plight, family.companion is none)}"
+  }
+
   id = family.companion else return "{calf.name()} is alone"
   if calf.body.depth > 0 {
     "{calf.name()} is diving with {name_of(id)}"

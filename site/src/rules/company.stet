@@ -14,6 +14,15 @@ pub fn is_company(whale: Whale, calf_depth: Depth) -> Bool {
   whale.choice.task != :rest and (whale.body.depth - calf_depth).abs() <= company_range
 }
 
+// It takes this many adults in her company to keep orcas from frightening her.
+pub const smallest_ring = 3
+
+pub fn is_ringed(whales: [Whale], calf_depth: Depth) -> Bool {
+  claim result == (whales.count(whale => is_company(whale, calf_depth)) >= 3)
+
+  whales.count(whale => is_company(whale, calf_depth)) >= smallest_ring
+}
+
 // When several whales are near, the minute goes to the one who is most plainly there for her.
 fn attentiveness(whale: Whale, calf_depth: Depth, was_companion: Bool) -> Int {
   if was_companion and calf_depth > 0 { return 3 }

@@ -4,9 +4,9 @@ import ./body { Depth, is_honest_minute }
 import ./calf { Calf, calf_lungs, is_due_to_dive }
 import ./choice { Fondness, Surroundings, choose, is_called_to_guard, is_pressed }
 import ./clock { Minute, Watch, minutes_a_day, minutes_a_watch, watch_at, watches_a_day }
-import ./company { find_companion, is_company, is_due_credit }
+import ./company { find_companion, is_company, is_due_credit, is_ringed }
 import ./founders { founders }
-import ./logbook { Logbook }
+import ./logbook { Logbook, Plight }
 import ./names { WhaleId, first_calf }
 import ./orcas { are_near, arrival_after, family_day, is_timetabled, is_visiting }
 import ./routine { Routine, Slot, Task, closed, noted }
@@ -233,6 +233,16 @@ pub fn Family.pass_minute(edit self) -> WhaleId? {
   spec is_visit = is_visiting(old @logbook.today.orcas, old @minute())
   claim if is_visit { old @calf.body.depth == 0 and @calf.body.depth == 0 }
 
+  // Such a minute counts as frightened just when fewer than three adults are company, and no other
+  // minute does.
+  claim if is_visit and @whales.count(whale => is_company(whale, 0)) < 3 {
+    @logbook.minutes_frightened() == old @logbook.minutes_frightened() + 1
+      and @logbook.today.plight() == Plight.frightened
+  } else {
+    @logbook.minutes_frightened() == old @logbook.minutes_frightened()
+      and @logbook.today.plight() == (if is_visit { some(Plight.safe) } else { none })
+  }
+
   // A whale who's at the surface, fed and rested, is company whatever she's asked. So a newborn has
   // someone to take after from her first minute, if the last calf has just grown up beside her.
   claim every whale in old @whales {
@@ -298,7 +308,8 @@ pub fn Family.pass_minute(edit self) -> WhaleId? {
   @swim()
   @learn()
   @companion = find_companion(@whales, @calf.body.depth, @companion)
-  @logbook.credit(@companion, arrival_after(@calf.id, @logbook.days.size + 1))
+  tomorrows_orcas = arrival_after(@calf.id, @logbook.days.size + 1)
+  @logbook.credit(@companion, is_ringed(@whales, @calf.body.depth), tomorrows_orcas)
   @companion
 }
 

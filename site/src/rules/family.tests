@@ -101,6 +101,17 @@ test "a saved family is refused if the calf has no escort in the deep, or two wh
   expect good.contains(part) and json.try_decode<Family>(good.replace(part, damaged)) is none
 }
 
+test "a saved family is refused if the calf's dive could last into a visit" {
+  var family = Family()
+  while family.calf.body.depth == 0 { _ = family.pass_minute() }
+  (good, clock) = (json.encode(family), "\"length\":{family.minute()},")
+  surfaces_by = family.minute() + family.calf.body.breath
+  for (arrival, is_read) in [(surfaces_by, true), (surfaces_by - 1, false)] {
+    saved = good.replace(clock, "{clock}\"orcas\":{arrival},")
+    expect saved != good and (json.try_decode<Family>(saved) is not none) == is_read
+  }
+}
+
 data Meddling { id: Founder, task: Task?, then_minutes: u8 }
 
 // Returns the most minutes on end that any whale's hunger stood at 100%.

@@ -54,6 +54,24 @@ test "a bold sitter who is too hungry leaves, orcas or not" {
   expect depths(story)[orla] == 80 and story.family.whales[orla].choice.reason == :urgent_need
 }
 
+// Her frightened minutes on each of her five days.
+fn frights_by_day(edit story: Lineage) -> List<Int> {
+  calf = story.family.calf.id
+  while story.family.calf.id == calf { _ = story.pass_minute() }
+  story.raised[story.raised.size - 1].days.map(day => day.minutes_frightened())
+}
+
+test "left to themselves, they seldom make a ring in time" {
+  var story = Lineage()
+  expect frights_by_day(edit story) == [0, 0, 0, 38, 1]
+  expect frights_by_day(edit story) == [36, 0, 22, 41, 35]
+}
+
+test "taking turns doesn't make a ring either" {
+  var story = turns_until(3, "06:00")
+  expect frights_by_day(edit story) == [0, 0, 0, 8, 45]
+}
+
 expect [209, 210, 329, 330].map(minute => are_near(240, minute)) == [false, true, true, false]
 expect [239, 240, 329, 330].map(minute => is_visiting(240, minute)) == [false, true, true, false]
 expect not is_visiting(none, 240)

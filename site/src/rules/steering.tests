@@ -39,11 +39,21 @@ data Audit {
   records: List<Record>,
   minutes_alone: Int,
   companions: List<WhaleId?>,  // One for each minute of the present calf's life.
+  frights: List<Int>,          // Her age in each minute in which she was frightened.
   diary: List<Upbringing>,     // Each entry as it was first written.
 }
 
 fn minute_by_minute(days: [Day]) -> List<WhaleId?> {
   days.flat_map(day => day.spells.flat_map(spell => List.filled(spell.minutes, spell.companion)))
+}
+
+fn ages_at_frights(days: [Day]) -> List<Int> {
+  var ages = List<Int>()
+  for i, day in days {
+    ages.extend(day.frights.map(minute => i * minutes_a_day + minute))
+  }
+
+  ages
 }
 
 // The story must be at a dawn, with nothing suggested so far.
@@ -52,8 +62,42 @@ fn Audit.new(take story: Lineage) -> Audit {
   records = story.family.whales.map(whale => Record { minutes: logbook.minutes_with(whale.id) })
   minutes_alone = logbook.minutes_with(none)
   companions = minute_by_minute(logbook.days)
+  frights = ages_at_frights(logbook.days)
   diary = story.raised
-  Audit { story, records, minutes_alone, companions, diary }
+  Audit { story, records, minutes_alone, companions, frights, diary }
+}
+
+// How many minutes it is since today's orcas arrived, which is negative until they do.
+fn Audit.since_arrival(self) -> Int? {
+  day = @diary.size * 5 + @companions.size / minutes_a_day + 1
+  if day < 3 { return none }
+  hour = [10, 19, 4, 13, 22, 7, 16, 1][(day - 3) % 8]
+  @companions.size % minutes_a_day - (hour + 18) % 24 * 60
+}
+
+// Holds the minute that's being recorded against the rules of a visit.
+fn Audit.face_orcas(edit self, family: Family, depths_before: Map<WhaleId, Int>) {
+  since = @since_arrival()
+  is_visit = since is some(minutes) and 0 <= minutes < 90
+  if since is some(minutes) and -30 <= minutes < 90 and depths_before[family.calf.id] == 0 {
+    expect family.calf.body.depth == 0
+  }
+
+  for whale in family.whales {
+    is_up = depths_before[whale.id] == 0
+    if is_visit and (whale.courage == :bold or (whale.courage == :steady and is_up)) {
+      expect whale.choice.reason == :urgent_need
+        or (whale.choice.task == :babysit
+          and whale.choice.reason is :guarding | :suggestion | :habit)
+    } else {
+      expect whale.choice.reason != :guarding
+    }
+  }
+
+  if not is_visit { return }
+  expect depths_before[family.calf.id] == 0
+  near = family.whales.count(whale => whale.body.depth <= 60 and whale.choice.task != :rest)
+  if near < 3 { @frights.push(@companions.size) }
 }
 
 fn depths(family: Family) -> Map<WhaleId, Int> {
@@ -70,11 +114,13 @@ fn Audit.pass_minute(edit self) {
     // The eldest may be gone after this minute, so what she does in it is read from a copy.
     var childhood = copy @story.family
     _ = childhood.pass_minute()
+    @face_orcas(childhood, depths_before)
     @record(childhood, watch, standing)
     expect @story.pass_minute() == childhood.companion
     @grow_up(childhood)
   } else {
     _ = @story.pass_minute()
+    @face_orcas(copy @story.family, depths_before)
     @record(copy @story.family, watch, standing)
   }
 
@@ -110,6 +156,7 @@ fn Audit.grow_up(edit self, childhood: Family) {
   expect @records.sum(record => record.minutes) + @minutes_alone == 5 * minutes_a_day
   expect @story.family.whales[4].nature == childhood.whales[closest].nature
   expect entry.days.size == 5 and minute_by_minute(entry.days) == @companions
+  expect ages_at_frights(entry.days) == @frights
   @diary.push(entry)
 
   inherited = if @records.size == 5 { @records.remove(0) } else { Record {} }
@@ -117,6 +164,7 @@ fn Audit.grow_up(edit self, childhood: Family) {
   for edit record in @records { record.minutes = 0 }
   @minutes_alone = 0
   @companions.clear()
+  @frights.clear()
 }
 
 fn Audit.check(self) {
@@ -129,6 +177,7 @@ fn Audit.check(self) {
     }
   }
 
+  expect family.logbook.minutes_frightened() == @frights.size
   depth = family.calf.body.depth
   expect depth == 0 or family.find(family.companion)?.body.depth == depth
 }
