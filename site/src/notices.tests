@@ -59,11 +59,12 @@ test "the calf grows up, joins the adults, and later becomes a mother" {
   for _ in 0..5 { tab.click("Skip to dawn") }
   expect tab.texts(css(".notice :is(h2, p)")) == [
     "Coda has grown up",
-    "Orla kept her company the most. Like her, Coda hunts at 1,200 m, and is patient with babies.",
+    "Orla kept her company the most. Like her, Coda hunts at 1,200 m, and is patient with babies. "
+      + "She was frightened for 39 min in all, and grew up timid.",
     "On her last day she was alone for 8 h 11 min.",
     "Now there’s a new baby, Wren.",
   ]
-  expect tab.texts(css(".nature"))[4] == "1,200 m · patient · steady · follows Orla"
+  expect tab.texts(css(".nature"))[4] == "1,200 m · patient · timid · follows Orla"
 
   for _ in 0..5 { tab.click("Skip to dawn") }
   expect tab.is_visible("Old Orla has made her last dive, and Wren takes over her watches.")

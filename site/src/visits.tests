@@ -359,6 +359,13 @@ test "in an older save, a grown calf has nothing to unfold, and the growing one 
   expect tab.texts(css(".raised > li"))[1..] == coda
 }
 
+test "in an older save, the growing calf is judged on her totals, with the days before it" {
+  tab = open_old_save(story_late_dive)
+  tab.click("Skip to dawn")
+  expect notice(tab)[1].ends_with("She was frightened for 0 min in all, and grew up timid.")
+  expect courages(tab)[4] == "timid"
+}
+
 test "an older save's 15 minutes count toward the suggestion that stood" {
   (time, orla, brine) = each(
     ("06:19", "Babysit tried once", "Her own choice"),

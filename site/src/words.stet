@@ -1,5 +1,6 @@
 // How the page puts the family's state into words.
 import ./rules/choice { slight_need }
+import ./rules/courage { Courage }
 import ./rules/family { Family }
 import ./rules/logbook { Plight }
 import ./rules/names { WhaleId, name_of }
@@ -35,6 +36,10 @@ pub fn share_in_company(minutes_alone: Int, minutes: Int) -> Text {
 
 pub fn describe_nature(nature: Nature) -> Text {
   "hunts at {meters(nature.hunting_depth)}, and is {temperament(nature.willingness)} with babies"
+}
+
+pub fn describe_courage(courage: Courage, minutes_frightened: Int) -> Text {
+  "was frightened for {duration(minutes_frightened)} in all, and grew up {courage.name}"
 }
 
 pub fn companion_name(companion: WhaleId?) -> Text { companion.map(name_of) else "Alone" }

@@ -1,6 +1,6 @@
-// Where the calf's minutes have gone, and so whom she's growing up to resemble.
+// Where the calf's minutes have gone, and so whom she's growing up to resemble, and how bravely.
 import ../game
-import ../rules/lineage { mentor }
+import ../rules/lineage { earned_courage, mentor }
 import ../rules/names { WhaleId }
 import ../tints { tint_of }
 import ../words
@@ -36,5 +36,9 @@ pub view Closeness() {
         </li>
       }
     </ul>
+    <p class="courage">
+      "She has been frightened for {words.duration(@logbook.minutes_frightened())}. "
+      "On her totals so far, she’d grow up " <b>{earned_courage(game.family).name}</b> "."
+    </p>
   </section>
 }

@@ -1,5 +1,7 @@
 import test_tabs { css, wait }
 import ../helpers { open_game, play_until }
+import ../rules/stories { turns_until, unguided_until }
+import ../visits { open_story }
 
 with test_tabs
 
@@ -34,4 +36,15 @@ test "she takes after nobody while all of her minutes have been alone" {
   expect tab.texts(css(".totals li"))
     == ["Orla 0 min", "Brine 1 min", "Marea 0 min", "Tansy 0 min", "Alone 32 min"]
   expect tab.texts(css(".takes-after b")) == ["Brine"]
+}
+
+test "the panel gives her frightened minutes, and the courage that her totals so far would give" {
+  (story, minutes, courage) = each(
+    (turns_until(5, "04:00"), 8, "bold"),
+    (turns_until(5, "05:30"), 53, "steady"),
+    (unguided_until(2, "06:00"), 0, "steady"),
+    (unguided_until(4, "06:00"), 0, "timid"),
+  )
+  expect open_story(story).texts(css(".courage"))
+    == ["She has been frightened for {minutes} min. On her totals so far, she’d grow up {courage}."]
 }

@@ -75,6 +75,9 @@ view Raised(upbringing: Upbringing) {
       "so she {words.describe_nature(upbringing.nature)}. She had company for "
       {words.share_in_company(upbringing.minutes_alone, days_of_childhood * minutes_a_day)}
       " of her childhood, and practiced down to {words.meters(upbringing.reach)}."
+      if upbringing.courage is some(courage) {
+        " She {words.describe_courage(courage, upbringing.minutes_frightened)}."
+      }
     </p>
     if not upbringing.days.is_empty() {
       <Childhood calf={upbringing.calf} days={upbringing.days}/>

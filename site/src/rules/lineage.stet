@@ -3,6 +3,7 @@ import json { Json }
 import ./body { is_honest_minute }
 import ./family { Family, after_minute, keeps_timetable, largest_family, will_surface_in_time }
 import ./clock { Watch, days_of_childhood, minutes_a_day }
+import ./courage { Courage, courage_from }
 import ./names { WhaleId, next_born }
 import ./logbook { Day, Logbook }
 import ./routine { Slot, Task }
@@ -16,8 +17,10 @@ pub data Upbringing {
   minutes_with_mentor: Int,
   minutes_alone: Int,
   reach: Int,
-  departed: WhaleId?,    // The elder whose place she took, if the family was full.
-  days: List<Day> = [],  // There are none if she was already grown in an older save.
+  departed: WhaleId?,        // The elder whose place she took, if the family was full.
+  days: List<Day> = [],      // There are none if she was already grown in an older save.
+  courage: Courage? = none,  // It's none if she grew up before there were orcas.
+  minutes_frightened: Int = 0,
 }
 
 pub Upbringing is Json
@@ -77,14 +80,16 @@ pub fn Lineage.pass_minute(edit self) -> WhaleId? {
       and entry.days.all(day => day.length == 1440)
       and entry.days.sum(day => day.minutes_with(entry.mentor)) == entry.minutes_with_mentor
       and entry.days.sum(day => day.minutes_with(none)) == entry.minutes_alone
+      and entry.days.sum(day => day.minutes_frightened()) == entry.minutes_frightened
   }
 
-  // Growing up or not, no adult who stays escapes the rules of breath, or changes her nature.
+  // Growing up or not, no adult who stays escapes the rules of breath, or changes her nature or
+  // her courage.
   spec departures = if is_grown and lived.whales.size == 5 { 1 } else { 0 }
   claim every i in departures..old @family.whales.size {
     spec before = old @family.whales[i]
     spec after = @family.whales[i - departures]
-    (after.id, after.nature) == (before.id, before.nature)
+    (after.id, after.nature, after.courage) == (before.id, before.nature, before.courage)
       and is_honest_minute(before.body, after.body)
   }
 
@@ -133,6 +138,11 @@ pub fn mentor(family: Family) -> Whale? {
   if family.logbook.minutes_with(leader.id) > 0 { leader } else { none }
 }
 
+// The courage that the calf's totals so far would give her.
+pub fn earned_courage(family: Family) -> Courage {
+  courage_from(family.logbook.minutes_frightened(), family.logbook.minutes_with(none))
+}
+
 fn departing(family: Family) -> WhaleId? {
   if family.whales.size == largest_family { family.whales[0].id } else { none }
 }
@@ -142,6 +152,8 @@ spec fn is_true_entry(entry: Upbringing, childhood: Family, closest: Whale) -> B
     and (entry.mentor, entry.nature) == (closest.id, closest.nature)
     and entry.minutes_with_mentor == childhood.logbook.minutes_with(closest.id)
     and entry.minutes_alone == childhood.logbook.minutes_with(none)
+    and entry.minutes_frightened == childhood.logbook.minutes_frightened()
+    and entry.courage == courage_from(entry.minutes_frightened, entry.minutes_alone)
     and identical(entry.days, childhood.logbook.days)
     and if childhood.whales.size == 5 {
       entry.departed == childhood.whales[0].id
@@ -162,6 +174,8 @@ fn upbringing(family: Family, closest: Whale) -> Upbringing {
     reach: family.calf.reach,
     departed: departing(family),
     days: family.logbook.days,
+    courage: earned_courage(family),
+    minutes_frightened: family.logbook.minutes_frightened(),
   }
 }
 
@@ -170,6 +184,8 @@ spec fn is_next_generation(after: Family, before: Family, closest: Whale) -> Boo
   grown = after.whales[4]
   is_full = before.whales.size == 5
   takes_after_her = grown.id == before.calf.id and grown.nature == closest.nature
+  has_own_courage = grown.courage
+    == courage_from(before.logbook.minutes_frightened(), before.logbook.minutes_with(none))
   is_fresh = grown.body.depth == 0 and grown.hunger == 0 and grown.tiredness == 0
 
   // She has all eight of the eldest's watches if she takes her place, and otherwise no habits.
@@ -177,7 +193,7 @@ spec fn is_next_generation(after: Family, before: Family, closest: Whale) -> Boo
     slot == (if is_full { before.whales[0].routine[watch] } else { Slot {} })
   }
 
-  // Those who stay keep their natures and their habits.
+  // Those who stay keep their natures, their courage and their habits.
   others_stay = every i in 0..4 {
     stayer = before.whales[before.whales.size - 4 + i]
     has_lost_friend = is_full and stayer.friend == before.whales[0].id
@@ -190,7 +206,13 @@ spec fn is_next_generation(after: Family, before: Family, closest: Whale) -> Boo
   has_newborn =
     after.logbook.length() == 0 and after.calf.body.depth == 0 and after.calf.reach == 80
   orcas_carry_on = after.calf.id == before.calf.id + 1 and keeps_timetable(after)
-  takes_after_her and is_fresh and has_her_turns and others_stay and has_newborn and orcas_carry_on
+  takes_after_her
+    and has_own_courage
+    and is_fresh
+    and has_her_turns
+    and others_stay
+    and has_newborn
+    and orcas_carry_on
 }
 
 // The calf joins the adults. If there are already five, she takes the eldest's place, along with
@@ -200,7 +222,13 @@ fn next_generation(take family: Family, closest: Whale) -> Family {
   claim is_next_generation(result, family, closest)
 
   var whales = family.whales
-  var adult = Whale { id: family.calf.id, nature: closest.nature, friend: closest.id }
+  var adult = Whale {
+    id: family.calf.id,
+    nature: closest.nature,
+    friend: closest.id,
+    courage: earned_courage(family),
+  }
+
   if whales.size == largest_family {
     elder = whales.remove(0)
     adult.routine = elder.routine

@@ -2,6 +2,7 @@ import ./choice { Surroundings, choose }
 import ./company { is_company }
 import ./clock { minutes_a_day, watches_a_day }
 import ./routine { Slot }
+import ./stories { live_until, turns_until }
 
 fn Lineage.pass_days(edit self, days: Int) {
   for _ in 0..days * minutes_a_day { _ = @pass_minute() }
@@ -71,19 +72,44 @@ fn last_half_hour(calf: Str, order: [WhaleId]) -> (List<Int>, Upbringing) {
 }
 
 test "from 05:30 on her fifth day, she starts no dive" {
-  // Coda would have been under water at 05:58, and Wren at 05:31.
-  (calf, order, reach) = each(("Coda", [0, 3, 2, 1], 492), ("Wren", [1, 4, 3, 0], 476))
-  (depths, entry) = last_half_hour(calf, order.map(id => WhaleId(id)))
+  // She'd have been under water at 05:58, and at 05:31.
+  (order, reach) = each(([0, 3, 2, 1], 492), ([0, 1, 2, 3], 487))
+  (depths, entry) = last_half_hour("Coda", order.map(id => WhaleId(id)))
   expect depths == List.filled(31, 0) and entry.reach == reach
 }
 
 // It's Wren's, since orcas keep Coda up until 05:30 on her fifth day.
 test "a dive that's under way at 05:30 on her fifth day goes on as usual" {
-  (depths, entry) = last_half_hour("Wren", [4, 2, 3, 1])
-  expect depths[..2] == [0, 38] and after_turns("Wren", [4, 2, 3, 1], 7170).family.companion == 0
+  (depths, entry) = last_half_hour("Wren", [1, 4, 2, 4])
+  expect depths[..2] == [0, 40] and after_turns("Wren", [1, 4, 2, 4], 7170).family.companion == 4
 
   // Her last minute under water is 05:46.
-  expect depths.find_last_where(depth => depth > 0) == 46 - 29 and entry.reach == 446
+  expect depths.find_last_where(depth => depth > 0) == 46 - 29 and entry.reach == 476
+}
+
+// What her entry says of her, which has to agree with the adult that she has become.
+fn outcome(take story: Lineage) -> (Int, Int, WhaleId, Courage) {
+  while story.raised.is_empty() { _ = story.pass_minute() }
+  (entry, adult) = (story.raised[0], story.family.whales[4])
+  expect entry.courage == adult.courage and adult.nature == story.family.whales[entry.mentor].nature
+  (entry.minutes_frightened, entry.minutes_alone, entry.mentor, adult.courage)
+}
+
+test "with no suggestions she takes after bold Orla, but grows up timid" {
+  expect outcome(Lineage()) == (39, 568 + 477 + 605 + 423 + 491, stories.orla, :timid)
+}
+
+test "with turns alone, she grows up steady" {
+  expect outcome(turns_until(3, "06:00")) == (53, 4 * 60 + 22, stories.tansy, :steady)
+}
+
+test "with turns, and a sitter more for two of the visits, she grows up bold" {
+  var story = turns_until(4, "06:00")
+  story.suggest(stories.marea, 4, :babysit)
+  live_until(edit story, 5, "06:00")
+  expect story.family.logbook.minutes_frightened() == 0
+  story.suggest(stories.brine, 7, :babysit)
+  expect outcome(story) == (6, 5 * 60 + 21, stories.orla, :bold)
 }
 
 test "a tie goes to the elder" {

@@ -2,6 +2,7 @@
 import json
 import random
 import ./clock { Watch, minutes_a_day, watches_a_day }
+import ./courage { Courage }
 import ./family { Family }
 import ./lineage { Lineage, Upbringing }
 import ./logbook { Day }
@@ -32,7 +33,11 @@ fn Account.settle(edit self) {
 }
 
 // What's expected of one adult, by watch, and her minutes with the present calf.
-data Record { watches: List<Account> = List.filled(watches_a_day, Account {}), minutes: Int = 0 }
+data Record {
+  courage: Courage,
+  watches: List<Account> = List.filled(watches_a_day, Account {}),
+  minutes: Int = 0,
+}
 
 data Audit {
   story: Lineage,
@@ -59,7 +64,11 @@ fn ages_at_frights(days: [Day]) -> List<Int> {
 // The story must be at a dawn, with nothing suggested so far.
 fn Audit.new(take story: Lineage) -> Audit {
   logbook = story.family.logbook
-  records = story.family.whales.map(whale => Record { minutes: logbook.minutes_with(whale.id) })
+  records = story.family.whales.map(whale => Record {
+    courage: whale.courage,
+    minutes: logbook.minutes_with(whale.id),
+  })
+
   minutes_alone = logbook.minutes_with(none)
   companions = minute_by_minute(logbook.days)
   frights = ages_at_frights(logbook.days)
@@ -157,10 +166,16 @@ fn Audit.grow_up(edit self, childhood: Family) {
   expect @story.family.whales[4].nature == childhood.whales[closest].nature
   expect entry.days.size == 5 and minute_by_minute(entry.days) == @companions
   expect ages_at_frights(entry.days) == @frights
+
+  var courage = Courage.steady
+  if @frights.size <= 15 and @minutes_alone <= 6 * 60 { courage = :bold }
+  if @frights.size > 90 or @minutes_alone > 24 * 60 { courage = :timid }
+  expect entry.courage == courage and entry.minutes_frightened == @frights.size
   @diary.push(entry)
 
-  inherited = if @records.size == 5 { @records.remove(0) } else { Record {} }
-  @records.push(inherited)
+  var adult = Record { courage }
+  if @records.size == 5 { adult.watches = @records.remove(0).watches }
+  @records.push(adult)
   for edit record in @records { record.minutes = 0 }
   @minutes_alone = 0
   @companions.clear()
@@ -171,6 +186,7 @@ fn Audit.check(self) {
   family = @story.family
   expect family.whales.size == @records.size
   for i, whale in family.whales {
+    expect whale.courage == @records[i].courage
     for watch, account in @records[i].watches {
       expect (whale.routine[watch].tried, whale.routine[watch].habit)
         == (account.tried, account.habit)
