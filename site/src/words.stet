@@ -42,6 +42,11 @@ pub fn describe_courage(courage: Courage, minutes_frightened: Int) -> Text {
   "was frightened for {duration(minutes_frightened)} in all, and grew up {courage.name}"
 }
 
+pub fn describe_visit(minutes_frightened: Int) -> Text {
+  if minutes_frightened == 0 { return "The ring held." }
+  "The orcas frightened her for {duration(minutes_frightened)}."
+}
+
 pub fn companion_name(companion: WhaleId?) -> Text { companion.map(name_of) else "Alone" }
 
 table describe_plight(plight: Plight, is_alone: Bool) -> Str {

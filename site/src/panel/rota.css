@@ -7,7 +7,7 @@
 b { font: 600 0.92rem var(--font-heading); color: var(--tint); }
 
 .track { position: relative; height: 31px; background: var(--raised); }
-.track.calf { height: 24px; background: none; }
+.track.calf { height: 28px; background: none; }
 
 /* This line marks the present minute. */
 .track::after {
@@ -18,9 +18,15 @@ b { font: 600 0.92rem var(--font-heading); color: var(--tint); }
   pointer-events: none;
 }
 
-.expected, .so-far { position: absolute; inset: 3px 0; }
+.expected, .so-far { position: absolute; inset: 3px 0 7px; }
 .expected { opacity: 0.62; }
 .so-far { pointer-events: none; }
+
+/* The band reaches over the gaps between the rows, so that it's one column. */
+.visit { position: absolute; inset-block: -1px; }
+.visit, .of-visit { background: black; border-inline: 1px dotted white; }
+.fright { position: absolute; bottom: 0; min-width: 2px; height: 5px; }
+.fright, .of-fright { background: var(--frightened); }
 
 .track > svg {
   position: absolute;
@@ -58,11 +64,14 @@ b { font: 600 0.92rem var(--font-heading); color: var(--tint); }
 
 footer { display: grid; gap: 2px; margin-top: 4px; }
 p { margin: 0; }
-.outlook { font-size: 0.84rem; color: #8fe8bf; }
+.outlook, .orcas { font-size: 0.84rem; color: #8fe8bf; }
 .outlook.lonely { color: #ffa99e; }
-.key { display: flex; gap: 5px; align-items: center; font-size: 0.72rem; color: var(--faint); }
+.orcas.frightening { color: var(--frightened); }
+.key { display: flex; gap: 5px; align-items: center; justify-content: end; font-size: 0.72rem; color: var(--faint); }
 .key .mark { width: 11px; height: 11px; margin-left: 6px; }
 .key .habit { border-radius: 3px; }
+.key .of-visit { border-radius: 0; }
+.key .of-fright { height: 5px; border-radius: 0; }
 .key .hint { min-height: 0; margin-right: auto; font-size: inherit; }
 
 @media (max-width: 480px) {

@@ -3,6 +3,7 @@
 import ../game
 import ../rules/body { deepest_dive }
 import ../rules/clock { Watch, time_of_day, watch_start, watches_a_day }
+import ../rules/orcas { Arrival, minutes_a_visit }
 import ../rules/routine { Slot, Task }
 import ../rules/whale { Whale }
 import ../tints { tint_of }
@@ -25,6 +26,7 @@ pub view Rota() {
     <div class="lane" style.--tint={tint_of(game.family.calf.id)}>
       <b>{game.family.calf.name()}</b>
       <div class="track calf">
+        <VisitBand/>
         <ReadableRibbon
           day={game.outlook.day}
           id="today"
@@ -32,6 +34,7 @@ pub view Rota() {
           aria-label="Her company today"
         />
         <Ribbon day={game.family.logbook.today} class="so-far"/>
+        <Frights/>
       </div>
     </div>
     for position, whale in game.family.whales key whale.id {
@@ -39,6 +42,29 @@ pub view Rota() {
     }
     <Outlook/>
   </section>
+}
+
+view VisitBand() {
+  if game.outlook.day.orcas is some(arrival) {
+    <span
+      class="visit"
+      style.left="{percent_of_day(arrival)}%"
+      style.width="{percent_of_day(minutes_a_visit)}%"
+    ></span>
+  }
+}
+
+// These go under her ribbon, since she can be frightened with a companion or without.
+view Frights() {
+  for i, fright in game.outlook.frights() key i {
+    <span
+      class="fright"
+      role="img"
+      aria-label="Frightened for {words.duration(fright.minutes)} from {time_of_day(fright.start)}"
+      style.left="{percent_of_day(fright.start)}%"
+      style.width="{percent_of_day(fright.minutes)}%"
+    ></span>
+  }
 }
 
 view Lane(whale: Whale, position: Int) {
@@ -50,6 +76,7 @@ view Lane(whale: Whale, position: Int) {
   <div class="lane" style.--tint={tint_of(whale.id)}>
     <b>{whale.name()}</b>
     <div class="track">
+      <VisitBand/>
       <svg viewBox="0 0 1440 {deepest_dive + 100}" preserveAspectRatio="none" aria-hidden="true">
         <polygon class="dives" points={@dives}/>
         <polygon class="naps" points={@naps}/>
@@ -114,6 +141,7 @@ view Outlook() {
     } else {
       <p class="outlook">"As things stand, she’ll have company until dawn."</p>
     }
+    if game.outlook.day.orcas is some(arrival) { <VisitOutlook arrival={arrival}/> }
     <p class="key">
       if game.family.count_repeatable() > 0 {
         <button class="link hint" on.click={game.repeat_tried()}>
@@ -126,5 +154,31 @@ view Outlook() {
       <span class="mark tried"></span> "tried once"
       <span class="mark habit"></span> "habit"
     </p>
+    if game.outlook.day.orcas is not none {
+      <p class="key">
+        <span class="mark of-visit"></span> "orcas"
+        <span class="mark of-fright"></span> "frightened"
+      </p>
+    }
   </footer>
+}
+
+view VisitOutlook(arrival: Arrival) {
+  live minutes = game.outlook.day.minutes_frightened()
+  live prospect = if @minutes == 0 {
+    "the ring will hold"
+  } else {
+    "she’ll be frightened for {words.duration(@minutes)}"
+  }
+
+  <p class="orcas" class.frightening={@minutes > 0}>
+    if game.family.minute() <= arrival {
+      "Orcas come at {time_of_day(arrival)}. As things stand, {@prospect}."
+    } else if game.family.logbook.today.plight() is not none {
+      "Orcas are here until {time_of_day(arrival + minutes_a_visit)}. As things stand, {@prospect}"
+      if @minutes == 0 { "." } else { " in all." }
+    } else {
+      {words.describe_visit(@minutes)}
+    }
+  </p>
 }

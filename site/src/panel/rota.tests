@@ -1,6 +1,8 @@
 import test_tabs { css, wait }
-import ../helpers { cell, open_game, plan_in, suggest_turns }
+import ../helpers { cell, open_game, plan_in, play_until, suggest_turns }
 import ../rules/family { Family }
+import ../rules/stories { turns_until, unguided_until }
+import ../visits { open_story }
 
 with test_tabs
 
@@ -126,6 +128,66 @@ test "a grown calf has a lane of her own, and takes suggestions" {
   points = tab.attribute(css(".lane:nth-of-type(7) .dives"), "points") else ""
   expect points.starts_with("0,0 1,0 19,0 20,8 21,16 ")
   expect points.contains(" 29,80 30,86 31,6 32,0 69,0 70,80 71,160 ")
+}
+
+test "the plan says nothing of orcas for two days, and then says when they come" {
+  tab = open_game()
+  for _ in 0..2 {
+    expect tab.count(css(".rota :is(.orcas, .visit, .fright)")) == 0
+    tab.click("Skip to dawn")
+  }
+
+  expect tab.texts(css(".orcas")) == ["Orcas come at 10:00. As things stand, the ring will hold."]
+  expect tab.count(css(".visit")) == 5 and tab.count(css(".fright")) == 0
+  tab.click("Skip to dawn")
+  expect tab.texts(css(".orcas"))
+    == ["Orcas come at 19:00. As things stand, she’ll be frightened for 38 min."]
+}
+
+test "the visit is marked across every row, and her fright apart from her time alone" {
+  tab = open_story(unguided_until(4, "06:00"))
+  tab.resize(each(1280, 340), 800)
+
+  // 19:00 to 20:30 is the half of the 18:00 watch that begins a third of the way in.
+  watch = tab.bounding_box(cell("Orla at 18:00"))
+  (left, minute) = (watch.x + watch.width / 3.0, watch.width / 180.0)
+  (bands, rows) = (tab.bounding_boxes(css(".visit")), tab.bounding_boxes(css(".track")))
+  expect bands.size == 5
+  for i, band in bands {
+    expect band.x.is_near(left, 0.5) and band.width.is_near(90.0 * minute, 0.5)
+    expect band.y <= rows[i].y and band.height >= rows[i].height
+  }
+
+  fright = tab.bounding_box(css(".fright"))
+  expect tab.attribute(css(".fright"), "aria-label") == "Frightened for 38 min from 19:00"
+  expect fright.x.is_near(left, 0.5) and fright.width.is_near(38.0 * minute, 0.5)
+  expect not tab.bounding_boxes(css(".expected .alone")).any(lonely => lonely.overlaps(fright))
+}
+
+test "the forecast of a visit follows each suggestion" {
+  tab = open_story(turns_until(4, "06:00"))
+  expect tab.texts(css(".orcas"))[0].ends_with("she’ll be frightened for 8 min.")
+  (place, ending) = each(
+    ("Orla at 18:00", "she’ll be frightened for 53 min."),
+    ("Marea at 18:00", "the ring will hold."),
+  )
+  tab.click(cell(place))
+  expect tab.texts(css(".orcas")) == ["Orcas come at 19:00. As things stand, {ending}"]
+}
+
+test "once the orcas have come, the plan says when they'll leave, and then how it went" {
+  tab = open_story(unguided_until(4, "18:59"))
+  for (time, line) in [
+    ("19:00", "Orcas come at 19:00. As things stand, she’ll be frightened for 38 min."),
+    (
+      "19:01",
+      "Orcas are here until 20:30. As things stand, she’ll be frightened for 38 min in all.",
+    ),
+    ("20:31", "The orcas frightened her for 38 min."),
+  ] {
+    play_until(tab, time)
+    expect tab.texts(css(".orcas")) == [line] and tab.count(css(".fright")) == 1
+  }
 }
 
 expect profile(10, [0, 0, 80, 80, 80, 0]) == "10,0 11,0 12,0 13,80 15,80 16,0 1440,0"

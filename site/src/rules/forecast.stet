@@ -27,6 +27,7 @@ pub fn forecast(take family: Family) -> Forecast {
   Forecast { from, day, whales }
 }
 
+// A stretch without company, or without a ring.
 pub data Gap { start: Int, minutes: Int }
 
 // The calf's next stretch alone, or what's left of the one that she's in.
@@ -39,4 +40,18 @@ pub fn Forecast.next_gap(self, now: Minute) -> Gap? {
   }
 
   none
+}
+
+// Each unbroken stretch of today in which she's frightened, past or to come.
+pub fn Forecast.frights(self) -> List<Gap> {
+  var stretches = List<Gap>()
+  for minute in @day.frights {
+    if stretches.last() is some(last) and last.start + last.minutes == minute {
+      stretches[stretches.size - 1].minutes += 1
+    } else {
+      stretches.push(Gap { start: minute, minutes: 1 })
+    }
+  }
+
+  stretches
 }

@@ -22,6 +22,33 @@ test "the forecast is what then happens, minute for minute" (plan: List<Suggesti
   expect expected.next_gap(from) == gap
 }
 
+test "it gives each stretch in which orcas then frighten her" (
+  plan: List<Suggestion>,
+  from: Minute,
+) {
+  var family = Family()
+  for _ in 0..each(2, 3, 4) * minutes_a_day { _ = family.pass_minute() }
+  for it in plan { family.suggest(it.id, it.watch, it.task) }
+
+  var expected = List<Gap>(), is_frightened = List<Bool>()
+  for minute in 0..minutes_a_day {
+    if minute == from { expected = forecast(family).frights() }
+    before = family.logbook.minutes_frightened()
+    _ = family.pass_minute()
+    is_frightened.push(family.logbook.minutes_frightened() > before)
+  }
+
+  var stretches = List<Gap>()
+  for start in 1..minutes_a_day {
+    if is_frightened[start] and not is_frightened[start - 1] {
+      minutes = is_frightened[start..].find(false) else panic("the orcas never left")
+      stretches.push(Gap { start, minutes })
+    }
+  }
+
+  expect expected == stretches
+}
+
 test "it holds for five adults too, on the day that ends with the calf growing up" (
   plan: List<(Suggestion, Bool)>,
   from: Minute,
@@ -46,7 +73,7 @@ test "it holds for five adults too, on the day that ends with the calf growing u
     }
   }
 
-  expect story.raised.size == 2
+  expect story.raised.size == 2 and story.raised[1].days[4] == expected.day
 }
 
 test "it shows no practice dive that would start after 05:30 on her fifth day" {
