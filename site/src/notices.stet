@@ -65,6 +65,7 @@ view WelcomeBack(absence: Absence) {
     } else {
       "the calf was alone for {words.duration(absence.minutes_alone)}."
     }
+    if absence.minutes_frightened is some(minutes) { " {words.describe_visit(minutes)}" }
   </p>
   if absence.has_calf_grown and game.story.raised.last() is some(upbringing) {
     <GrownUp upbringing={upbringing}/>
@@ -83,6 +84,7 @@ view DaySummary(day: Day) {
     }
   </h2>
   <Ribbon day={day}/>
+  if day.orcas is not none { <p>{words.describe_visit(day.minutes_frightened())}</p> }
   <p>
     "Day {game.family.logbook.days.size} is over, and she can dive to {words.meters(game.family.calf.reach)}. "
     if @habits == 0 {
@@ -112,6 +114,7 @@ view GrownUp(upbringing: Upbringing) {
       } else {
         "On her last day she was alone for {words.duration(day.minutes_alone())}."
       }
+      {words.visit_postscript(day)}
     </p>
   }
   if upbringing.departed is some(elder) {

@@ -1,6 +1,8 @@
 import test_tabs { BrowserTab, css, wait }
 import ./helpers { cell, clock, open_game, plan_in, suggest_turns }
 import ./rules/family { Family }
+import ./rules/stories { turns_until }
+import ./visits { open_story }
 
 with test_tabs
 
@@ -54,6 +56,25 @@ test "repeating leaves alone what has been suggested since" {
   expect plan_in(tab, "Brine at 12:00") == "Babysit suggested, Babysit tried once"
 }
 
+test "a day's card says how the visit went, if there was one" {
+  tab = open_game()
+  var news = List<List<Text>>()
+  for _ in 0..4 {
+    tab.click("Skip to dawn")
+    news.push(tab.texts(css(".notice p")).filter(line => not line.starts_with("Day ")))
+  }
+
+  expect news == [[], [], ["The ring held."], ["The orcas frightened her for 38 min."]]
+}
+
+test "a day's card agrees with the fright that the plan had forecast" {
+  tab = open_story(turns_until(4, "06:00"))
+  tab.click(cell("Orla at 18:00"))
+  expect tab.has_text(css(".orcas"), "she’ll be frightened for 53 min.")
+  tab.click("Skip to dawn")
+  expect tab.texts(css(".notice p"))[0] == "The orcas frightened her for 53 min."
+}
+
 test "the calf grows up, joins the adults, and later becomes a mother" {
   tab = open_game()
   for _ in 0..5 { tab.click("Skip to dawn") }
@@ -61,7 +82,7 @@ test "the calf grows up, joins the adults, and later becomes a mother" {
     "Coda has grown up",
     "Orla kept her company the most. Like her, Coda hunts at 1,200 m, and is patient with babies. "
       + "She was frightened for 39 min in all, and grew up timid.",
-    "On her last day she was alone for 8 h 11 min.",
+    "On her last day she was alone for 8 h 11 min. The orcas frightened her for 1 min.",
     "Now there’s a new baby, Wren.",
   ]
   expect tab.texts(css(".nature"))[4] == "1,200 m · patient · timid · follows Orla"

@@ -1,7 +1,7 @@
 import test_tabs { BrowserTab, css, open_blank_tab, open_tab, wait }
 import ./helpers { clock, courages, open_game, plan_in, play_for, play_until, suggest_turns }
 import ./rules/family { Family }
-import ./rules/stories { live_until }
+import ./rules/stories { live_until, unguided_until }
 
 with test_tabs
 
@@ -50,7 +50,11 @@ test "habits carry on between visits" {
 
   (away, time, news) = each(
     (3h, "09:00", "The family carried on for 3 h, and the calf was never alone."),
-    (10h, "16:00", "The family carried on for 10 h, and the calf was alone for 1 h 8 min."),
+    (
+      10h,
+      "16:00",
+      "The family carried on for 10 h, and the calf was alone for 1 h 8 min. The ring held.",
+    ),
   )
   tab = return_after(first, away)
   expect clock(tab) == "Day 3 of 5, {time}"
@@ -71,7 +75,8 @@ test "a long absence counts as one day, in which the calf may grow up" {
   for _ in 0..7200 { _ = family.pass_minute() }
   alone = family.logbook.days[4].minutes_alone()
   expect notice(tab)[1]
-    == "The family carried on for 24 h, and the calf was alone for {alone / 60} h {alone % 60} min."
+    == "The family carried on for 24 h, and the calf was alone for {alone / 60} h {alone % 60} min. "
+      + "The orcas frightened her for 1 min."
   expect notice(tab)[2] == "Coda has grown up" and clock(tab) == "Day 1 of 5, 06:00"
 }
 
@@ -81,7 +86,8 @@ test "the card shows a grown calf's last day, even if the absence went on past i
   for _ in 0..4 * 1440 + minutes { _ = story.pass_minute() }
   tab = return_after(open_story(story), 24h)
   expect clock(tab) == "Day 1 of 5, {time}" and notice(tab)[2] == "Coda has grown up"
-  expect notice(tab)[4] == "On her last day she was alone for 8 h 11 min."
+  expect notice(tab)[4]
+    == "On her last day she was alone for 8 h 11 min. The orcas frightened her for 1 min."
   expect tab.count(css(".notice .ribbon")) == 1
 }
 
@@ -102,7 +108,8 @@ test "the card says so if she was never alone on her last day" {
 
   tab = open_story(story)
   tab.click("Skip to dawn")
-  expect notice(tab)[2] == "On her last day she was never alone."
+  expect notice(tab)[2]
+    == "On her last day she was never alone. The orcas frightened her for 1 h 10 min."
 }
 
 test "the longest card fits a small phone" {
@@ -113,6 +120,24 @@ test "the longest card fits a small phone" {
   expect tab.has_text(css(".notice"), "Old Orla has made her last dive")
   card = tab.bounding_box(css(".notice"))
   expect card.y >= 0.0 and not card.overlaps(tab.bounding_box(css(".stage > header")))
+}
+
+test "an absence's card has its part of a visit, and the diary has all of it for good" {
+  tab = return_after(open_story(unguided_until(4, "19:20")), 2h)
+  expect notice(tab)[1]
+    == "The family carried on for 2 h, and the calf was alone for 30 min. "
+      + "The orcas frightened her for 18 min."
+
+  line =
+    "Day 4 In company for 70% of it, and alone for 7 h 3 min. The orcas frightened her for 38 min."
+  tab.click("Skip to dawn")
+  tab.click("Diary")
+  expect tab.texts(css(".days p"))[3] == line
+  tab.click("Skip to dawn")
+  tab.reload()
+  tab.click("Diary")
+  tab.click("Coda’s five days")
+  expect tab.texts(css(".raised .days p"))[3] == line
 }
 
 test "a hidden tab catches up when it's shown again" {
@@ -364,6 +389,43 @@ test "in an older save, the growing calf is judged on her totals, with the days 
   tab.click("Skip to dawn")
   expect notice(tab)[1].ends_with("She was frightened for 0 min in all, and grew up timid.")
   expect courages(tab)[4] == "timid"
+}
+
+test "an older save has no orcas on its day, and then the ones that it would have had" {
+  tab = open_old_save(story_v1)
+  tab.click("Dive, Coda")
+  tab.reload()
+  expect tab.count(css(".rota :is(.orcas, .visit)")) == 0
+  tab.click("Skip to dawn")
+  expect tab.texts(css(".orcas"))[0].starts_with("Orcas come at 07:00.")
+  tab.click("Skip to dawn")
+  tab.click("Diary")
+  expect tab.texts(css(".days p")).map(line => line.contains("orcas") or line.contains("ring"))
+    == [false, false, true]
+  expect tab.texts(css(".raised p")) == [
+    "Coda spent 31 h 17 min with Orla, so she hunts at 1,200 m, and is patient with babies. She had "
+      + "company for 97% of her childhood, and practiced down to 597 m.",
+  ]
+}
+
+// The page saved this just before there were orcas. It's 13:38 on Wren's first day, when they'd now
+// be there, and she's under water.
+const story_before_orcas: [u8] = embed "story_before_orcas.json"
+
+test "an older save opens in the middle of a dive that orcas would have ruled out" {
+  tab = open_old_save(story_before_orcas)
+  expect tab.texts(css(".company"))[0].starts_with("Wren is diving with ")
+  expect courages(tab) == ["bold", "timid", "steady", "steady", "steady"]
+  tab.click("Skip to dawn")
+  expect tab.texts(css(".orcas"))[0].starts_with("Orcas come at 22:00.")
+  tab.click("Diary")
+  tab.click("Coda’s five days")
+  expect tab.texts(css(".raised p"))[0].ends_with(" m.")
+  expect tab.texts(css(".raised .days p"))[2..] == [
+    "Day 3 In company for 59% of it, and alone for 9 h 46 min.",
+    "Day 4 In company for 68% of it, and alone for 7 h 34 min.",
+    "Day 5 In company for 65% of it, and alone for 8 h 19 min.",
+  ]
 }
 
 test "an older save's 15 minutes count toward the suggestion that stood" {

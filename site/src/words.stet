@@ -2,7 +2,7 @@
 import ./rules/choice { slight_need }
 import ./rules/courage { Courage }
 import ./rules/family { Family }
-import ./rules/logbook { Plight }
+import ./rules/logbook { Day, Plight }
 import ./rules/names { WhaleId, name_of }
 import ./rules/routine { Task }
 import ./rules/whale { Nature, Percent, Whale }
@@ -45,6 +45,11 @@ pub fn describe_courage(courage: Courage, minutes_frightened: Int) -> Text {
 pub fn describe_visit(minutes_frightened: Int) -> Text {
   if minutes_frightened == 0 { return "The ring held." }
   "The orcas frightened her for {duration(minutes_frightened)}."
+}
+
+// What a finished day with orcas adds to the sentence about her time alone.
+pub fn visit_postscript(day: Day) -> Text {
+  if day.orcas is none { "" } else { " {describe_visit(day.minutes_frightened())}" }
 }
 
 pub fn companion_name(companion: WhaleId?) -> Text { companion.map(name_of) else "Alone" }

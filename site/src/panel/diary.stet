@@ -55,6 +55,7 @@ view Days(calf: WhaleId, days: [Day]) {
           } else {
             "alone for {words.duration(day.minutes_alone())}."
           }
+          {words.visit_postscript(day)}
         </p>
         // The arrow keys find a ribbon by its id, and names come round again, so it has her number.
         <ReadableRibbon

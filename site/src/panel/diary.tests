@@ -57,9 +57,9 @@ fn tip(tab: BrowserTab) -> List<Text> {
 const codas_days: List<Text> = [
   "Day 1 In company for 60% of it, and alone for 9 h 28 min.",
   "Day 2 In company for 66% of it, and alone for 7 h 57 min.",
-  "Day 3 In company for 57% of it, and alone for 10 h 5 min.",
-  "Day 4 In company for 70% of it, and alone for 7 h 3 min.",
-  "Day 5 In company for 65% of it, and alone for 8 h 11 min.",
+  "Day 3 In company for 57% of it, and alone for 10 h 5 min. The ring held.",
+  "Day 4 In company for 70% of it, and alone for 7 h 3 min. The orcas frightened her for 38 min.",
+  "Day 5 In company for 65% of it, and alone for 8 h 11 min. The orcas frightened her for 1 min.",
 ]
 
 test "a grown calf's five days are folded away at first, and are the same after a reload" {
@@ -86,7 +86,8 @@ test "each entry unfolds by itself, and stays as it is when the next calf grows 
 
   tab.click("Wren’s five days")
   lines = tab.texts(css(".raised .days p"))
-  expect lines[4] == "Day 5 In company for 67% of it, and alone for 7 h 52 min."
+  expect lines[4]
+    == "Day 5 In company for 67% of it, and alone for 7 h 52 min. The orcas frightened her for 35 min."
   expect lines[5..] == codas_days
   tab.click("Coda’s five days")
   expect tab.texts(css(".raised .days p")) == lines[..5]
@@ -102,10 +103,10 @@ test "the keys and the pointer read a grown calf's ribbon, with a companion who 
 
   // Juno, Wren and Coda each have a first day drawn, and Tab has to scroll to reach Coda's.
   tab = open_diary_after(11)
-  tab.resize(1280, 720)
+  tab.resize(1280, 840)
   tab.click("Wren’s five days")
   tab.press_in("Coda’s five days", "enter")
-  expect tab.count(css(".days li")) == 11 and tab.bounding_box(codas_stretch(1)).y > 720.0
+  expect tab.count(css(".days li")) == 11 and tab.bounding_box(codas_stretch(1)).y > 840.0
 
   for (key, place, text) in [
     ("tab", 1, "Tansy, 50 min"),

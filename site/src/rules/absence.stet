@@ -5,7 +5,12 @@ import ./lineage { Lineage }
 // A reload or a glance at another tab doesn't count as being away.
 const shortest_absence = 15
 
-pub data Absence { minutes: Int, minutes_alone: Int, has_calf_grown: Bool }
+pub data Absence {
+  minutes: Int,
+  minutes_alone: Int,
+  minutes_frightened: Int?,  // It's none if no part of a visit fell within the absence.
+  has_calf_grown: Bool,
+}
 
 // No more than a day passes, so that a holiday can't cost the player a whole childhood.
 pub fn minutes_missed(real_minutes: Int) -> Int {
@@ -30,12 +35,20 @@ pub fn live_through(edit story: Lineage, time_away: Duration) -> Absence? {
   if minutes == 0 { return none }
 
   raised_before = story.raised.size
-  var minutes_alone = 0
+  var minutes_alone = 0, minutes_frightened: Int? = none
   for _ in 0..minutes {
     if story.pass_minute() is none { minutes_alone += 1 }
+    if story.family.logbook.today.plight() is some(plight) {
+      minutes_frightened = (minutes_frightened else 0) + (if plight == :frightened { 1 } else { 0 })
+    }
   }
 
-  Absence { minutes, minutes_alone, has_calf_grown: story.raised.size > raised_before }
+  Absence {
+    minutes,
+    minutes_alone,
+    minutes_frightened,
+    has_calf_grown: story.raised.size > raised_before,
+  }
 }
 
 expect [-600, 14, 15, 1441, 999_999_999].map(minutes_missed) == [0, 0, 15, 1440, 1440]
