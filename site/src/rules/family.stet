@@ -36,7 +36,7 @@ pub type Family {
     or @whales.any(whale => @companion == whale.id and is_escort(whale, @calf))
   // She's at the surface throughout a visit, since her air can't stretch a dive into one.
   claim if @calf.body.depth > 0 and @logbook.today.orcas is some(arrival) {
-    @logbook.today.length + @calf.body.breath <= arrival or @logbook.today.length > arrival + 90
+    @logbook.today.length + @calf.body.breath <= arrival or @logbook.today.length >= arrival + 90
   }
 
 // No two whales share a number, so a minute or a suggestion can only belong to one.
