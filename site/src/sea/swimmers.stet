@@ -36,14 +36,17 @@ pub fn Swimmer.length(self, frame: Frame) -> F64 {
 }
 
 // The middle of her body. Near the surface she hangs below her depth, so as not to stick out of the
-// water, and the calf keeps to the underside of her companion.
+// water, and the calf keeps to the underside of her companion. On a phone a whale is longer than
+// her lane is wide, so she also keeps clear of the edges.
 pub fn Swimmer.center(self, frame: Frame) -> (F64, F64) {
   length = @length(frame)
   hang = (0.072 + 0.4 * @pose.pitch.sin().abs()) * (1.0 - @pose.level).powi(4)
   beneath = if @is_calf { length / @size * 0.17 } else { 0.0 }
   bob = 0.012 * (frame.seconds * 0.9 + F64(@id)).sin()
+  x = frame.width * @pose.across - beneath * @pose.pitch.sin()
+  margin = min(0.55 * length, frame.width / 2.0)
   (
-    frame.width * @pose.across - beneath * @pose.pitch.sin(),
+    x.clamp(margin, frame.width - margin),
     frame.y_at(@pose.level) + length * (hang + bob) + beneath * @pose.pitch.cos(),
   )
 }
