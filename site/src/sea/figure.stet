@@ -46,6 +46,7 @@ pub fn draw_whale(pen: Pen, frame: Frame, swimmer: Swimmer, is_asleep: Bool) {
 
   pen.save()
   pen.translate(x, y)
+  pen.scale(swimmer.facing(), 1)
   pen.rotate(swimmer.pitch())
   pen.scale(length, length * (1.0 + 0.3 * youth))
   draw_flukes(pen, swimmer, back.toward(belly, 0.6).toward(frame.water_at(level), 0.15))

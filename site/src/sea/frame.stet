@@ -19,6 +19,13 @@ pub fn level_of(depth: Int) -> F64 { (F64(depth) / F64(deepest_dive)).pow(0.72) 
 
 pub fn Frame.y_at(self, level: F64) -> F64 { @surface() + level * (@height * 0.87 - @surface()) }
 
+pub fn Frame.whale_length(self) -> F64 {
+  min(@width * 0.92 / @adults, @height * 0.25).clamp(90.0, 260.0)
+}
+
+// Where the calf is when the others gather round her.
+pub fn Frame.hub(self) -> (F64, F64) { (@width / 2.0, @surface() + 0.21 * @whale_length()) }
+
 // Each adult has a lane of her own. This is how far across the picture a number of lanes reaches,
 // from 0 to 1.
 pub fn across_lanes(lanes: F64, adults: F64) -> F64 { 0.04 + 0.94 * lanes / adults }

@@ -1,6 +1,7 @@
 // Paints one frame, from back to front.
 import ../rules/family { Family }
 import ../rules/names { WhaleId }
+import ../tints { alone_tint, frightened_tint }
 import ./figure { draw_whale }
 import ./frame { Frame }
 import ./pen { Pen }
@@ -16,7 +17,10 @@ pub fn paint(pen: Pen, frame: Frame, family: Family, swimmers: [Swimmer], picked
   wildlife.draw_shoals(pen, frame)
   wildlife.draw_squid(pen, frame, swimmers)
   water.draw_depth_marks(pen, frame)
-  water.draw_reach(pen, frame, family.calf)
+
+  // She doesn't dive in a visit, and the ring would cover the words.
+  plight = family.logbook.today.plight()
+  if plight is none { water.draw_reach(pen, frame, family.calf) }
 
   for swimmer in swimmers {
     if family.find(swimmer.id) is some(whale) {
@@ -25,7 +29,9 @@ pub fn paint(pen: Pen, frame: Frame, family: Family, swimmers: [Swimmer], picked
       signs.draw_adult_signs(pen, frame, swimmer, whale)
     } else {
       if family.companion is none {
-        signs.draw_calls(pen, frame, swimmer)
+        signs.draw_calls(pen, frame, swimmer, alone_tint)
+      } else if plight is some(:frightened) {
+        signs.draw_calls(pen, frame, swimmer, frightened_tint)
       } else {
         signs.draw_comfort(pen, frame, swimmer)
       }

@@ -3,7 +3,7 @@ import browser
 import math { tau }
 import ../rules/whale { Whale }
 import ../rules/names { name_of }
-import ../tints { alone_tint, tint_of }
+import ../tints { tint_of }
 import ./color { rgb }
 import ./frame { Frame, scatter }
 import ./pen { Pen, dot, glow }
@@ -76,7 +76,7 @@ fn draw_spout(pen: Pen, frame: Frame, swimmer: Swimmer) {
     fall = progress * progress * distance * 9.0
     dot(
       pen,
-      x + reach * distance * angle.cos(),
+      x + reach * distance * angle.cos() * swimmer.facing(),
       y - reach * distance * angle.sin() + fall,
       0.8 + 4.0 * distance * progress,
     )
@@ -97,11 +97,11 @@ pub fn draw_comfort(pen: Pen, frame: Frame, calf: Swimmer) {
   glow(pen, x, y, calf.length(frame) * 1.15, rgb(255, 226, 200), 0.24)
 }
 
-// A calf who is alone calls for the others.
-pub fn draw_calls(pen: Pen, frame: Frame, calf: Swimmer) {
+// A calf who is alone or frightened calls for the others.
+pub fn draw_calls(pen: Pen, frame: Frame, calf: Swimmer, tint: Str) {
   (x, y) = calf.center(frame)
   pen.save()
-  pen.stroke_style = alone_tint
+  pen.stroke_style = tint
   pen.line_width = 2
   for progress in staggered(frame, 2.6) {
     pen.global_alpha = 0.85 * (1.0 - progress)

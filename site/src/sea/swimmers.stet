@@ -1,5 +1,6 @@
 // Where each whale is in the picture. The rules move her once a minute, and a swimmer glides after.
 import math { pi }
+import ../rules/company { is_company }
 import ../rules/family { Family }
 import ../rules/names { WhaleId }
 import ../rules/whale { Whale }
@@ -11,9 +12,12 @@ const diving_pitch = 1.05
 data Pose {
   across: F64,  // From 0 at the left to 1 at the right.
   level: F64,
-  pitch: F64 = 0.0,   // In radians, with the head down above 0.
-  effort: F64 = 0.5,  // How hard her tail beats, from 0 to 1.
-  gape: F64 = 0.0,    // How far her jaw is open.
+  pitch: F64 = 0.0,     // In radians, with the head down above 0.
+  effort: F64 = 0.5,    // How hard her tail beats, from 0 to 1.
+  gape: F64 = 0.0,      // How far her jaw is open.
+  facing: F64 = 1.0,    // She's turned to the right at 1, and to the left at -1.
+  gathered: F64 = 0.0,  // She's in her lane at 0, and in the ring at 1.
+  bearing: F64 = 0.0,   // Her place in the ring, from 0 on the calf's left to pi on her right.
 }
 
 Pose is vector
@@ -28,17 +32,22 @@ pub type Swimmer {
 }
 
 pub fn Swimmer.pitch(self) -> F64 { @pose.pitch }
+pub fn Swimmer.facing(self) -> F64 { @pose.facing }
 pub fn Swimmer.effort(self) -> F64 { @pose.effort }
 pub fn Swimmer.gape(self) -> F64 { @pose.gape }
 
-pub fn Swimmer.length(self, frame: Frame) -> F64 {
-  @size * min(frame.width * 0.92 / frame.adults, frame.height * 0.25).clamp(90.0, 260.0)
+pub fn Swimmer.length(self, frame: Frame) -> F64 { @size * frame.whale_length() }
+
+// The middle of her body.
+pub fn Swimmer.center(self, frame: Frame) -> (F64, F64) {
+  ((x, y), (ring_x, ring_y)) = (@place_in_lane(frame), @place_in_ring(frame))
+  (x + (ring_x - x) * @pose.gathered, y + (ring_y - y) * @pose.gathered)
 }
 
-// The middle of her body. Near the surface she hangs below her depth, so as not to stick out of the
-// water, and the calf keeps to the underside of her companion. On a phone a whale is longer than
-// her lane is wide, so she also keeps clear of the edges.
-pub fn Swimmer.center(self, frame: Frame) -> (F64, F64) {
+// Near the surface she hangs below her depth, so as not to stick out of the water, and the calf
+// keeps to the underside of her companion. On a phone a whale is longer than her lane is wide, so
+// she also keeps clear of the edges.
+fn Swimmer.place_in_lane(self, frame: Frame) -> (F64, F64) {
   length = @length(frame)
   hang = (0.072 + 0.4 * @pose.pitch.sin().abs()) * (1.0 - @pose.level).powi(4)
   beneath = if @is_calf { length / @size * 0.17 } else { 0.0 }
@@ -51,11 +60,22 @@ pub fn Swimmer.center(self, frame: Frame) -> (F64, F64) {
   )
 }
 
+// Seen from the side, the ring is a fan under the surface, with room for the calf at its hub.
+fn Swimmer.place_in_ring(self, frame: Frame) -> (F64, F64) {
+  (x, y) = frame.hub()
+  sway = 0.015 * (frame.seconds * 0.9 + F64(@id)).sin()
+  reach = frame.whale_length() * (0.4 + sway) + @length(frame) / 2.0
+  (x - reach * @pose.bearing.cos(), y + reach * @pose.bearing.sin())
+}
+
 // A point on her body, in body lengths ahead of her middle and below it.
 pub fn Swimmer.point(self, frame: Frame, ahead: F64, below: F64) -> (F64, F64) {
   ((x, y), length) = (@center(frame), @length(frame))
   (cos, sin) = (@pose.pitch.cos(), @pose.pitch.sin())
-  (x + length * (ahead * cos - below * sin), y + length * (ahead * sin + below * cos))
+  (
+    x + length * @pose.facing * (ahead * cos - below * sin),
+    y + length * (ahead * sin + below * cos),
+  )
 }
 
 // The grown whale at a point in the picture, with some room to spare for a finger.
@@ -72,7 +92,8 @@ pub fn adult_at(swimmers: [Swimmer], frame: Frame, x: F64, y: F64) -> WhaleId? {
 // This is measured from her spine.
 fn Swimmer.distance_to(self, frame: Frame, x: F64, y: F64) -> F64 {
   (center_x, center_y) = @center(frame)
-  ahead = ((x - center_x) * @pose.pitch.cos() + (y - center_y) * @pose.pitch.sin()) / @length(frame)
+  ahead = ((x - center_x) * @pose.facing * @pose.pitch.cos() + (y - center_y) * @pose.pitch.sin())
+    / @length(frame)
   (spine_x, spine_y) = @point(frame, ahead.clamp(-0.4, 0.4), 0.0)
   (x - spine_x).hypot(y - spine_y)
 }
@@ -82,9 +103,33 @@ fn lane(family: Family, position: Int) -> F64 {
   across_lanes(F64(position) + 0.5, F64(family.whales.size))
 }
 
+// The ring is in the order of the lanes, so nobody crosses another to join it. Its two ends lie a
+// little above the calf, with their backs at the surface.
+fn bearing(family: Family, position: Int) -> F64 {
+  -0.12 + (pi + 0.24) * F64(position) / F64(family.whales.size - 1)
+}
+
+fn is_visited(family: Family) -> Bool { family.logbook.today.plight() is not none }
+
+fn head_inward(pose: Pose) -> Pose {
+  is_on_left = pose.bearing < pi / 2.0 + 0.01
+  Pose {
+    ..pose,
+    gathered: 1.0,
+    facing: if is_on_left { 1.0 } else { -1.0 },
+    pitch: if is_on_left { -pose.bearing } else { pose.bearing - pi },
+  }
+}
+
 fn adult_pose(family: Family, position: Int) -> Pose {
   whale = family.whales[position]
-  still = Pose { across: lane(family, position), level: level_of(whale.body.depth) }
+  still = Pose {
+    across: lane(family, position),
+    level: level_of(whale.body.depth),
+    bearing: bearing(family, position),
+  }
+
+  if is_visited(family) and is_company(whale, family.calf.body.depth) { return head_inward(still) }
   if whale.body.depth == 0 { return still }
   if whale.is_napping() { return Pose { ..still, pitch: -pi / 2.0, effort: 0.04 } }
   if whale.is_feeding() { return Pose { ..still, pitch: 0.12, effort: 0.8, gape: 1.0 } }
@@ -97,8 +142,10 @@ fn is_heading_down(family: Family, whale: Whale) -> Bool {
   whale.choice.task == :dive or (family.companion == whale.id and family.calf.is_practicing())
 }
 
-// A calf who is alone stays where she was left.
+// A calf who is alone stays where she was left, unless orcas are there.
 fn calf_pose(family: Family, left_at: F64) -> Pose {
+  if is_visited(family) { return Pose { across: 0.5, level: 0.0, effort: 0.9 } }
+
   calf = family.calf
   position = family.whales.find_where(whale => family.companion == whale.id)
   across = position.map(it => lane(family, it) - 0.035) else left_at

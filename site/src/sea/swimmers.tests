@@ -1,4 +1,5 @@
 import ../rules/lineage { Lineage }
+import ../rules/stories { unguided_until }
 
 const square = Frame { width: 800.0, height: 800.0 }
 
@@ -40,4 +41,43 @@ test "no whale runs off the edge, even on a phone" {
     frame = Frame { width, height, adults: F64(story.family.whales.size) }
     expect settled(story.family, []).all(swimmer => is_in_view(swimmer, frame))
   }
+}
+
+fn distance(from: (F64, F64), to: (F64, F64)) -> F64 { (from.0 - to.0).hypot(from.1 - to.1) }
+
+test "in a visit her companions gather round her, heads inward, and each can still be picked" {
+  (width, height) = each((320.0, 440.0), (760.0, 800.0))
+  var story = Lineage(), most_gathered = 0
+  for _ in 0..15 * 1440 {
+    _ = story.pass_minute()
+    family = story.family
+    if family.logbook.today.plight() is none { continue }
+    frame = Frame { width, height, adults: F64(family.whales.size) }
+    swimmers = settled(family, [])
+    ring = swimmers.filter(it => it.pose.gathered == 1.0)
+    calf = swimmers[family.whales.size].center(frame)
+    for i, whale in family.whales {
+      swimmer = swimmers[i]
+      expect (swimmer.pose.gathered == 1.0)
+        == (whale.body.depth <= 60 and whale.choice.task != :rest)
+      if swimmer.pose.gathered < 1.0 { continue }
+
+      (head, tail) = (swimmer.point(frame, 0.5, 0.0), swimmer.point(frame, -0.5, 0.0))
+      expect distance(head, calf) < 0.45 * frame.whale_length() and is_in_view(swimmer, frame)
+      expect distance(tail, calf) > distance(head, calf) + 0.99 * swimmer.length(frame)
+      (x, y) = swimmer.point(frame, 0.3, 0.0)
+      expect adult_at(ring, frame, x, y) == whale.id
+    }
+
+    most_gathered = max(most_gathered, ring.size)
+  }
+
+  expect most_gathered == 5
+}
+
+test "the ring breaks up when the orcas leave" {
+  ring = settled(unguided_until(3, "11:30").family, [])
+  after = settled(unguided_until(3, "11:31").family, ring)
+  expect ring.count(it => it.pose.gathered == 1.0) >= 3
+  expect after.all(it => it.pose.gathered < 0.001 and it.facing() > 0.999)
 }
