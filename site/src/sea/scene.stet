@@ -4,14 +4,16 @@ import ../rules/names { WhaleId }
 import ../tints { alone_tint, frightened_tint }
 import ./figure { draw_whale }
 import ./frame { Frame }
+import ./orca_figure { draw_orca }
 import ./pen { Pen }
+import ./pod { Pod }
 import ./signs
 import ./sky { draw_sky }
 import ./swimmers { Swimmer }
 import ./water
 import ./wildlife
 
-pub fn paint(pen: Pen, frame: Frame, family: Family, swimmers: [Swimmer], picked: WhaleId?) {
+pub fn paint(pen: Pen, frame: Frame, family: Family, swimmers: [Swimmer], pod: Pod, picked: WhaleId?) {
   draw_sky(pen, frame)
   water.draw_water(pen, frame)
   wildlife.draw_shoals(pen, frame)
@@ -22,6 +24,7 @@ pub fn paint(pen: Pen, frame: Frame, family: Family, swimmers: [Swimmer], picked
   plight = family.logbook.today.plight()
   if plight is none { water.draw_reach(pen, frame, family.calf) }
 
+  for orca in pod.orcas(frame) { draw_orca(pen, frame, orca) }
   for swimmer in swimmers {
     if family.find(swimmer.id) is some(whale) {
       if picked == whale.id { signs.draw_halo(pen, frame, swimmer) }

@@ -5,6 +5,7 @@ import ../picking
 import ../rules/names { WhaleId }
 import ./frame { Frame }
 import ./pen { Pen }
+import ./pod { Pod }
 import ./scene { paint }
 import ./swimmers { Swimmer, adult_at, follow }
 
@@ -44,19 +45,22 @@ fn frame_of(width: F64, height: F64, seconds: F64 = 0.0) -> Frame {
 
 fn animate(canvas: HTMLCanvasElement) {
   pen = canvas.get_context("2d") else return
-  var last_frame = await Window.next_frame(), seconds = 0.0
+  var last_frame = await Window.next_frame(), seconds = 0.0, pod = Pod {}
   loop {
     now = await Window.next_frame()
     elapsed = min(now - last_frame, 250.0) / 1000.0
     last_frame = now
     if not Window.matches_media("(prefers-reduced-motion: reduce)") { seconds += elapsed }
-    @swimmers = follow(@swimmers, game.family, elapsed, 4.0 + 0.4 * game.pace.minutes_a_second)
+    briskness = 4.0 + 0.4 * game.pace.minutes_a_second
+    @swimmers = follow(@swimmers, game.family, elapsed, briskness)
+    pod.follow(game.family.logbook.today, elapsed, briskness)
     (width, height) = fit(canvas, pen)
     paint(
       pen,
       frame_of(width, height, seconds: seconds),
       game.family,
       @swimmers,
+      pod,
       picking.picked?.id,
     )
   }

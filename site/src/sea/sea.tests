@@ -1,5 +1,7 @@
 import test_tabs { BrowserTab, TestColor, css, wait }
 import ../helpers { open_game, play_for }
+import ../rules/stories { unguided_until }
+import ../visits { open_story }
 
 with test_tabs
 
@@ -43,4 +45,17 @@ test "a dashed line is drawn at the calf's deepest" {
   (dash, gap) =
     (tab.color_at(css("canvas"), 402.5, 228.5), tab.color_at(css("canvas"), 408.5, 228.5))
   expect dash.r > gap.r + 60
+}
+
+test "a black and white orca passes under the ring in a visit, and not before or after" {
+  (time, is_there) = each(("09:40", false), ("10:30", true), ("11:50", false))
+  tab = open_story(unguided_until(3, time))
+  tab.resize(1280, 800)
+
+  // With motion reduced they don't circle, so the nearest stays in the middle, at (380, 506).
+  tab.set_reduced_motion(true)
+  tab.reload()
+  wait(4s)
+  expect (brightness(tab, 380.0, 500.0) < 40) == is_there
+  expect (brightness(tab, 432.0, 514.0) > 700) == is_there
 }
