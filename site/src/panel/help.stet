@@ -4,7 +4,9 @@ import widgets/dialog { Dialog }
 import ../game
 import ../keys { KeyList }
 import ../rules/clock { days_of_childhood }
-import ../rules/company { company_range }
+import ../rules/company { company_range, smallest_ring }
+import ../rules/courage { limits_of_bold, limits_of_steady }
+import ../rules/orcas { minutes_a_visit, minutes_of_warning }
 import ../rules/routine { minutes_to_count }
 
 pub view Help() {
@@ -57,8 +59,26 @@ view Rules() {
     "you’re away, the family lives on by the real clock, for up to a day."
   </p>
   <p>
+    <b>"Make a ring. "</b>
+    "From the family’s third day, orcas come for {minutes_a_visit} minutes a day, at the time that’s "
+    "marked black on the plan. The calf starts no dive from {minutes_of_warning} minutes before. "
+    "She’s frightened in each minute in which fewer than {smallest_ring} adults are with her, and "
+    "that’s marked yellow under her row. Nobody is ever hurt."
+  </p>
+  <p>
+    <b>"Know their courage. "</b>
+    "While orcas are there, a bold whale breaks off any dive or nap to guard the calf. A steady one "
+    "guards once she’s at the surface, and a timid one carries on as usual. Guarding is babysitting. "
+    "It comes before a suggestion or habit to dive or rest, but after breath and a need at its "
+    "notch, and only counts toward a habit while Babysit is suggested."
+  </p>
+  <p>
     <b>"Raise her. "</b>
     "The calf practices dives with her sitter. After {days_of_childhood} days she’s grown, with "
-    "the hunting depth and willingness of whoever was with her most."
+    "the hunting depth and willingness of whoever was with her most. She’ll be bold if she was "
+    "frightened for at most {limits_of_bold.frightened} minutes in all, and alone for at most "
+    "{limits_of_bold.alone / 60} hours. She’ll be timid if she was frightened for over "
+    "{limits_of_steady.frightened} minutes, or alone for over {limits_of_steady.alone / 60} hours. "
+    "Otherwise she’ll be steady."
   </p>
 }

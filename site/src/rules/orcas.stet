@@ -5,7 +5,7 @@ import ./names { WhaleId, first_calf }
 pub const minutes_a_visit = 90
 
 // The calf starts no dive this long before a visit. Her lungs bring her up from any earlier one.
-const minutes_of_warning = 30
+pub const minutes_of_warning = 30
 
 // The family has this many days before the first visit.
 const days_of_peace = 2
