@@ -1,8 +1,8 @@
 # Someone Stays With the Calf
 
 A small game about a sperm whale family whose food lies deeper than the baby can dive. Left to
-themselves they hunt and nap together, and she spends eight or nine hours a day alone. You suggest
-who babysits, dives or rests, until she always has company and the family no longer needs you.
+themselves they hunt and nap together, and she spends seven to ten hours a day alone. You suggest
+who babysits, dives or rests, until she always has company, and a ring round her when orcas come.
 
 It's a web page with no server, written in Stet and drawn on a 2D canvas. Stet's pages are
 experimental, and this one has only been tried in Chromium.
@@ -60,6 +60,8 @@ The arrow keys go along the calf's row, or a day in the diary, once Tab has reac
 - A guard's card says "Guarding Coda" on her way up too, unless she's rising for air.
 - Once the orcas have come, the plan says when they'll leave, and afterward how the visit went.
 - An absence that takes in parts of two visits adds up their frightened minutes.
+- Every adult who is company takes a place in the ring, guard or not. It's drawn as a fan under the
+  surface, and the line that marks the calf's deepest is left out meanwhile.
 - The mother takes suggestions too, and gets hungry faster. The eldest is called the grandmother,
   and all the rest are aunts.
 - A need may reach 100%, which has no further effect. A whale finishes a practice dive, or sees to
@@ -80,7 +82,7 @@ The arrow keys go along the calf's row, or a day in the diary, once Tab has reac
   and showing, hiding or closing the other makes no difference to it.
 - A grown calf's five days are saved with the family, never change, and go only with "Start a new
   family". A calf who was already grown in an older save keeps her sentence, with nothing to unfold.
-  Each calf adds about 7 KB to the save, so a browser's 5 MB has room for some 700.
+  Each calf adds about 8 KB to the save, so a browser's 5 MB has room for some 600.
 - A save that can't be read gives way to a new family, and is set aside under "family.unread".
 
 ## The rules, and how they're checked
@@ -100,9 +102,20 @@ of minutes or of calves outgrows an integer.
   calf's fifth day. It still opens, and at dawn she starts adult life at the surface, wherever she
   was.
 - **From 05:30 on her fifth day, a calf starts no practice dive.** Until then, she starts one
-  whenever it's due and she and her sitter have full lungs at the surface, so her first four dawns
-  hold none back. When one is due, and that one that's under way at 05:30 goes on as usual, are only
-  tested.
+  whenever it's due, she and her sitter have full lungs at the surface, and no orcas are there or
+  due within 30 minutes. So her first four dawns hold none back. When one is due, and that one
+  that's under way at 05:30 goes on as usual, are only tested.
+- **Orcas keep their timetable.** Each dawn, and each birth, gives the day its visit by the times
+  above, and no minute or suggestion moves it. That an older save's day has none is only tested.
+- **The calf is at the surface throughout every visit,** and each of its minutes counts as
+  frightened just when fewer than three adults are company. No other minute does.
+- **A whale guards just when her courage calls for it,** no need presses, and Babysit isn't her plan
+  anyway. Orcas make no difference to how a timid one chooses. A guard always has the breath to
+  surface, leaves when a need presses, and ranks as a volunteer. The founders' courage is only tested.
+- **Her courage follows from her own two totals,** by the limits above, and fewer minutes of either
+  never make her more timid. Her entry gives the same, and its frightened minutes are those of her
+  five days. No later minute or suggestion changes an adult's courage. That it comes back from a
+  save, and what an older save's adults are given, are only tested.
 - **The calf is never alone under water.** The companion that she had at the surface stays at her
   depth for the whole dive.
 - **Every minute is credited to one companion, or marked as alone.** Each minute adds one to exactly
@@ -114,17 +127,17 @@ of minutes or of calves outgrows an integer.
   offered just when there is one. Neither moves a whale, or alters a total or a habit.
 - **A whale follows her suggestion, or else her habit,** for the present watch, or for the next if
   she's to babysit in it within 20 minutes. The exceptions are a practice dive that's under way, a
-  pressing need, and a dive or a nap for a need under 15%. With air to spare, she then swims for the
-  depth that her task calls for.
+  pressing need, guarding, and a dive or a nap for a need under 15%. With air to spare, she then
+  swims for the depth that her task calls for.
 - **A need presses from its notch, and no sooner.** Once it has driven her off, it presses until
   it's 20% below. No arrangement keeps her babysitting then, beyond the end of a practice dive. The
   notch is between 60% and 96%, and is higher for a more willing or fonder whale. Its exact place,
   how fondness grows, and which of two pressing needs comes first are only tested.
-- **With no plan, she goes by her needs.** She finishes a dive or a nap that she has begun. If she's
-  with the calf and no other sitter is, she stays for as long as her devotion allows. The eldest
-  chooses first, so she may leave the calf to a younger sitter who then leaves too. Otherwise she
-  sees to her greater need from 50%, or joins her friend from 15%. How fast needs grow and ease is
-  only tested.
+- **With no plan, she goes by her needs,** unless she's guarding. She finishes a dive or a nap that
+  she has begun. If she's with the calf and no other sitter is, she stays for as long as her devotion
+  allows. The eldest chooses first, so she may leave the calf to a younger sitter who then leaves
+  too. Otherwise she sees to her greater need from 50%, or joins her friend from 15%. How fast needs
+  grow and ease is only tested.
 - **The suggestion that's most kept in its watch counts, whatever is pressed afterward,** if it has
   20 minutes or more, with ties as above. A minute adds to a task's total only if she spent it on
   that task while it was suggested, and only in the watch that it belongs to.
@@ -143,26 +156,29 @@ of minutes or of calves outgrows an integer.
   adult has a minute with her. Every calf but the first has company in her first minute. For the
   first, a test tries all that Brine could be told, and finds her there within 36.
 - **An absence counts for its whole minutes,** from 15 up to a day, and a shorter one changes
-  nothing. That the family then lives through just those minutes is only tested.
+  nothing. That the family then lives through just those minutes, and its card's count of
+  frightened ones, are only tested.
 - **"Start a new family" always asks first.** This one relies on Stet's experimental model of a
   page, and doesn't cover taking up a save, or replacing one that can't be read.
 
 **Checked as a save is opened.** It's refused if a whale hasn't the breath to surface, the calf is
-under water without an escort, two whales share a number, or a day's minutes don't add up.
+under water without an escort or on a dive that could last into a visit, two whales share a number,
+a day's minutes don't add up, or a fright is outside a visit or counted twice.
 
 **Only tested.** No proof says that the page makes the right call for a press, runs the clock at its
 pace, or draws what the rules hold. Page tests read back the figures, notches, lanes, ribbons and
 diary, and cover the keys, saving, older saves, a second tab, a tab that has slept, and catching up
 between visits. The forecast is compared with what then happens. Stories are also steered at random
-against a plain account of habits, depths and each minute's companion, with four adults and with
-five, and across both kinds of growing up. On the canvas, tests check the whales' poses and a few
-pixels, and the rest has only been looked at.
+against a plain account of habits, depths, guards, frights, courage and each minute's companion, with
+four adults and with five, and across both kinds of growing up. On the canvas, tests check the
+whales' poses, that the ring is in view, the orcas' path and a few pixels. The rest has only been
+looked at.
 
 ## The code
 
 | In site/src | |
 |-|-|
-| rules/ | Breath, choices, habits, the logbook, the family's minute, growing up and the forecast |
+| rules/ | Breath, choices, habits, orcas, the logbook, the family's minute, growing up and the forecast |
 | game.stet, visits.stet | The state and its clock, and saving |
 | sea/ | The canvas |
 | panel/ | The plan, the whales' cards, the diary and the help |
