@@ -8,7 +8,8 @@ import ./pod { Orca }
 const outline: [(F64, F64)] = [
   // The round head, the tall fin and the back.
   (0.52, 0.02), (0.47, -0.06), (0.34, -0.108), (0.15, -0.125), (0.09, -0.13), (0.03, -0.26),
-  (-0.035, -0.37), (-0.035, -0.25), (-0.06, -0.12), (-0.14, -0.102), (-0.3, -0.055), (-0.43, -0.016),
+  (-0.035, -0.37), (-0.035, -0.25), (-0.06, -0.12), (-0.14, -0.102), (-0.3, -0.055),
+  (-0.43, -0.016),
   // The belly and the chin.
   (-0.43, 0.016), (-0.28, 0.06), (-0.08, 0.118), (0.14, 0.132), (0.33, 0.108), (0.46, 0.064),
 ]

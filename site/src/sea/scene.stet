@@ -13,7 +13,14 @@ import ./swimmers { Swimmer }
 import ./water
 import ./wildlife
 
-pub fn paint(pen: Pen, frame: Frame, family: Family, swimmers: [Swimmer], pod: Pod, picked: WhaleId?) {
+pub fn paint(
+  pen: Pen,
+  frame: Frame,
+  family: Family,
+  swimmers: [Swimmer],
+  pod: Pod,
+  picked: WhaleId?,
+) {
   draw_sky(pen, frame)
   water.draw_water(pen, frame)
   wildlife.draw_shoals(pen, frame)
