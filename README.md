@@ -23,10 +23,21 @@ experimental, and this one has only been tried in Chromium.
   adults are with her. The plan marks the visit, and her frights under it. Nobody is ever hurt.
 - **Raise her.** After five days she's grown, takes after her closest companion, and has a new baby
   to mind. How long she was frightened and alone decides how well she guards it. The card at dawn
-  shows her last day, and her entry in the diary unfolds to all five.
+  shows her last day, and her entry in the diary unfolds to all five. Both give her two totals.
+- **Undo a skip.** When "Skip to dawn" ends a day, that day's card offers "Undo the skip".
 
 The keys are 1 to 5 to pick a whale, B, D and R to make a suggestion, and P to play or pause.
 The arrow keys go along the calf's row, or a day in the diary, once Tab has reached it.
+
+## Undoing a skip
+
+- **An undo puts the family back as it was when you skipped,** with its clock, whales, suggestions,
+  minutes kept, habits, totals and diary. Anything suggested since is dropped. The game is then
+  paused, with no card showing, and is saved at once.
+- **Only the latest skip can be undone,** and a day that's played through to dawn has no offer. So
+  an undo never takes back a minute that was played, or that passed while you were away.
+- **The offer goes with its card,** when that's closed or replaced, or the page is reloaded. Making a
+  suggestion doesn't end it.
 
 ## Orcas and courage
 
@@ -59,6 +70,12 @@ The arrow keys go along the calf's row, or a day in the diary, once Tab has reac
   at 19:00, they speak of the ring and of guarding from 19:01 to 20:30.
 - A guard's card says "Guarding Coda" on her way up too, unless she's rising for air.
 - Once the orcas have come, the plan says when they'll leave, and afterward how the visit went.
+  While they're there, if she has been frightened and no more is to come, it ends "the ring will
+  hold from now on.", colored as good news.
+- A skip of her fifth day can be undone too, from the card that says she has grown up.
+- Picking a whale, in the sea or by her number, closes the card as it always has, and so ends the
+  offer to undo. The plan, the buttons on her card and "Suggest the same again" leave it standing.
+- A skip and its undo are moves. So the first family no longer waits once they've been saved.
 - An absence that takes in parts of two visits adds up their frightened minutes.
 - Every adult who is company takes a place in the ring, guard or not. It's drawn as a fan under the
   surface, and the line that marks the calf's deepest is left out meanwhile.
