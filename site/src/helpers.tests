@@ -22,6 +22,13 @@ pub fn play_until(tab: BrowserTab, time: Str) {
   expect clock(tab).ends_with(time)
 }
 
+// Plays the rest of the day at the fastest pace.
+pub fn play_to_dawn(tab: BrowserTab) {
+  tab.click("12×")
+  wait(41s)
+  expect clock(tab).ends_with("06:00") and tab.is_visible("Play")
+}
+
 pub fn clock(tab: BrowserTab) -> Text { tab.texts(css(".clock > *")).join(", ") }
 
 // What each adult's card says of her courage, eldest first.

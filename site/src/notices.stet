@@ -102,9 +102,7 @@ view GrownUp(upbringing: Upbringing) {
   <p>
     "{name_of(upbringing.mentor)} kept her company the most. Like her, {@name} "
     "{words.describe_nature(upbringing.nature)}."
-    if upbringing.courage is some(courage) {
-      " She {words.describe_courage(courage, upbringing.minutes_frightened)}."
-    }
+    if upbringing.courage is some(courage) { " She {words.describe_courage(courage, upbringing)}." }
   </p>
   if upbringing.days.last() is some(day) {
     <Ribbon day={day}/>

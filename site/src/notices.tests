@@ -1,5 +1,5 @@
 import test_tabs { BrowserTab, css, wait }
-import ./helpers { cell, clock, open_game, plan_in, suggest_turns }
+import ./helpers { cell, clock, open_game, plan_in, play_to_dawn, suggest_turns }
 import ./rules/family { Family }
 import ./rules/stories { turns_until }
 import ./visits { open_story }
@@ -81,7 +81,7 @@ test "the calf grows up, joins the adults, and later becomes a mother" {
   expect tab.texts(css(".notice :is(h2, p)")) == [
     "Coda has grown up",
     "Orla kept her company the most. Like her, Coda hunts at 1,200 m, and is patient with babies. "
-      + "She was frightened for 39 min in all, and grew up timid.",
+      + "She was frightened for 39 min and alone for 42 h 44 min in all, and grew up timid.",
     "On her last day she was alone for 8 h 11 min. The orcas frightened her for 1 min.",
     "Now there’s a new baby, Wren.",
   ]
@@ -91,6 +91,17 @@ test "the calf grows up, joins the adults, and later becomes a mother" {
   expect tab.is_visible("Old Orla has made her last dive, and Wren takes over her watches.")
   expect tab.texts(css(".whales h3"))
     == ["Brine grandmother", "Marea aunt", "Tansy aunt", "Coda mother", "Wren aunt"]
+}
+
+test "a childhood that's played through ends with both totals, on her card and in the diary" {
+  set_time_limit(120s)
+  tab = open_game()
+  tab.resize(340, 400)  // A small picture is quicker to paint.
+  for _ in 0..5 { play_to_dawn(tab) }
+  sentence = "She was frightened for 39 min and alone for 42 h 44 min in all, and grew up timid."
+  expect tab.texts(css(".notice p"))[0].ends_with(sentence)
+  tab.click("Diary")
+  expect tab.texts(css(".raised p"))[0].ends_with(sentence)
 }
 
 fn stretches(tab: BrowserTab, ribbon: Str, attribute: Str) -> List<Text?> {

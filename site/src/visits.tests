@@ -387,7 +387,8 @@ test "in an older save, a grown calf has nothing to unfold, and the growing one 
 test "in an older save, the growing calf is judged on her totals, with the days before it" {
   tab = open_old_save(story_late_dive)
   tab.click("Skip to dawn")
-  expect notice(tab)[1].ends_with("She was frightened for 0 min in all, and grew up timid.")
+  expect notice(tab)[1]
+    .ends_with("She was frightened for 0 min and alone for 34 h 46 min in all, and grew up timid.")
   expect courages(tab)[4] == "timid"
 }
 

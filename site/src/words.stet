@@ -2,6 +2,7 @@
 import ./rules/choice { slight_need }
 import ./rules/courage { Courage }
 import ./rules/family { Family }
+import ./rules/lineage { Upbringing }
 import ./rules/logbook { Day, Plight }
 import ./rules/names { WhaleId, name_of }
 import ./rules/routine { Task }
@@ -38,8 +39,10 @@ pub fn describe_nature(nature: Nature) -> Text {
   "hunts at {meters(nature.hunting_depth)}, and is {temperament(nature.willingness)} with babies"
 }
 
-pub fn describe_courage(courage: Courage, minutes_frightened: Int) -> Text {
-  "was frightened for {duration(minutes_frightened)} in all, and grew up {courage.name}"
+pub fn describe_courage(courage: Courage, upbringing: Upbringing) -> Text {
+  (frightened, alone) =
+    (duration(upbringing.minutes_frightened), duration(upbringing.minutes_alone))
+  "was frightened for {frightened} and alone for {alone} in all, and grew up {courage.name}"
 }
 
 pub fn describe_visit(minutes_frightened: Int) -> Text {

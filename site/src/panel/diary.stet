@@ -77,7 +77,7 @@ view Raised(upbringing: Upbringing) {
       {words.share_in_company(upbringing.minutes_alone, days_of_childhood * minutes_a_day)}
       " of her childhood, and practiced down to {words.meters(upbringing.reach)}."
       if upbringing.courage is some(courage) {
-        " She {words.describe_courage(courage, upbringing.minutes_frightened)}."
+        " She {words.describe_courage(courage, upbringing)}."
       }
     </p>
     if not upbringing.days.is_empty() {

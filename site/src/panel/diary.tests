@@ -35,8 +35,8 @@ test "a grown calf's entry agrees with a count of her minutes" {
   expect tab.texts(css(".raised p")) == [
     "Coda spent {minutes[0] / 60} h {minutes[0] % 60} min with Orla, so she hunts at 1,200 m, and is "
       + "patient with babies. She had company for {minutes.sum() / 72}% of her childhood, and "
-      + "practiced down to {family.calf.reach} m. She was frightened for 39 min in all, and grew up "
-      + "timid.",
+      + "practiced down to {family.calf.reach} m. She was frightened for 39 min and alone for "
+      + "42 h 44 min in all, and grew up timid.",
   ]
   expect tab.is_visible("Wren’s days") and tab.count(css(".days li")) == 0
 }
