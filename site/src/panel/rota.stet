@@ -165,18 +165,23 @@ view Outlook() {
 
 view VisitOutlook(arrival: Arrival) {
   live minutes = game.outlook.day.minutes_frightened()
+  live are_here = game.family.logbook.today.plight() is not none
+  live is_fright_over = @minutes > 0 and game.family.logbook.today.minutes_frightened() == @minutes
   live prospect = if @minutes == 0 {
     "the ring will hold"
+  } else if @is_fright_over {
+    "the ring will hold from now on"
+  } else if @are_here {
+    "she’ll be frightened for {words.duration(@minutes)} in all"
   } else {
     "she’ll be frightened for {words.duration(@minutes)}"
   }
 
-  <p class="orcas" class.frightening={@minutes > 0}>
+  <p class="orcas" class.frightening={@minutes > 0 and not (@are_here and @is_fright_over)}>
     if game.family.minute() <= arrival {
       "Orcas come at {time_of_day(arrival)}. As things stand, {@prospect}."
-    } else if game.family.logbook.today.plight() is not none {
-      "Orcas are here until {time_of_day(arrival + minutes_a_visit)}. As things stand, {@prospect}"
-      if @minutes == 0 { "." } else { " in all." }
+    } else if @are_here {
+      "Orcas are here until {time_of_day(arrival + minutes_a_visit)}. As things stand, {@prospect}."
     } else {
       {words.describe_visit(@minutes)}
     }

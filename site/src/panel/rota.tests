@@ -1,4 +1,4 @@
-import test_tabs { css, wait }
+import test_tabs { BrowserTab, css, wait }
 import ../helpers { cell, open_game, plan_in, play_until, suggest_turns }
 import ../rules/family { Family }
 import ../rules/stories { turns_until, unguided_until }
@@ -187,6 +187,43 @@ test "once the orcas have come, the plan says when they'll leave, and then how i
   ] {
     play_until(tab, time)
     expect tab.texts(css(".orcas")) == [line] and tab.count(css(".fright")) == 1
+  }
+}
+
+// What the plan says of the visit, and whether it's colored as bad news.
+fn visit_news(tab: BrowserTab) -> (Text, Bool) {
+  (tab.texts(css(".orcas"))[0], tab.count(css(".orcas.frightening")) > 0)
+}
+
+test "once her fright is over, the plan has good news until the orcas leave" {
+  tab = open_story(unguided_until(4, "19:36"))
+  here = "Orcas are here until 20:30. As things stand,"
+  for (time, line, is_bad) in [
+    ("19:37", "{here} she’ll be frightened for 38 min in all.", true),
+    ("19:38", "{here} the ring will hold from now on.", false),
+    ("20:30", "{here} the ring will hold from now on.", false),
+    ("20:31", "The orcas frightened her for 38 min.", true),
+  ] {
+    play_until(tab, time)
+    expect visit_news(tab) == (line, is_bad)
+  }
+}
+
+test "the good news is taken back if a suggestion brings on a second fright" {
+  tab = open_story(turns_until(4, "19:20"))
+  here = "Orcas are here until 20:30. As things stand,"
+  expect visit_news(tab) == ("{here} the ring will hold from now on.", false)
+  tab.click("Dive, Brine")
+  expect tab.is_visible("Coda is safe in the ring")
+  expect visit_news(tab) == ("{here} she’ll be frightened for 20 min in all.", true)
+}
+
+test "a visit with no fright says that the ring will hold, throughout" {
+  tab = open_story(unguided_until(3, "10:00"))
+  for time in ["10:01", "10:45", "11:30"] {
+    play_until(tab, time)
+    expect visit_news(tab)
+      == ("Orcas are here until 11:30. As things stand, the ring will hold.", false)
   }
 }
 
