@@ -1,4 +1,4 @@
-import test_tabs { BrowserTab, becomes_true, css, open_tab, wait }
+import test_tabs { BoundingBox, BrowserTab, becomes_true, css, open_tab, wait }
 
 // Four frames a second keep long games cheap, and lose no time.
 pub fn open_game() -> BrowserTab {
@@ -30,6 +30,16 @@ pub fn play_to_dawn(tab: BrowserTab) {
 }
 
 pub fn clock(tab: BrowserTab) -> Text { tab.texts(css(".clock > *")).join(", ") }
+
+// Whether all of an element is within a window of this size, and within the box that scrolls it.
+pub fn is_in_view(tab: BrowserTab, target: Str, scroller: Str, window: (Int, Int)) -> Bool {
+  it = tab.bounding_box(target)
+  screen = BoundingBox { x: 0.0, y: 0.0, width: F64(window.0), height: F64(window.1) }
+  [screen, tab.bounding_box(scroller)].all(
+    frame => frame.x <= it.x <= frame.x + frame.width - it.width
+      and frame.y <= it.y <= frame.y + frame.height - it.height
+  )
+}
 
 // What each adult's card says of her courage, eldest first.
 pub fn courages(tab: BrowserTab) -> List<Text> {

@@ -1,5 +1,5 @@
 import test_tabs { css }
-import ../helpers { open_game }
+import ../helpers { is_in_view, open_game }
 
 with test_tabs
 
@@ -28,4 +28,23 @@ test "the help explains the ring, guarding and the thresholds of courage" {
   ] {
     expect tab.has_text(css(".help"), words)
   }
+}
+
+test "the way out of the help stays in view while its text scrolls" {
+  window = each((390, 800), (1280, 720), (640, 340))
+  tab = open_game()
+  tab.resize(window.0, window.1)
+  tab.click("How to play")
+  expect is_in_view(tab, css(".help h2"), css(".help"), window)
+  expect not is_in_view(tab, css(".help summary"), css(".help"), window)
+  for pixels in [0.0, 40.0, 5000.0] {
+    tab.scroll_by(css(".help"), 0.0, pixels)
+    expect is_in_view(tab, "Back to the sea", css(".help"), window)
+  }
+
+  // The end of the text comes clear of it.
+  expect is_in_view(tab, css(".help summary"), css(".help"), window)
+  expect not tab.bounding_box(css(".help summary")).overlaps(tab.bounding_box(css(".help footer")))
+  tab.click("Back to the sea")
+  expect tab.count(css(".help")) == 0
 }
