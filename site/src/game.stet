@@ -12,8 +12,9 @@ pub table Pace | label: Str | minutes_a_second: F64 {
   race         | "12×"      | 36.0
 }
 
-// The card that's shown over the sea while the game waits.
-pub type Notice = welcome | unreadable | dawn | back(Absence) | elsewhere
+// The card that's shown over the sea while the game waits. If a day was skipped, its card holds the
+// story as it was, so the offer to undo can't outlast the card.
+pub type Notice = welcome | unreadable | dawn(before_skip: Lineage?) | back(Absence) | elsewhere
 
 pub var notice: Notice? = :welcome
 pub var story = Lineage()
@@ -24,6 +25,7 @@ pub var is_playing = false
 pub var moves = 0
 
 pub live family = @story.family
+pub live can_undo_skip = @notice is some(:dawn(some(_)))
 
 // This takes a whole day's work, so it's only made again when something could have changed it.
 pub var outlook: Forecast = forecast(@story.family)
@@ -76,7 +78,15 @@ pub fn repeat_tried() {
 }
 
 pub fn skip_to_dawn() {
+  before = copy @story
   advance(minutes_a_day)
+  @notice = :dawn(before)
+  @moves += 1
+}
+
+pub fn undo_skip() {
+  some(:dawn(some(before))) = @notice else return
+  take_up(before, none)
   @moves += 1
 }
 
@@ -91,7 +101,7 @@ fn advance(minutes: Int) {
   for _ in 0..min(minutes, minutes_to_dawn) { _ = @story.pass_minute() }
   if minutes >= minutes_to_dawn {
     pause()
-    @notice = :dawn
+    @notice = :dawn(none)
     look_ahead()
   }
 }

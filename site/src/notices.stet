@@ -23,7 +23,7 @@ pub view NoticeCard() {
             <h2>"They’ve moved on in another tab"</h2>
             <p>"This one is keeping up with them. Follow them here to take over."</p>
           }
-          :dawn => if game.family.logbook.days.last() is some(day) {
+          :dawn(_) => if game.family.logbook.days.last() is some(day) {
             <DaySummary day={day}/>
           } else if game.story.raised.last() is some(upbringing) {
             <GrownUp upbringing={upbringing}/>
@@ -40,6 +40,9 @@ view Buttons() {
     <button class="primary" on.click={game.play()}>"Follow them"</button>
     if game.family.count_repeatable() > 0 {
       <button on.click={game.repeat_tried()}>"Suggest the same again"</button>
+    }
+    if game.can_undo_skip {
+      <button on.click={game.undo_skip()}>"Undo the skip"</button>
     }
   </footer>
   <button class="ghost icon small close" aria-label="Close" on.click={game.dismiss_notice()}>

@@ -29,6 +29,11 @@ fn watch_for(tab: BrowserTab, time: Duration) {
   wait(time)
 }
 
+// The story that a reload would find.
+pub fn saved_story(tab: BrowserTab) -> Lineage? {
+  json.try_decode<Visit>(try tab.stored(:local, "family"))?.story
+}
+
 fn notice(tab: BrowserTab) -> List<Text> { tab.texts(css(".notice :is(h2, p)")) }
 
 test "a reload keeps the time, and a suggestion that was made just before it" {
