@@ -1,9 +1,11 @@
 // Taking back a skip to dawn.
 import test_tabs { BrowserTab, becomes_true, css, wait }
-import ./helpers { cell, clock, open_game, plan_in, play_until, suggest_turns }
+import ./helpers {
+  cell, clock, is_in_view, open_game, plan_in, play_to_dawn, play_until, suggest_turns,
+}
 import ./rules/lineage { Lineage }
 import ./rules/stories { unguided_until }
-import ./visits { open_story, saved_story }
+import ./visits { open_story, play_on_unheard, saved_story }
 
 with test_tabs
 
@@ -105,4 +107,113 @@ test "an undo makes a grown calf a calf again, and brings back the elder whose p
   expect card(tab)[0] == heading
   undo(tab)
   expect tab.screen() == before and saved_story(tab) == story
+}
+
+fn hide_for(tab: BrowserTab, time: Duration) {
+  tab.hide()
+  wait(time)
+  tab.show()
+}
+
+type Ending = close | follow | pick | reload | absence | move_elsewhere | unheard_play | start_over
+
+test "the offer goes when its card is closed or replaced, or the page is reloaded" {
+  set_time_limit(120s)
+  ending = each(Ending.all)
+  tab = open_game()
+  skip(tab)
+  expect is_offered(tab)
+  match ending {
+    :close => tab.click("Close")
+    :follow => tab.click("Follow them")
+    :pick => tab.press("1")
+    :reload => tab.reload()
+    :absence => hide_for(tab, 15m)
+    :move_elsewhere => {
+      open_game().click("Dive, Orla")
+      wait(100ms)
+    }
+    :unheard_play => {
+      tab.hide()
+      play_on_unheard(tab)
+      tab.show()
+    }
+    :start_over => {
+      tab.click("Diary")
+      tab.click("Start a new family")
+      tab.click("Start over")
+    }
+  }
+
+  expect not is_offered(tab)
+}
+
+test "the offer outlasts suggestions, and whatever else leaves its card showing" {
+  tab = open_game()
+  suggest_turns(tab)
+  before = saved_story(tab)
+  skip(tab)
+  for press in ["Suggest the same again", "Dive, Orla", cell("Brine at 21:00")] { tab.click(press) }
+  for press in ["How to play", "Back to the sea"] { tab.click(press) }
+  for press in ["Diary", "Start a new family", "Cancel"] { tab.click(press) }
+  open_game().close()
+  hide_for(tab, 14m)
+  undo(tab)
+  expect before is not none and saved_story(tab) == before
+}
+
+test "a day that's played through has no offer, even after one that was skipped" {
+  tab = open_game()
+  skip(tab)
+  play_to_dawn(tab)
+  expect tab.has_text(css(".notice"), "Day 2 is over") and not is_offered(tab)
+}
+
+test "a skip after an absence is undone to the end of the absence" {
+  tab = open_game()
+  skip(tab)
+  hide_for(tab, 3h)
+  skip(tab)
+  undo(tab)
+  expect saved_story(tab) == unguided_until(2, "09:00") and card(tab).is_empty()
+}
+
+test "an absence that ends in another tab ends the offer too" {
+  tab = open_game()
+  skip(tab)
+  tab.hide()
+  wait(20m)
+  _ = open_game()
+  tab.show()
+  expect clock(tab) == "Day 2 of 5, 06:20" and not is_offered(tab)
+}
+
+test "an undo reaches the other tab at once, and only the tab that skipped offers it" {
+  (first, second) = (open_game(), open_game())
+  skip(first)
+  wait(100ms)
+  expect clock(second) == "Day 2 of 5, 06:00" and not is_offered(second)
+  undo(first)
+  wait(100ms)
+  expect clock(second) == "Day 1 of 5, 06:00"
+  second.close()
+  first.reload()
+  expect clock(first) == "Day 1 of 5, 06:00"
+}
+
+test "all three of a card's buttons are in view on a phone" {
+  var story = Lineage()
+  for _ in 0..each(0, 9) * 1440 { _ = story.pass_minute() }
+  tab = open_story(story)
+  tab.resize(390, 800)
+  if story.raised.is_empty() { suggest_turns(tab) } else { tab.click("Babysit, Tansy") }
+  skip(tab)
+  for button in ["Follow them", "Suggest the same again", "Undo the skip"] {
+    expect is_in_view(tab, button, css(".notice"), (390, 800))
+  }
+
+  // A double press on the repeat mustn't land on the undo.
+  repeat = tab.bounding_box("Suggest the same again")
+  tab.click("Suggest the same again")
+  expect not tab.bounding_box("Undo the skip").overlaps(repeat)
 }

@@ -256,7 +256,7 @@ test "a tab in which nothing is pressed makes no difference to the one that's pl
 
 // Another tab plays on to Day 4, with Orla asked to rest at noon. A tab that's frozen, or in the
 // back/forward cache, isn't told.
-fn play_on_unheard(tab: BrowserTab) {
+pub fn play_on_unheard(tab: BrowserTab) {
   var story = Lineage()
   for _ in 0..3 * 1440 { _ = story.pass_minute() }
   story.suggest(0, 2, :rest)
