@@ -81,4 +81,11 @@ view Rules() {
     "{limits_of_steady.frightened} minutes, or alone for over {limits_of_steady.alone / 60} hours. "
     "Otherwise she’ll be steady."
   </p>
+  <p>
+    <b>"Undo a skip. "</b>
+    "When “Skip to dawn” ends a day, that day’s card offers “Undo the skip”. It puts the family "
+    "back as it was when you skipped, and drops anything that you’ve suggested since. Only the "
+    "latest skip can be undone, and only until its card is closed or replaced, or the page is "
+    "reloaded."
+  </p>
 }

@@ -30,6 +30,18 @@ test "the help explains the ring, guarding and the thresholds of courage" {
   }
 }
 
+test "the help tells of undoing a skip" {
+  tab = open_game()
+  tab.click("How to play")
+  for words in [
+    "that day’s card offers “Undo the skip”.",
+    "drops anything that you’ve suggested since.",
+    "Only the latest skip can be undone, and only until its card is closed or replaced",
+  ] {
+    expect tab.has_text(css(".help"), words)
+  }
+}
+
 test "the way out of the help stays in view while its text scrolls" {
   window = each((390, 800), (1280, 720), (640, 340))
   tab = open_game()
