@@ -16,6 +16,8 @@ pub table Pace | label: Str | minutes_a_second: F64 {
 // story as it was, so the offer to undo can't outlast the card.
 pub type Notice = welcome | unreadable | dawn(before_skip: Lineage?) | back(Absence) | elsewhere
 
+pub fn offers_undo(card: Notice?) -> Bool { card is some(:dawn(some(_))) }
+
 pub var notice: Notice? = :welcome
 pub var story = Lineage()
 pub var pace = Pace.drift
@@ -25,7 +27,6 @@ pub var is_playing = false
 pub var moves = 0
 
 pub live family = @story.family
-pub live can_undo_skip = @notice is some(:dawn(some(_)))
 
 // This takes a whole day's work, so it's only made again when something could have changed it.
 pub var outlook: Forecast = forecast(@story.family)
@@ -52,6 +53,10 @@ pub fn set_pace(chosen: Pace) {
 
 // Swaps in another story, such as a saved one, and waits for the player.
 pub fn take_up(take other: Lineage, with_notice: Notice?) {
+  // No undo reaches back past an absence, or past what was played in another tab.
+  proved require not offers_undo(with_notice)
+  claim not offers_undo(@notice)
+
   @story = other
   @notice = with_notice
   pause()
@@ -59,6 +64,10 @@ pub fn take_up(take other: Lineage, with_notice: Notice?) {
 }
 
 pub fn suggest(id: WhaleId, watch: Watch, task: Task?) {
+  // The offer to undo stands, and there's no minute for it to take back.
+  claim identical(@notice, old @notice)
+    and identical(@story.family.logbook, old @story.family.logbook)
+
   @story.suggest(id, watch, task)
   @moves += 1
   look_ahead()
@@ -72,12 +81,18 @@ pub fn toggle_now(id: WhaleId, task: Task) {
 }
 
 pub fn repeat_tried() {
+  claim identical(@notice, old @notice)
+    and identical(@story.family.logbook, old @story.family.logbook)
+
   @story.family.repeat_tried()
   @moves += 1
   look_ahead()
 }
 
 pub fn skip_to_dawn() {
+  claim @notice is some(:dawn(some(kept))) and identical(kept, old @story)
+  claim not @is_playing
+
   before = copy @story
   advance(minutes_a_day)
   @notice = :dawn(before)
@@ -85,6 +100,12 @@ pub fn skip_to_dawn() {
 }
 
 pub fn undo_skip() {
+  claim if old @notice is some(:dawn(some(kept))) {
+    identical(@story, kept) and @notice is none and not @is_playing
+  } else {
+    identical(@story, old @story)
+  }
+
   some(:dawn(some(before))) = @notice else return
   take_up(before, none)
   @moves += 1
@@ -97,12 +118,17 @@ pub fn start_over() {
 
 // Time stops at dawn, so that the new day can be planned.
 fn advance(minutes: Int) {
+  // No undo reaches back past a minute that's played.
+  claim not offers_undo(@notice)
+
   minutes_to_dawn = minutes_a_day - @family.minute()
   for _ in 0..min(minutes, minutes_to_dawn) { _ = @story.pass_minute() }
   if minutes >= minutes_to_dawn {
     pause()
     @notice = :dawn(none)
     look_ahead()
+  } else {
+    dismiss_notice()
   }
 }
 

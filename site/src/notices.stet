@@ -41,7 +41,7 @@ view Buttons() {
     if game.family.count_repeatable() > 0 {
       <button on.click={game.repeat_tried()}>"Suggest the same again"</button>
     }
-    if game.can_undo_skip {
+    if game.offers_undo(game.notice) {
       <button on.click={game.undo_skip()}>"Undo the skip"</button>
     }
   </footer>

@@ -31,6 +31,8 @@ pub view Visits() {
   fn has_changed() -> Bool { game.story != (@last?.story else Lineage()) }
 
   fn take_up_saved(notice: Notice?) {
+    proved require not game.offers_undo(notice)
+
     visit = @saved.value else return
     game.take_up(visit.story, notice)
     @last = visit
