@@ -1,8 +1,10 @@
 // Taking back a skip to dawn.
+import random
 import test_tabs { BrowserTab, becomes_true, css, wait }
 import ./helpers {
   cell, clock, is_in_view, open_game, plan_in, play_to_dawn, play_until, suggest_turns,
 }
+import ./rules/clock as watches
 import ./rules/lineage { Lineage }
 import ./rules/stories { unguided_until }
 import ./visits { open_story, play_on_unheard, saved_story }
@@ -216,4 +218,73 @@ test "all three of a card's buttons are in view on a phone" {
   repeat = tab.bounding_box("Suggest the same again")
   tab.click("Suggest the same again")
   expect not tab.bounding_box("Undo the skip").overlaps(repeat)
+}
+
+type Step = skip | undo | suggest | repeat | play | glance_away | stay_away | reload
+
+// The story in which an undone skip never happened, and the one that an undo would go back to.
+data Account { story: Lineage, before_skip: Lineage? = none }
+
+fn Account.live(edit self, minutes: Int) {
+  for _ in 0..minutes { _ = @story.pass_minute() }
+  @before_skip = none
+}
+
+fn Account.take_step(edit self, tab: BrowserTab, step: Step, position: Int) {
+  to_dawn = 1440 - @story.family.minute()
+  match step {
+    :skip => {
+      skip(tab)
+      before = copy @story
+      @live(to_dawn)
+      @before_skip = before
+    }
+    :undo => if @before_skip.take() is some(before) {
+      undo(tab)
+      @story = before
+    }
+    :suggest => {
+      (whale, watch) = (copy @story.family.whales[position], @story.family.watch())
+      tab.click("Babysit, {whale.name()}")
+      is_standing = whale.routine[watch].suggestion is some(:babysit)
+      @story.suggest(whale.id, watch, if is_standing { none } else { :babysit })
+    }
+    :repeat => if @story.family.count_repeatable() > 0 {
+      tab.click("Repeat what was tried once")
+      @story.family.repeat_tried()
+    }
+    :play => if to_dawn > 2 {
+      @live(2)
+      play_until(tab, watches.time_of_day(@story.family.minute()))
+    }
+    :glance_away => hide_for(tab, 5m)
+    :stay_away => {
+      hide_for(tab, 7h)
+      @live(7 * 60)
+    }
+    :reload => {
+      tab.reload()
+      @before_skip = none
+    }
+  }
+}
+
+test "whatever is done between skips, the saved family is that of a plain account" {
+  set_time_limit(120s)
+  var rng = random.new(each(1, 2)), account = Account { story: unguided_until(4, "19:10") }
+  tab = open_story(account.story)
+  tab.resize(340, 400)  // A small picture is quicker to paint.
+  var undos = 0
+  for _ in 0..20 {
+    steps = List.filled_by(rng.below(3), _ => Step.all[rng.below(Step.all.size)])
+    for step in [Step.skip] + steps + [Step.undo] {
+      if step == :undo and account.before_skip is not none { undos += 1 }
+      account.take_step(tab, step, rng.below(4))
+      if step == :play { wait(2s) }  // Play is saved every two seconds.
+      expect is_offered(tab) == (account.before_skip is not none)
+      expect saved_story(tab) == account.story
+    }
+  }
+
+  expect 5 <= undos < 20
 }
