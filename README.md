@@ -23,7 +23,8 @@ experimental, and this one has only been tried in Chromium.
   adults are with her. The plan marks the visit, and her frights under it. Nobody is ever hurt.
 - **Raise her.** After five days she's grown, takes after her closest companion, and has a new baby
   to mind. How long she was frightened and alone decides how well she guards it. The card at dawn
-  shows her last day, and her entry in the diary unfolds to all five. Both give her two totals.
+  shows her last day, and her entry in the diary unfolds to all five. Both say how long she was
+  frightened and alone.
 - **Undo a skip.** When "Skip to dawn" ends a day, that day's card offers "Undo the skip".
 
 The keys are 1 to 5 to pick a whale, B, D and R to make a suggestion, and P to play or pause.
@@ -175,8 +176,14 @@ of minutes or of calves outgrows an integer.
 - **An absence counts for its whole minutes,** from 15 up to a day, and a shorter one changes
   nothing. That the family then lives through just those minutes, and its card's count of
   frightened ones, are only tested.
-- **"Start a new family" always asks first.** This one relies on Stet's experimental model of a
-  page, and doesn't cover taking up a save, or replacing one that can't be read.
+- **An undo restores exactly the story that the skip began from,** paused and with no card, and
+  without an offer it leaves the story alone. A suggestion or a repeat keeps the offer, and passes no
+  time. No offer is left after a minute of play, or after another story is taken up, as it is from
+  an absence, a save or another tab. These are claims on the calls in game.stet, and rely on Stet's
+  experimental model of a page. That the undo is saved at once, that the plan is made afresh, and
+  that a tab hears of another's move are only tested.
+- **"Start a new family" always asks first.** This one relies on that model too, and doesn't cover
+  taking up a save, or replacing one that can't be read.
 
 **Checked as a save is opened.** It's refused if a whale hasn't the breath to surface, the calf is
 under water without an escort or on a dive that could last into a visit, two whales share a number,
@@ -187,7 +194,9 @@ pace, or draws what the rules hold. Page tests read back the figures, notches, l
 diary, and cover the keys, saving, older saves, a second tab, a tab that has slept, and catching up
 between visits. The forecast is compared with what then happens. Stories are also steered at random
 against a plain account of habits, depths, guards, frights, courage and each minute's companion, with
-four adults and with five, and across both kinds of growing up. On the canvas, tests check the
+four adults and with five, and across both kinds of growing up. Skips and undos are mixed with
+suggestions, play, absences and reloads, and each save is compared with a plain account. Tests
+measure that a card's buttons and the help's way out are in view. On the canvas, they check the
 whales' poses, that the ring is in view, the orcas' path and a few pixels. The rest has only been
 looked at.
 
@@ -196,7 +205,7 @@ looked at.
 | In site/src | |
 |-|-|
 | rules/ | Breath, choices, habits, orcas, the logbook, the family's minute, growing up and the forecast |
-| game.stet, visits.stet | The state and its clock, and saving |
+| game.stet, visits.stet | The state, its clock and the undo, and saving |
 | sea/ | The canvas |
 | panel/ | The plan, the whales' cards, the diary and the help |
 
