@@ -105,106 +105,126 @@ The arrow keys go along the calf's row, or a day in the diary, once Tab has reac
 
 ## The rules, and how they're checked
 
-The rules are in site/src/rules, which has no vars or views. The proofs go as far as the calls that
-the page makes: a minute of the story, a suggestion and a repeat. They hold for four adults or five,
-in any generation, and for every call that returns. A minute is proved not to panic, unless a count
-of minutes or of calves outgrows an integer.
+The rules below are proved, apart from what's marked as only tested. The proofs cover each minute
+that passes, each suggestion and each "Suggest the same again", with four adults or five, in any
+generation. A minute can't crash, unless a count of minutes or of calves outgrows an integer.
+
+Two gaps apply to them all, and are only tested. One is the page: that a press does what it should,
+and that what's shown is true. The other is saving: that a family comes back as it was, what an
+older save is given, and that two tabs keep in step.
+
+### Breath and diving
 
 - **A whale always has the breath to surface,** with two minutes to spare, whatever is suggested.
-  She goes down with full lungs, each minute under water costs her one of air, and once she has had
-  to turn up, she rises at full speed until she's out. That goes for the calf too. A whale has to
-  turn just when another minute of going down would cut into those two, and gets her breath back at
-  the surface.
-- **No whale moves more than 80 m up or down in a minute,** not even in the one in which she grows
-  up. The one exception is an older save, made in the middle of a dive that began after 05:30 on the
-  calf's fifth day. It still opens, and at dawn she starts adult life at the surface, wherever she
-  was.
-- **From 05:30 on her fifth day, a calf starts no practice dive.** Until then, she starts one
-  whenever it's due, she and her sitter have full lungs at the surface, and no orcas are there or
-  due within 30 minutes. So her first four dawns hold none back. When one is due, and that one
-  that's under way at 05:30 goes on as usual, are only tested.
-- **Orcas keep their timetable.** Each dawn, and each birth, gives the day its visit by the times
-  above, and no minute or suggestion moves it. That an older save's day has none is only tested.
-- **The calf is at the surface throughout every visit,** and each of its minutes counts as
-  frightened just when fewer than three adults are company. No other minute does.
-- **A whale guards just when her courage calls for it,** no need presses, and Babysit isn't her plan
-  anyway. Orcas make no difference to how a timid one chooses. A guard always has the breath to
-  surface, leaves when a need presses, and ranks as a volunteer. The founders' courage is only tested.
-- **Her courage follows from her own two totals,** by the limits above, and fewer minutes of either
-  never make her more timid. Her entry gives the same, and its frightened minutes are those of her
-  five days. No later minute or suggestion changes an adult's courage. That it comes back from a
-  save, and what an older save's adults are given, are only tested.
+  That goes for the calf too. She goes down with full lungs, and each minute under water costs her
+  one of air. She has to turn up just when going on down would cut into the spare two. Then she
+  rises at full speed until she's out, and gets her breath back.
+- **No whale moves more than 80 m up or down in a minute,** even as she grows up. The one exception
+  is an older save, made during a dive that began after 05:30 on the calf's fifth day. At dawn she
+  starts adult life at the surface, wherever she was.
+- **The calf starts a practice dive whenever one is due,** if she and her sitter have full lungs at
+  the surface. She starts none while orcas are there or due within 30 minutes, or from 05:30 on her
+  fifth day. When one is due, and that one under way at 05:30 goes on as usual, are only tested.
 - **The calf is never alone under water.** The companion that she had at the surface stays at her
   depth for the whole dive.
+- **The calf can never reach the squid,** and goes no deeper without a teacher. How much practice
+  deepens her dives is only tested.
+
+### What a whale chooses
+
+Her needs are hunger and tiredness. Each has a notch on her card, at which it becomes pressing.
+
+- **A whale follows her suggestion, or else her habit,** for the present watch, or for the next if
+  she's to babysit in it within 20 minutes. A practice dive that's under way, a pressing need and
+  guarding all come first, and she starts no dive or nap for a need under 15%. With air to spare,
+  she swims for the depth that her task calls for.
+- **A need presses from its notch, and no sooner.** Once it has driven her off, it presses until
+  it's 20% below. Nothing keeps her babysitting then, beyond the end of a practice dive. The notch
+  is between 60% and 96%, and is higher for a whale who's more willing, or fonder of the calf. Its
+  exact place, how fondness grows, and which of two pressing needs comes first are only tested.
+- **With no suggestion or habit, she goes by her needs,** unless she's guarding. She finishes a dive
+  or a nap that she has begun. If she's with the calf and no other sitter is, she stays for as long
+  as her willingness and fondness allow. Otherwise she sees to her greater need from 50%, or joins
+  her friend from 15%. The eldest chooses first, so she may leave the calf to a younger sitter who
+  then leaves too. How fast needs grow and ease is only tested.
+
+### Suggestions and habits
+
+- **A suggestion is recorded for just that whale and watch,** unless the watch is over. "Suggest the
+  same again" suggests what was tried once, in each watch that isn't over and has no suggestion, and
+  is offered just when there is such a watch. Neither moves a whale, or alters a total or a habit.
+- **The suggestion that she kept longest in a watch counts, whatever is pressed afterward,** if it
+  has 20 minutes or more, with ties as above. A minute adds to a task's total only if she spent it
+  on that task while it was suggested, and only in the watch that it belongs to.
+- **An arrangement becomes a habit when it's kept twice,** with no other kept in between. A habit
+  changes only in its watch's last minute, and never in a watch in which no suggestion was kept.
+
+### Company and orcas
+
 - **Every minute is credited to one companion, or marked as alone.** Each minute adds one to exactly
   one total, and a finished day has 1,440. The whale who's credited was within 60 m and not resting,
   and the calf is marked alone only if no whale was. Of several, it goes to the first in the order
   above. Which of two equals gets it is only tested.
-- **A suggestion is recorded for just that whale and watch,** unless the watch is over. A repeat
-  suggests just what was tried once, in each watch that isn't over and has no suggestion, and is
-  offered just when there is one. Neither moves a whale, or alters a total or a habit.
-- **A whale follows her suggestion, or else her habit,** for the present watch, or for the next if
-  she's to babysit in it within 20 minutes. The exceptions are a practice dive that's under way, a
-  pressing need, guarding, and a dive or a nap for a need under 15%. With air to spare, she then
-  swims for the depth that her task calls for.
-- **A need presses from its notch, and no sooner.** Once it has driven her off, it presses until
-  it's 20% below. No arrangement keeps her babysitting then, beyond the end of a practice dive. The
-  notch is between 60% and 96%, and is higher for a more willing or fonder whale. Its exact place,
-  how fondness grows, and which of two pressing needs comes first are only tested.
-- **With no plan, she goes by her needs,** unless she's guarding. She finishes a dive or a nap that
-  she has begun. If she's with the calf and no other sitter is, she stays for as long as her devotion
-  allows. The eldest chooses first, so she may leave the calf to a younger sitter who then leaves
-  too. Otherwise she sees to her greater need from 50%, or joins her friend from 15%. How fast needs
-  grow and ease is only tested.
-- **The suggestion that's most kept in its watch counts, whatever is pressed afterward,** if it has
-  20 minutes or more, with ties as above. A minute adds to a task's total only if she spent it on
-  that task while it was suggested, and only in the watch that it belongs to.
-- **An arrangement becomes a habit when it's kept twice,** with no other kept in between. A habit
-  changes only in its watch's last minute, and never in a watch in which no suggestion was kept.
-- **The calf can never reach the squid,** and goes no deeper without a teacher. How much practice
-  deepens her dives is only tested.
+- **Orcas keep their timetable.** Each day's visit is set as the day begins, by the times above, and
+  nothing moves it.
+- **The calf is at the surface throughout every visit,** and each of its minutes counts as
+  frightened just when fewer than three adults are company. No other minute does.
+- **A whale guards just when her courage calls for it,** no need presses, and Babysit isn't her plan
+  anyway. Orcas make no difference to how a timid one chooses. A guard leaves when a need presses,
+  and ranks as a volunteer. The founders' courage is only tested.
+
+### Growing up
+
 - **After five days, she has the hunting depth and willingness of the relative with the most
   minutes,** and a tie goes to the elder. The adults who stay keep their natures and habits, and if
-  she takes the eldest's place, she has all eight of her watches. The diary gains one entry, with
-  the true mentor, minutes, depth and departure. Whom the grown calf follows is only tested.
-- **A grown calf's five days are the ones in her logbook,** with its last minute. They add up to her
-  entry's minutes with her mentor and alone, and no later minute or suggestion changes them. That
-  the logbook keeps her minutes in order, and that they come back from a save, are only tested.
+  she takes the eldest's place, she has all eight of her watches. Whom she follows is only tested.
 - **She never takes after a whale she hasn't been with,** and takes after someone as soon as any
-  adult has a minute with her. Every calf but the first has company in her first minute. For the
-  first, a test tries all that Brine could be told, and finds her there within 36.
+  adult has a minute with her. Every calf but the first has company in her first minute. That the
+  first has it within 36 minutes is only tested.
+- **Her courage follows from her minutes frightened and alone,** by the limits above, and fewer of
+  either never make her more timid. No later minute or suggestion changes an adult's courage.
+- **The diary gains one true entry for her,** which no later minute or suggestion changes. It has
+  whom she took after, her deepest dive, her courage, whose place she took, and her five whole days.
+  Those days add up to its minutes with that relative, alone and frightened. That each day keeps its
+  minutes in order is only tested.
+
+### Absences, undoing and starting over
+
+The last three of these rely on Stet's model of a page, which is experimental.
+
 - **An absence counts for its whole minutes,** from 15 up to a day, and a shorter one changes
-  nothing. That the family then lives through just those minutes, and its card's count of
-  frightened ones, are only tested.
-- **An undo restores exactly the story that the skip began from,** paused and with no card, and
-  without an offer it leaves the story alone. A suggestion or a repeat keeps the offer, and passes no
-  time. No offer is left after a minute of play, or after another story is taken up, as it is from
-  an absence, a save or another tab. These are claims on the calls in game.stet, and rely on Stet's
-  experimental model of a page. That the undo is saved at once, that the plan is made afresh, and
-  that a tab hears of another's move are only tested.
-- **"Start a new family" always asks first.** This one relies on that model too, and doesn't cover
-  taking up a save, or replacing one that can't be read.
+  nothing. Working out how long you were away, that the family lives through just those minutes, and
+  the card's counts of minutes alone and frightened are only tested.
+- **An undo restores exactly the family and diary that this tab had when you skipped,** paused and
+  with no card. With no offer, it leaves them alone. That it's saved at once, and that the plan is
+  made afresh, are only tested.
+- **The offer to undo ends with any minute of play in this tab,** and when the tab catches up on an
+  absence, a save or another tab. A suggestion leaves it standing, though picking a whale doesn't.
+  Play in another window isn't covered: a skip and undo here can take back its last two seconds,
+  which is over an hour at 12×. REVIEWS.md has that bug.
+- **"Start a new family" always asks first.** That doesn't cover taking up another tab's save, or
+  replacing one that can't be read.
+
+### What isn't proved
 
 **Checked as a save is opened.** It's refused if a whale hasn't the breath to surface, the calf is
 under water without an escort or on a dive that could last into a visit, two whales share a number,
 a day's minutes don't add up, or a fright is outside a visit or counted twice.
 
-**Only tested.** No proof says that the page makes the right call for a press, runs the clock at its
-pace, or draws what the rules hold. Page tests read back the figures, notches, lanes, ribbons and
-diary, and cover the keys, saving, older saves, a second tab, a tab that has slept, and catching up
-between visits. The forecast is compared with what then happens. Stories are also steered at random
-against a plain account of habits, depths, guards, frights, courage and each minute's companion, with
-four adults and with five, and across both kinds of growing up. Skips and undos are mixed with
-suggestions, play, absences and reloads, and each save is compared with a plain account. Tests
-measure that a card's buttons and the help's way out are in view. On the canvas, they check the
-whales' poses, that the ring is in view, the orcas' path and a few pixels. The rest has only been
-looked at.
+**Only tested.** Page tests read back the figures, the plan and the diary, and cover the clock, the
+keys, saving, older saves, a second tab, a tab that has slept, and catching up between visits. The
+plan's forecast is compared with what then happens. Families of four adults and of five are steered
+at random, and compared with a separate, simple reckoning of habits, depths, guards, frights, courage
+and each minute's companion. Skips and undos are mixed with suggestions, play, absences and reloads,
+and each save is checked in the same way. Tests measure that a card's buttons and the help's way out
+are in view. On the canvas, they check the whales' poses, that the ring is in view, the orcas' path
+and a few pixels. The rest has only been looked at.
 
 ## The code
 
 | In site/src | |
 |-|-|
-| rules/ | Breath, choices, habits, orcas, the logbook, the family's minute, growing up and the forecast |
+| rules/ | Breath, choices, habits, orcas, the logbook, the family's minute, growing up and the forecast. It has no vars or views |
 | game.stet, visits.stet | The state, its clock and the undo, and saving |
 | sea/ | The canvas |
 | panel/ | The plan, the whales' cards, the diary and the help |
