@@ -111,6 +111,45 @@ test "an undo makes a grown calf a calf again, and brings back the elder whose p
   expect tab.screen() == before and saved_story(tab) == story
 }
 
+test "the card that says she has grown up offers no undo" {
+  tab = open_game()
+  for day in 1..=5 {
+    if day <= 2 { suggest_turns(tab) }
+    skip(tab)
+    expect is_offered(tab) == (day < 5)
+  }
+
+  expect card(tab)[0] == "Coda has grown up"
+  expect card(tab)[1].starts_with("Tansy kept her company the most.")
+  expect card(tab)[1]
+    .ends_with("She was frightened for 53 min and alone for 4 h 22 min in all, and grew up steady.")
+}
+
+test "nor does the card on which an elder makes her last dive" {
+  tab = open_game()
+  for day in 1..=10 {
+    skip(tab)
+    expect is_offered(tab) == (day % 5 != 0)
+  }
+
+  expect card(tab)[0] == "Wren has grown up"
+  expect tab.has_text(css(".notice"), "Old Orla has made her last dive")
+}
+
+test "the days on either side of her last can be undone, and her entry stays" {
+  tab = open_game()
+  for _ in 0..4 { skip(tab) }
+  undo(tab)
+  expect clock(tab) == "Day 4 of 5, 06:00" and tab.has_text(css(".company"), "Coda is")
+  for _ in 0..3 { skip(tab) }
+  undo(tab)
+  expect clock(tab) == "Day 1 of 5, 06:00" and tab.has_text(css(".company"), "Wren is")
+  expect not is_offered(tab)
+  tab.click("Diary")
+  expect tab.has_text(css(".raised"), "Coda spent 34 h 57 min with Orla")
+  expect tab.has_text(css(".raised"), "and grew up timid.")
+}
+
 fn hide_for(tab: BrowserTab, time: Duration) {
   tab.hide()
   wait(time)
