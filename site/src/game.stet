@@ -1,6 +1,7 @@
 // The family that's being followed, and how fast its time passes.
 import ./rules/absence { Absence }
 import ./rules/clock { Watch, minutes_a_day }
+import ./rules/family { Family }
 import ./rules/forecast { Forecast, forecast }
 import ./rules/lineage { Lineage }
 import ./rules/names { WhaleId }
@@ -89,7 +90,16 @@ pub fn repeat_tried() {
   look_ahead()
 }
 
+spec fn has_same_adults(before: Family, after: Family) -> Bool {
+  before.whales.size == after.whales.size and every i, whale in after.whales {
+    spec was = before.whales[i]
+    (whale.id, whale.nature, whale.courage) == (was.id, was.nature, was.courage)
+  }
+}
+
 pub fn skip_to_dawn() {
+  // Growing up is final, so no undo has other adults to go back to.
+  claim if @notice is some(:dawn(some(kept))) { has_same_adults(kept.family, @story.family) }
   claim @notice is some(:dawn(some(kept))) and identical(kept, old @story)
   claim not @is_playing
 
@@ -100,6 +110,9 @@ pub fn skip_to_dawn() {
 }
 
 pub fn undo_skip() {
+  // Growing up is final.
+  claim identical(@story.raised, old @story.raised)
+
   claim if old @notice is some(:dawn(some(kept))) {
     identical(@story, kept) and @notice is none and not @is_playing
   } else {

@@ -308,6 +308,15 @@ fn Account.take_step(edit self, tab: BrowserTab, step: Step, position: Int) {
   }
 }
 
+fn keeps_the_grown(before: Lineage, after: Lineage) -> Bool {
+  keeps_entries =
+    before.raised.size <= after.raised.size and after.raised[..before.raised.size] == before.raised
+  keeps_entries
+    and before.family.whales.all(
+      whale => (after.family.find(whale.id)?.courage else whale.courage) == whale.courage
+    )
+}
+
 test "whatever is done between skips, the saved family is that of a plain account" {
   set_time_limit(120s)
   var rng = random.new(each(1, 2)), account = Account { story: unguided_until(4, "19:10") }
@@ -318,10 +327,12 @@ test "whatever is done between skips, the saved family is that of a plain accoun
     steps = List.filled_by(rng.below(3), _ => Step.all[rng.below(Step.all.size)])
     for step in [Step.skip] + steps + [Step.undo] {
       if step == :undo and account.before_skip is not none { undos += 1 }
+      before = copy account.story
       account.take_step(tab, step, rng.below(4))
       if step == :play { wait(2s) }  // Play is saved every two seconds.
       expect is_offered(tab) == (account.before_skip is not none)
       expect saved_story(tab) == account.story
+      expect keeps_the_grown(before, account.story)
     }
   }
 
