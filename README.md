@@ -25,7 +25,8 @@ experimental, and this one has only been tried in Chromium.
   to mind. How long she was frightened and alone decides how well she guards it. The card at dawn
   shows her last day, and her entry in the diary unfolds to all five. Both say how long she was
   frightened and alone.
-- **Undo a skip.** When "Skip to dawn" ends a day, that day's card offers "Undo the skip".
+- **Undo a skip.** When "Skip to dawn" ends a day, that day's card offers "Undo the skip", unless
+  it says that she has grown up.
 
 The keys are 1 to 5 to pick a whale, B, D and R to make a suggestion, and P to play or pause.
 The arrow keys go along the calf's row, or a day in the diary, once Tab has reached it.
@@ -33,8 +34,10 @@ The arrow keys go along the calf's row, or a day in the diary, once Tab has reac
 ## Undoing a skip
 
 - **An undo puts the family back as it was when you skipped,** with its clock, whales, suggestions,
-  minutes kept, habits, totals and diary. Anything suggested since is dropped. The game is then
-  paused, with no card showing, and is saved at once.
+  minutes kept, habits, totals and the calf's days. Anything suggested since is dropped. The game is
+  then paused, with no card showing, and is saved at once.
+- **Growing up is final.** The card that says she has grown up offers no undo. Every other day's
+  skip can be undone.
 - **Only the latest skip can be undone,** and a day that's played through to dawn has no offer. So
   an undo never takes back a minute that was played, or that passed while you were away.
 - **The offer goes with its card,** when that's closed or replaced, or the page is reloaded. Making a
@@ -73,7 +76,6 @@ The arrow keys go along the calf's row, or a day in the diary, once Tab has reac
 - Once the orcas have come, the plan says when they'll leave, and afterward how the visit went.
   While they're there, if she has been frightened and no more is to come, it ends "the ring will
   hold from now on.", colored as good news.
-- A skip of her fifth day can be undone too, from the card that says she has grown up.
 - Picking a whale, in the sea or by her number, closes the card as it always has, and so ends the
   offer to undo. The plan, the buttons on her card and "Suggest the same again" leave it standing.
 - A skip and its undo are moves. So the first family no longer waits once they've been saved.
@@ -190,14 +192,16 @@ Her needs are hunger and tiredness. Each has a notch on her card, at which it be
 
 ### Absences, undoing and starting over
 
-The last three of these rely on Stet's model of a page, which is experimental.
+All but the first of these rely on Stet's model of a page, which is experimental.
 
 - **An absence counts for its whole minutes,** from 15 up to a day, and a shorter one changes
   nothing. Working out how long you were away, that the family lives through just those minutes, and
   the card's counts of minutes alone and frightened are only tested.
-- **An undo restores exactly the family and diary that this tab had when you skipped,** paused and
-  with no card. With no offer, it leaves them alone. That it's saved at once, and that the plan is
-  made afresh, are only tested.
+- **An undo restores exactly the family that this tab had when you skipped,** paused and with no
+  card. With no offer, it leaves the family alone. That it's saved at once, and that the plan is made
+  afresh, are only tested.
+- **A skip offers an undo just when no calf grew up in it.** The family that it keeps has the same
+  adults, with the same natures and courage, and no undo changes a grown calf's entry.
 - **The offer to undo ends with any minute of play in this tab,** and when the tab catches up on an
   absence, a save or another tab. A suggestion leaves it standing, though picking a whale doesn't.
   Play in another window isn't covered: a skip and undo here can take back its last two seconds,

@@ -3,7 +3,7 @@ import ./rules/absence { Absence }
 import ./rules/clock { Watch, minutes_a_day }
 import ./rules/family { Family }
 import ./rules/forecast { Forecast, forecast }
-import ./rules/lineage { Lineage }
+import ./rules/lineage { Lineage, has_same_adults }
 import ./rules/names { WhaleId }
 import ./rules/routine { Task }
 
@@ -14,8 +14,8 @@ pub table Pace | label: Str | minutes_a_second: F64 {
 }
 
 // The card that's shown over the sea while the game waits. If a day was skipped, its card holds the
-// story as it was, so the offer to undo can't outlast the card.
-pub type Notice = welcome | unreadable | dawn(before_skip: Lineage?) | back(Absence) | elsewhere
+// family as it was, so the offer to undo can't outlast the card, or reach the diary.
+pub type Notice = welcome | unreadable | dawn(before_skip: Family?) | back(Absence) | elsewhere
 
 pub fn offers_undo(card: Notice?) -> Bool { card is some(:dawn(some(_))) }
 
@@ -90,22 +90,22 @@ pub fn repeat_tried() {
   look_ahead()
 }
 
-spec fn has_same_adults(before: Family, after: Family) -> Bool {
-  before.whales.size == after.whales.size and every i, whale in after.whales {
-    spec was = before.whales[i]
-    (whale.id, whale.nature, whale.courage) == (was.id, was.nature, was.courage)
-  }
-}
-
 pub fn skip_to_dawn() {
   // Growing up is final, so no undo has other adults to go back to.
-  claim if @notice is some(:dawn(some(kept))) { has_same_adults(kept.family, @story.family) }
-  claim @notice is some(:dawn(some(kept))) and identical(kept, old @story)
+  claim if @notice is some(:dawn(some(kept))) { has_same_adults(kept, @story.family) }
+
+  // Any other day can be undone.
+  claim if @story.raised.size == old @story.raised.size {
+    @notice is some(:dawn(some(kept))) and identical(Lineage { ..@story, family: kept }, old @story)
+  } else {
+    @notice is some(:dawn(none))
+  }
+
   claim not @is_playing
 
-  before = copy @story
+  (before, raised_before) = (copy @story.family, @story.raised.size)
   advance(minutes_a_day)
-  @notice = :dawn(before)
+  @notice = :dawn(if @story.raised.size == raised_before { before } else { none })
   @moves += 1
 }
 
@@ -114,13 +114,16 @@ pub fn undo_skip() {
   claim identical(@story.raised, old @story.raised)
 
   claim if old @notice is some(:dawn(some(kept))) {
-    identical(@story, kept) and @notice is none and not @is_playing
+    identical(@story.family, kept) and @notice is none and not @is_playing
   } else {
     identical(@story, old @story)
   }
 
   some(:dawn(some(before))) = @notice else return
-  take_up(before, none)
+  @story.family = before
+  dismiss_notice()
+  pause()
+  look_ahead()
   @moves += 1
 }
 
@@ -135,7 +138,7 @@ fn advance(minutes: Int) {
   claim not offers_undo(@notice)
 
   minutes_to_dawn = minutes_a_day - @family.minute()
-  for _ in 0..min(minutes, minutes_to_dawn) { _ = @story.pass_minute() }
+  @story.pass_minutes(min(minutes, minutes_to_dawn))
   if minutes >= minutes_to_dawn {
     pause()
     @notice = :dawn(none)

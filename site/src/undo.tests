@@ -99,14 +99,12 @@ test "only the latest skip can be undone" {
   expect days_in_diary(tab) == ["Day 1"]
 }
 
-test "an undo makes a grown calf a calf again, and brings back the elder whose place she took" {
-  (days, heading) = each((4, "Coda has grown up"), (9, "Wren has grown up"))
+test "an undo on her fourth day brings back the whole screen, with four adults or five" {
   var story = Lineage()
-  for _ in 0..days * 1440 + 700 { _ = story.pass_minute() }
+  story.pass_minutes(each(3, 8) * 1440 + 700)
   tab = open_story(story)
   before = tab.screen()
   skip(tab)
-  expect card(tab)[0] == heading
   undo(tab)
   expect tab.screen() == before and saved_story(tab) == story
 }
@@ -244,7 +242,7 @@ test "an undo reaches the other tab at once, and only the tab that skipped offer
 
 test "all three of a card's buttons are in view on a phone" {
   var story = Lineage()
-  for _ in 0..each(0, 9) * 1440 { _ = story.pass_minute() }
+  for _ in 0..each(0, 8) * 1440 { _ = story.pass_minute() }
   tab = open_story(story)
   tab.resize(390, 800)
   if story.raised.is_empty() { suggest_turns(tab) } else { tab.click("Babysit, Tansy") }
@@ -257,6 +255,18 @@ test "all three of a card's buttons are in view on a phone" {
   repeat = tab.bounding_box("Suggest the same again")
   tab.click("Suggest the same again")
   expect not tab.bounding_box("Undo the skip").overlaps(repeat)
+}
+
+test "the two buttons of the longest card at dawn are in view on a phone" {
+  var story = Lineage()
+  story.pass_minutes(9 * 1440)
+  tab = open_story(story)
+  tab.resize(390, 800)
+  tab.click("Babysit, Tansy")
+  skip(tab)
+  for button in ["Follow them", "Suggest the same again"] {
+    expect is_in_view(tab, button, css(".notice"), (390, 800))
+  }
 }
 
 type Step = skip | undo | suggest | repeat | play | glance_away | stay_away | reload
@@ -276,7 +286,7 @@ fn Account.take_step(edit self, tab: BrowserTab, step: Step, position: Int) {
       skip(tab)
       before = copy @story
       @live(to_dawn)
-      @before_skip = before
+      if @story.family.calf.id == before.family.calf.id { @before_skip = before }
     }
     :undo => if @before_skip.take() is some(before) {
       undo(tab)

@@ -86,6 +86,6 @@ view Rules() {
     "When “Skip to dawn” ends a day, that day’s card offers “Undo the skip”. It puts the family "
     "back as it was when you skipped, and drops anything that you’ve suggested since. Only the "
     "latest skip can be undone, and only until its card is closed or replaced, or the page is "
-    "reloaded."
+    "reloaded. Growing up is final, so the card that says she has grown up offers no undo."
   </p>
 }

@@ -37,6 +37,7 @@ test "the help tells of undoing a skip" {
     "that day’s card offers “Undo the skip”.",
     "drops anything that you’ve suggested since.",
     "Only the latest skip can be undone, and only until its card is closed or replaced",
+    "Growing up is final, so the card that says she has grown up offers no undo.",
   ] {
     expect tab.has_text(css(".help"), words)
   }

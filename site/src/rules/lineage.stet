@@ -111,6 +111,29 @@ pub fn Lineage.pass_minute(edit self) -> WhaleId? {
   companion
 }
 
+pub fn Lineage.pass_minutes(edit self, minutes: Int) {
+  // The diary and the adults only change when a calf grows up.
+  claim if @raised.size == old @raised.size {
+    identical(@raised, old @raised) and has_same_adults(old @family, @family)
+  }
+
+  for _ in 0..minutes {
+    invariant @raised.size >= old @raised.size
+    invariant if @raised.size == old @raised.size {
+      identical(@raised, old @raised) and has_same_adults(old @family, @family)
+    }
+
+    _ = @pass_minute()
+  }
+}
+
+pub spec fn has_same_adults(before: Family, after: Family) -> Bool {
+  before.whales.size == after.whales.size and every i, whale in after.whales {
+    spec was = before.whales[i]
+    (whale.id, whale.nature, whale.courage) == (was.id, was.nature, was.courage)
+  }
+}
+
 // Nobody has more minutes with the calf, and no elder has as many.
 spec fn is_closest(closest: Whale, family: Family) -> Bool {
   most = family.logbook.minutes_with(closest.id)
