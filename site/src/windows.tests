@@ -1,7 +1,11 @@
 // One family in two windows, side by side.
+import random
 import test_tabs { BrowserTab, becomes_true, css, wait }
 import ./helpers { clock, open_game, plan_in }
 import ./rules/clock as watches
+import ./rules/lineage { Lineage }
+import ./rules/stories { unguided_until }
+import ./visits { open_story, saved_story }
 
 with test_tabs
 
@@ -61,4 +65,63 @@ test "a suggestion just after the other window was paused loses no minute" {
   for tab in [first, second] {
     expect clock(tab) == "Day 1 of 5, 07:48" and plan_in(tab, "Orla at 06:00") == "Rest suggested"
   }
+}
+
+type Press = race | play_or_pause | suggest | skip | skip_and_undo | reload
+
+// Takes the press in a window, and in the story that there would be with just one.
+fn take_press(edit story: Lineage, tab: BrowserTab, press: Press) {
+  match press {
+    :race => tab.click("12×")
+    :play_or_pause => tab.press("p")
+    :suggest => {
+      (whale, watch) = (copy story.family.whales[1], story.family.watch())
+      tab.click("Rest, {whale.name()}")
+      is_standing = whale.routine[watch].suggestion is some(:rest)
+      story.suggest(whale.id, watch, if is_standing { none } else { :rest })
+    }
+    :skip => {
+      tab.click("Skip to dawn")
+      story.pass_minutes(1440 - story.family.minute())
+    }
+    :skip_and_undo => if story.family.logbook.days.size < 4 {
+      tab.click("Skip to dawn")
+      tab.click("Undo the skip")
+    }
+    :reload => tab.reload()
+  }
+}
+
+fn clock_of(story: Lineage) -> Text {
+  "Day {story.family.logbook.days.size + 1} of 5, {watches.time_of_day(story.family.minute())}"
+}
+
+test "whatever is pressed in either window, and whenever, there's one story with every minute in it" {
+  set_time_limit(120s)
+  var rng = random.new(each(1, 2, 3)), story = unguided_until(5, "04:30")
+  tabs = [open_story(story), open_game()]
+  for tab in tabs { tab.resize(340, 400) }
+  tabs[0].click("12×")
+  var minutes_played = 0
+  for _ in 0..30 {
+    playing = tabs.filter(tab => tab.is_visible("Pause"))
+    expect playing.size <= 1
+    wait(100ms * rng.below(12))
+    for tab in playing {
+      shown = clock(tab)
+      for _ in 0..60 {
+        if clock_of(story) == shown { break }
+        _ = story.pass_minute()
+        minutes_played += 1
+      }
+    }
+
+    // Play is drawn twice as often as the rest, so that there's some to lose.
+    press = Press.all.get(rng.below(Press.all.size + 1)) else Press.race
+    take_press(edit story, tabs[rng.below(2)], press)
+    expect tabs.map(clock) == [clock_of(story), clock_of(story)]
+    expect saved_story(tabs[0]) == story
+  }
+
+  expect minutes_played > 100 and story.raised.size > 0
 }
