@@ -98,12 +98,17 @@ The arrow keys go along the calf's row, or a day in the diary, once Tab has reac
 - While no tab has it in sight, the family lives on by the real clock, even if it was paused. Less
   than 15 minutes doesn't count, and more than a day counts as a day. The first family waits for the
   player's first move.
-- The family is saved in the browser. With two tabs open, the one that was last used runs the clock,
-  and showing, hiding or closing the other makes no difference to it.
+- The family is saved in the browser, at each move and each minute of play. With two tabs open, the
+  one that was last used runs the clock, and the other keeps up with it. Showing, hiding or closing
+  the other makes no difference to it.
+- A press in either tab goes on from the latest minute played in either. News of play takes a moment
+  to cross, so that can cost a tenth of a second's play at most, which is 4 minutes at 12×.
 - A grown calf's five days are saved with the family, never change, and go only with "Start a new
   family". A calf who was already grown in an older save keeps her sentence, with nothing to unfold.
   Each calf adds about 8 KB to the save, so a browser's 5 MB has room for some 600.
 - A save that can't be read gives way to a new family, and is set aside under "family.unread".
+  If only its latest move can't be read, the family is as it was when the diary last changed, or
+  when it was first saved, and that text is set aside under "last_move.unread".
 
 ## The rules, and how they're checked
 
@@ -204,8 +209,7 @@ All but the first of these rely on Stet's model of a page, which is experimental
   adults, with the same natures and courage, and no undo changes a grown calf's entry.
 - **The offer to undo ends with any minute of play in this tab,** and when the tab catches up on an
   absence, a save or another tab. A suggestion leaves it standing, though picking a whale doesn't.
-  Play in another window isn't covered: a skip and undo here can take back its last two seconds,
-  which is over an hour at 12×. REVIEWS.md has that bug.
+  That a tab catches up before each press is only tested.
 - **"Start a new family" always asks first.** That doesn't cover taking up another tab's save, or
   replacing one that can't be read.
 
@@ -228,7 +232,7 @@ and a few pixels. The rest has only been looked at.
 
 | In site/src | |
 |-|-|
-| rules/ | Breath, choices, habits, orcas, the logbook, the family's minute, growing up and the forecast. It has no vars or views |
+| rules/ | Breath, choices, habits, orcas, the logbook, the family's minute, growing up, the forecast and the save's parts. It has no vars or views |
 | game.stet, visits.stet | The state, its clock and the undo, and saving |
 | sea/ | The canvas |
 | panel/ | The plan, the whales' cards, the diary and the help |

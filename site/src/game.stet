@@ -1,6 +1,6 @@
 // The family that's being followed, and how fast its time passes.
 import ./rules/absence { Absence }
-import ./rules/clock { Watch, minutes_a_day }
+import ./rules/clock { Minute, Watch, minutes_a_day }
 import ./rules/family { Family }
 import ./rules/forecast { Forecast, forecast }
 import ./rules/lineage { Lineage, has_same_adults }
@@ -26,6 +26,9 @@ pub var is_playing = false
 
 // How many times the player has changed the story, or set the clock going.
 pub var moves = 0
+
+// How many times this tab's clock has moved on in play.
+pub var ticks = 0
 
 pub live family = @story.family
 
@@ -62,6 +65,14 @@ pub fn take_up(take other: Lineage, with_notice: Notice?) {
   @notice = with_notice
   pause()
   look_ahead()
+}
+
+// Another tab has played on to a later minute of today, which the forecast has foreseen.
+pub fn keep_up(minute: Minute) {
+  claim not offers_undo(@notice)
+
+  @story.pass_minutes(minute - @family.minute())
+  if offers_undo(@notice) { dismiss_notice() }
 }
 
 pub fn suggest(id: WhaleId, watch: Watch, task: Task?) {
@@ -160,6 +171,9 @@ task keep_time {
     last_frame = now
     whole_minutes = minutes_due.floor()
     minutes_due -= whole_minutes
-    if whole_minutes > 0.0 { advance(whole_minutes.to_int_clamped()) }
+    if whole_minutes > 0.0 {
+      @ticks += 1
+      advance(whole_minutes.to_int_clamped())
+    }
   }
 }

@@ -339,7 +339,6 @@ test "whatever is done between skips, the saved family is that of a plain accoun
       if step == :undo and account.before_skip is not none { undos += 1 }
       before = copy account.story
       account.take_step(tab, step, rng.below(4))
-      if step == :play { wait(2s) }  // Play is saved every two seconds.
       expect is_offered(tab) == (account.before_skip is not none)
       expect saved_story(tab) == account.story
       expect keeps_the_grown(before, account.story)

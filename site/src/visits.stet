@@ -1,50 +1,94 @@
 // Keeps the family in the browser, and catches up on what it did while the page was out of sight.
-import json { Json }
+import browser
+import page
 import storage
 import ./game { Notice }
 import ./rules/absence { live_through }
 import ./rules/lineage { Lineage }
-
-data Visit { story: Lineage, left_at: Moment }
-Visit is Json { is_saved = true }
+import ./rules/saves { Move, Play, Visit, latest }
 
 // It draws nothing, and is only here to run its tasks.
 pub view Visits() {
   live saved = storage.slot<Visit?>("family", none, on.outside_change: take_up_saved(:elsewhere))
+  live moved = storage.slot<Move?>("last_move", none, on.outside_change: take_up_saved(:elsewhere))
+  live played =
+    storage.slot<Play?>("last_played", none, shows_notice: false, on.outside_change: keep_up())
 
   // When the family was last in sight, in any tab. It's kept apart from the story, so that a tab
   // with nothing new to save never writes its copy over that of the tab that's being played.
   live last_seen = storage.slot<Moment?>("last_seen", none, shows_notice: false)
 
-  // What was last saved or loaded. It's none until the player has done something.
-  var last: Visit? = none
+  // Of what was last saved or loaded. They're none until the player has done something.
+  var last_id: Text? = none
+  var saved_at: Moment? = none
+
+  var is_play_unsaved = false
+  var has_told_of_other_tab = false
 
   // This only turns true once the tab has caught up.
   var is_in_sight = false
 
   fn save() {
-    visit = Visit { story: game.story, left_at: Clock.now() }
-    @saved.set(visit)
-    @last = visit
+    (id, left_at) = (page.uuid(), Clock.now())
+    if id_of_saved_diary() is some(follows) {
+      @moved.set(Move { follows, family: game.family, left_at, id })
+    } else {
+      @saved.set(Visit { story: game.story, left_at, id })
+    }
+
+    @last_id = id
+    @saved_at = left_at
+    @is_play_unsaved = false
   }
 
-  fn has_changed() -> Bool { game.story != (@last?.story else Lineage()) }
+  // It's none unless this tab's diary is saved. A diary only grows or is emptied, so its size
+  // tells.
+  fn id_of_saved_diary() -> Text? {
+    is_same = @saved.value?.story.raised.size == game.story.raised.size
+    if is_same and not @saved.has_failed { @saved.value?.id } else { none }
+  }
+
+  fn save_minute() {
+    @is_play_unsaved = true
+    if @moved.has_failed or id_of_saved_diary() is none { return }
+    (follows, left_at) = (@last_id else return, Clock.now())
+    @played.set(Play { follows, minute: game.family.minute(), left_at })
+    @saved_at = left_at
+    @is_play_unsaved = @played.has_failed
+  }
 
   fn take_up_saved(notice: Notice?) {
     proved require not game.offers_undo(notice)
 
-    visit = @saved.value else return
+    visit = latest(@saved.value else return, @moved.value, @played.value)
+    @last_id = visit.id
+    @saved_at = visit.left_at
+    @is_play_unsaved = false
+    @has_told_of_other_tab = notice is not none
     game.take_up(visit.story, notice)
-    @last = visit
+  }
+
+  fn keep_up() {
+    play = @played.value else return
+    if @last_id != play.follows { return }
+    if not @has_told_of_other_tab { take_up_saved(:elsewhere) }
+    game.keep_up(play.minute)
+    @saved_at = play.left_at
+  }
+
+  fn read_other_tabs() {
+    @saved.read_again()
+    @moved.read_again()
+    @played.read_again()
   }
 
   fn come_back() {
     // A tab that was frozen, or in the back/forward cache, hasn't yet heard of other tabs' saves.
-    @saved.read_again()
+    read_other_tabs()
     @last_seen.read_again()
 
-    saved_at = @last?.left_at else return
-    left_at = max(saved_at, @last_seen.value else saved_at)
+    last_save = @saved_at else return
+    left_at = max(last_save, @last_seen.value else last_save)
     var story = game.story
     absence = live_through(edit story, Clock.now() - left_at) else return
     game.take_up(story, :back(absence))
@@ -52,13 +96,17 @@ pub view Visits() {
   }
 
   fn leave() {
-    if has_changed() or @saved.has_failed { save() }
+    if @is_play_unsaved or @saved.has_failed or @moved.has_failed { save() }
     @last_seen.set(Clock.now())
   }
 
   task follow_visits {
     if @saved.is_unreadable { game.take_up(Lineage(), :unreadable) }
     take_up_saved(none)
+
+    // A press can arrive ahead of the news of another tab's play, so this comes before any handler.
+    document.on_click(_ => read_other_tabs(), capture: true)
+    document.on_keydown(_ => read_other_tabs(), capture: true)
     loop {
       is_visible = Window.is_visible()
       if is_visible and not @is_in_sight { come_back() } else if @is_in_sight { leave() }
@@ -77,17 +125,24 @@ pub view Visits() {
     }
   }
 
-  // A move is saved at once, which stops any other tab before it can save over it.
+  // A move is saved at once, which stops the clock in any other tab.
   task save_moves {
     restart on game.moves
 
     if game.moves > 0 { save() }
   }
 
-  task save_often {
+  task save_play {
+    restart on game.ticks
+
+    if game.ticks == 0 { return }
+    if game.family.minute() == 0 { save() } else { save_minute() }
+  }
+
+  task retry_saving {
     loop {
       await sleep(2s)
-      if has_changed() { save() }
+      if @is_play_unsaved { save() }
     }
   }
 }

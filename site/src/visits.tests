@@ -1,3 +1,4 @@
+import json
 import test_tabs { BrowserTab, css, open_blank_tab, open_tab, wait }
 import ./helpers { clock, courages, open_game, plan_in, play_for, play_until, suggest_turns }
 import ./rules/family { Family }
@@ -31,7 +32,10 @@ fn watch_for(tab: BrowserTab, time: Duration) {
 
 // The story that a reload would find.
 pub fn saved_story(tab: BrowserTab) -> Lineage? {
-  json.try_decode<Visit>(try tab.stored(:local, "family"))?.story
+  visit = try json.try_decode<Visit>(try tab.stored(:local, "family"))
+  move = json.try_decode<Move>(tab.stored(:local, "last_move") else "")
+  play = json.try_decode<Play>(tab.stored(:local, "last_played") else "")
+  latest(visit, move, play).story
 }
 
 fn notice(tab: BrowserTab) -> List<Text> { tab.texts(css(".notice :is(h2, p)")) }

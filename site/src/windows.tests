@@ -98,12 +98,17 @@ fn clock_of(story: Lineage) -> Text {
 
 test "whatever is pressed in either window, and whenever, there's one story with every minute in it" {
   set_time_limit(120s)
-  var rng = random.new(each(1, 2, 3)), story = unguided_until(5, "04:30")
+  var rng = random.new(each(1, 2, 3)), story = unguided_until(5, "05:10")
   tabs = [open_story(story), open_game()]
   for tab in tabs { tab.resize(340, 400) }
-  tabs[0].click("12×")
   var minutes_played = 0
-  for _ in 0..30 {
+  for round in 0..24 {
+    // Every other press sets the clock going, so that there's play to lose.
+    press = if round % 2 == 0 { Press.race } else { Press.all[rng.below(Press.all.size)] }
+    take_press(edit story, tabs[rng.below(2)], press)
+    expect tabs.map(clock) == [clock_of(story), clock_of(story)]
+    expect saved_story(tabs[0]) == story
+
     playing = tabs.filter(tab => tab.is_visible("Pause"))
     expect playing.size <= 1
     wait(100ms * rng.below(12))
@@ -115,12 +120,6 @@ test "whatever is pressed in either window, and whenever, there's one story with
         minutes_played += 1
       }
     }
-
-    // Play is drawn twice as often as the rest, so that there's some to lose.
-    press = Press.all.get(rng.below(Press.all.size + 1)) else Press.race
-    take_press(edit story, tabs[rng.below(2)], press)
-    expect tabs.map(clock) == [clock_of(story), clock_of(story)]
-    expect saved_story(tabs[0]) == story
   }
 
   expect minutes_played > 100 and story.raised.size > 0

@@ -112,19 +112,26 @@ pub fn Lineage.pass_minute(edit self) -> WhaleId? {
 }
 
 pub fn Lineage.pass_minutes(edit self, minutes: Int) {
+  claim keeps_diary(old self, self)
+
   // The diary and the adults only change when a calf grows up.
   claim if @raised.size == old @raised.size {
     identical(@raised, old @raised) and has_same_adults(old @family, @family)
   }
 
   for _ in 0..minutes {
-    invariant @raised.size >= old @raised.size
+    invariant keeps_diary(old self, self)
     invariant if @raised.size == old @raised.size {
       identical(@raised, old @raised) and has_same_adults(old @family, @family)
     }
 
     _ = @pass_minute()
   }
+}
+
+pub spec fn keeps_diary(before: Lineage, after: Lineage) -> Bool {
+  before.raised.size <= after.raised.size
+    and every i, entry in before.raised { identical(after.raised[i], entry) }
 }
 
 pub spec fn has_same_adults(before: Family, after: Family) -> Bool {
