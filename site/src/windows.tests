@@ -1,9 +1,11 @@
 // One family in two windows, side by side.
+import json
 import random
 import test_tabs { BrowserTab, becomes_true, css, wait }
 import ./helpers { clock, open_game, plan_in }
-import ./rules/clock as watches
+import ./rules/clock as watches { Minute }
 import ./rules/lineage { Lineage }
+import ./rules/saves { Move, Play }
 import ./rules/stories { unguided_until }
 import ./visits { open_story, saved_story }
 
@@ -65,6 +67,82 @@ test "a suggestion just after the other window was paused loses no minute" {
   for tab in [first, second] {
     expect clock(tab) == "Day 1 of 5, 07:48" and plan_in(tab, "Orla at 06:00") == "Rest suggested"
   }
+}
+
+test "a window that's opened in the middle of play keeps up, and says so once" {
+  first = open_game()
+  first.click("Follow them")
+  wait(1s)
+  second = open_game()
+  expect clock(second) == clock(first) and clock(first) != "Day 1 of 5, 06:00"
+  wait(1s)
+  expect clock(second) == clock(first) and second.is_visible("They’ve moved on in another tab")
+
+  // Its card stays away for long enough to pick a whale and make a suggestion.
+  second.press("1")
+  wait(1s)
+  time = clock(first)
+  second.press("r")
+  expect clock(first) == time and plan_in(first, "Orla at 06:00") == "Rest suggested"
+}
+
+// The other window plays on from the latest move, which it has just made.
+fn play_elsewhere(tab: BrowserTab, follows: Str, minute: Minute, is_heard: Bool) {
+  play = Play { follows, minute, left_at: Clock.now() }
+  tab.store(:local, "last_played", json.encode(play), is_heard: is_heard)
+}
+
+fn last_move(tab: BrowserTab) -> Move { json.decode<Move>(tab.stored(:local, "last_move") else "") }
+
+test "a press goes on from play that its window hasn't heard of yet" {
+  tab = open_game()
+  for _ in 0..2 { tab.click("Dive, Brine") }
+  play_elsewhere(tab, last_move(tab).id, 140, false)
+  expect clock(tab) == "Day 1 of 5, 06:00"
+  if each(true, false) { tab.click("Rest, Orla") } else { tab.press("p") }
+  expect saved_story(tab)?.family.minute() == 140 and clock(tab) == "Day 1 of 5, 08:20"
+}
+
+test "play from before a move, which is written just after it, doesn't undo the move" {
+  tab = open_game()
+  for _ in 0..2 { tab.click("Dive, Brine") }
+  earlier = last_move(tab)
+  tab.click("Skip to dawn")
+  play_elsewhere(tab, earlier.id, 140, true)
+  expect clock(tab) == "Day 2 of 5, 06:00" and tab.is_visible("Undo the skip")
+  tab.reload()
+  expect clock(tab) == "Day 2 of 5, 06:00"
+}
+
+test "a move from before she grew up, which is written just after, doesn't make her a calf again" {
+  tab = open_story(unguided_until(5, "05:58"))
+  for _ in 0..2 { tab.click("Dive, Brine") }
+  late = Move { ..last_move(tab), id: "late" }
+  tab.click("Play")
+  wait(2s)
+  grown = saved_story(tab)
+  expect grown?.raised.size == 1
+  tab.store(:local, "last_move", json.encode(late))
+  for _ in 0..2 {
+    expect tab.is_visible("Wren is with Coda") and saved_story(tab) == grown
+    tab.reload()
+  }
+}
+
+test "neither play nor a move writes the diary again" {
+  var story = Lineage()
+  story.pass_minutes(6 * 1440 - 10)
+  tab = open_story(story)
+  tab.click("Dive, Brine")
+  whole = tab.stored(:local, "family")
+  for _ in 0..2 {
+    tab.click("12×")
+    wait(3s)
+  }
+
+  tab.click("Skip to dawn")
+  tab.reload()
+  expect clock(tab) == "Day 3 of 5, 06:00" and tab.stored(:local, "family") == whole
 }
 
 type Press = race | play_or_pause | suggest | skip | skip_and_undo | reload
