@@ -24,6 +24,11 @@ pub fn open_story(take story: Lineage) -> BrowserTab {
   open_save(json.encode(Visit { story, left_at: Clock.now() }))
 }
 
+// Swaps the story under an open page, as another tab would.
+pub fn show_story(tab: BrowserTab, take story: Lineage) {
+  tab.store(:local, "family", json.encode(Visit { story, left_at: Clock.now() }))
+}
+
 fn watch_for(tab: BrowserTab, time: Duration) {
   tab.set_frame_rate(1)
   tab.resize(320, 200)  // A small picture is quicker to paint a thousand times.

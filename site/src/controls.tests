@@ -1,0 +1,53 @@
+import test_tabs { BoundingBox, BrowserTab, css, open_blank_tab }
+import ./helpers { is_in_view }
+import ./rules/lineage { Lineage }
+import ./rules/stories { unguided_until }
+import ./visits { show_story }
+import ./words { calf_status }
+
+with test_tabs
+
+fn open_device(has_touch_screen: Bool) -> BrowserTab {
+  tab = open_blank_tab()
+  if has_touch_screen { tab.add_touch_screen() }
+  tab.visit("/")
+  tab.set_frame_rate(4)
+  tab
+}
+
+// Each button has one place at each size, in view and clear of a status that's wholly readable.
+fn expect_still_controls(tab: BrowserTab, stories: [Lineage], windows: [(Int, Int)]) {
+  var places = Map<(Int, Int), List<BoundingBox>>()
+  for story in stories {
+    show_story(tab, story)
+    expect tab.texts(css(".company")) == [calf_status(story.family)]
+    for window in windows {
+      tab.resize(window.0, window.1)
+      buttons = tab.bounding_boxes(css(".controls button"))
+      expect (window, buttons) == (window, places.get_or_insert(window, buttons))
+      for part in [".controls", ".company"] {
+        expect is_in_view(tab, css(part), css(".stage"), window)
+      }
+
+      expect not tab.overflows_horizontally(css(".controls, .clock, .company"))
+      status = tab.bounding_box(css(".company"))
+      expect not tab.bounding_boxes(css(".controls, .notice")).any(it => it.overlaps(status))
+    }
+  }
+}
+
+test "the controls stay where they are as the calf's status changes" {
+  set_time_limit(120s)
+  stories = [(1, "06:30"), (1, "07:55"), (1, "08:40"), (3, "10:30"), (4, "19:05")].map(
+    ((day, time)) => unguided_until(day, time)
+  )
+  expect stories.map(story => calf_status(story.family)) == [
+    "Coda is diving with Tansy",
+    "Coda is alone",
+    "Coda is with Tansy",
+    "Coda is safe in the ring",
+    "Coda is alone and frightened",
+  ]
+  windows = [320, 390, 480, 540, 1001, 1010, 1024, 1280].map(width => (width, 768))
+  expect_still_controls(open_device(each(false, true)), stories, windows)
+}
