@@ -51,3 +51,26 @@ test "the controls stay where they are as the calf's status changes" {
   windows = [320, 390, 480, 540, 1001, 1010, 1024, 1280].map(width => (width, 768))
   expect_still_controls(open_device(each(false, true)), stories, windows)
 }
+
+// On each of a calf's five days, the moments with the shortest and longest status, over all names.
+fn extreme_stories() -> List<Lineage> {
+  var story = Lineage(), extremes = Map<(Int, Bool), (Int, Lineage)>()
+  for _ in 0..12 * 5 * 1440 {
+    _ = story.pass_minute()
+    length = calf_status(story.family).size
+    for (is_longest, score) in [(true, length), (false, -length)] {
+      key = (story.family.logbook.days.size, is_longest)
+      if score > (extremes.get(key)?.0 else -99) {
+        extremes[key] = (score, Lineage { family: story.family, raised: [] })
+      }
+    }
+  }
+
+  extremes.values().map(it => it.1)
+}
+
+test "at any width, they stay there on every day, from the shortest status to the longest" {
+  set_time_limit(120s)
+  windows = List.filled_by(25, i => (320 + i * 40, 600))
+  expect_still_controls(open_device(each(false, true)), extreme_stories(), windows)
+}
