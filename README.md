@@ -76,6 +76,8 @@ The arrow keys go along the calf's row, or a day in the diary, once Tab has reac
 - Once the orcas have come, the plan says when they'll leave, and afterward how the visit went.
   While they're there, if she has been frightened and no more is to come, it ends "the ring will
   hold from now on.", colored as good news.
+- At any one window size, the clock's buttons stay where they are. The calf's status is beside them,
+  or under them if the sea is less than 620 px wide.
 - Picking a whale, in the sea or by her number, closes the card as it always has, and so ends the
   offer to undo. The plan, the buttons on her card and "Suggest the same again" leave it standing.
 - A skip and its undo are moves. So the first family no longer waits once they've been saved.

@@ -19,20 +19,24 @@ dialog { background: var(--raised); }
 
 main { display: grid; grid-template-columns: minmax(0, 1fr) 520px; height: 100dvh; color: #e8f1f6; }
 
-.stage { position: relative; overflow: hidden; }
+.stage { position: relative; container-type: inline-size; overflow: hidden; }
 
+/* The controls hang from the top right corner, so neither the clock nor the status can move them. */
 .stage > header {
   position: absolute;
   inset: 12px 12px auto;
   display: flex;
-  flex-wrap: wrap-reverse;
   gap: 6px;
-  align-items: center;
+  align-items: flex-start;
   justify-content: space-between;
 }
 
+@container (width < 620px) {
+  .stage > header { flex-direction: column-reverse; align-items: flex-end; }
+}
+
 .company {
-  margin: 0;
+  margin: 2px 0 0;
   padding: 8px 16px;
   font: 1.05rem var(--font-heading);
   background: var(--glass);

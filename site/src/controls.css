@@ -1,5 +1,6 @@
 .controls {
   display: flex;
+  flex: none;
   gap: 2px;
   align-items: center;
   padding: 4px 4px 4px 14px;
@@ -11,6 +12,10 @@
 .clock { display: flex; gap: 10px; align-items: baseline; margin: 0 6px 0 0; white-space: nowrap; }
 .clock span { font-size: 0.8rem; color: #c5d8e4; }
 time { font-weight: 600; font-variant-numeric: tabular-nums; }
+
+@container (width < 350px) {
+  .clock { flex-direction: column; gap: 0; line-height: 1; }
+}
 
 button {
   width: 34px;
