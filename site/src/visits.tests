@@ -199,6 +199,45 @@ test "a family that was only glanced at waits for its first visit" {
   expect clock(tab) == "Day 1 of 5, 06:00" and notice(tab)[0] == "Coda can’t follow them down"
 }
 
+fn stay_away(tab: BrowserTab, time: Duration, is_closed: Bool) -> BrowserTab {
+  if is_closed { return return_after(tab, time) }
+  tab.hide()
+  wait(time)
+  tab.show()
+  tab
+}
+
+test "a family that's back as it began waits too, however it came to be there" {
+  set_time_limit(120s)
+  presses = each<List<Str>>(
+    ["Skip to dawn", "Undo the skip"],
+    ["Skip to dawn", "Diary", "Start a new family", "Start over"],
+    ["Babysit, Tansy", "Babysit, Tansy"],
+  )
+  first = open_game()
+  for press in presses { first.click(press) }
+  tab = stay_away(first, 24h, each(true, false))
+  expect clock(tab) == "Day 1 of 5, 06:00" and not tab.is_visible("While you were away")
+
+  // The time that it waited isn't held against it, once it has begun.
+  play_for(tab, 1s)
+  tab.reload()
+  expect clock(tab) == "Day 1 of 5, 06:03"
+}
+
+test "a family with a suggestion standing, or a later calf, lives on from its first minute" {
+  (presses, status, news) = each<(List<Str>, Str, Str)>(
+    (["Babysit, Tansy", "Skip to dawn", "Undo the skip"], "Coda is", "never alone"),
+    (List.filled(5, "Skip to dawn"), "Wren is", "alone for 34 min"),
+  )
+  first = open_game()
+  for press in presses { first.click(press) }
+  tab = stay_away(first, 3h, each(true, false))
+  expect clock(tab) == "Day 1 of 5, 09:00" and tab.has_text(css(".company"), status)
+  expect notice(tab)
+    == ["While you were away", "The family carried on for 3 h, and the calf was {news}."]
+}
+
 test "two tabs follow one family, and only one of them runs its clock" {
   set_time_limit(120s)
   (first, second) = (open_game(), open_game())
