@@ -1,5 +1,6 @@
 // The family lives on between visits, at the pace of the real clock.
 import ./clock { minutes_a_day }
+import ./family { Family }
 import ./lineage { Lineage }
 
 // A reload or a glance at another tab doesn't count as being away.
@@ -23,8 +24,17 @@ pub fn minutes_missed(real_minutes: Int) -> Int {
   if real_minutes < shortest_absence { 0 } else { min(real_minutes, minutes_a_day) }
 }
 
+// It's at its first calf's first minute, with no suggestion standing.
+spec fn is_as_it_began(family: Family) -> Bool {
+  family.calf.id == 4 and family.logbook.length() == 0 and every whale in family.whales {
+    every slot in whale.routine { slot.suggestion is none }
+  }
+}
+
 pub fn live_through(edit story: Lineage, time_away: Duration) -> Absence? {
-  spec missed = minutes_missed(time_away.ms() / 60_000)
+  // A family waits for as long as it's as it began, and no other does.
+  spec waits = is_as_it_began(old story.family)
+  spec missed = if waits { 0 } else { minutes_missed(time_away.ms() / 60_000) }
   claim (result is none) == (missed == 0)
   claim if result is none { identical(story, old story) }
   claim if result is some(absence) {
