@@ -80,7 +80,6 @@ The arrow keys go along the calf's row, or a day in the diary, once Tab has reac
   or under them if the sea is less than 620 px wide.
 - Picking a whale, in the sea or by her number, closes the card as it always has, and so ends the
   offer to undo. The plan, the buttons on her card and "Suggest the same again" leave it standing.
-- A skip and its undo are moves. So the first family no longer waits once they've been saved.
 - An absence that takes in parts of two visits adds up their frightened minutes.
 - Every adult who is company takes a place in the ring, guard or not. It's drawn as a fan under the
   surface, and the line that marks the calf's deepest is left out meanwhile.
@@ -98,8 +97,9 @@ The arrow keys go along the calf's row, or a day in the diary, once Tab has reac
   fade, and can only be replaced.
 - The next sitter starts up 20 minutes before her watch, whatever was planned for the one before.
 - While no tab has it in sight, the family lives on by the real clock, even if it was paused. Less
-  than 15 minutes doesn't count, and more than a day counts as a day. The first family waits for the
-  player's first move.
+  than 15 minutes doesn't count, and more than a day counts as a day.
+- A family waits through any absence for as long as it's exactly as it began: at its first calf's
+  first minute, with no suggestion standing. How it came to be there makes no difference.
 - The family is saved in the browser, at each move and each minute of play. With two tabs open, the
   one that was last used runs the clock, and the other keeps up with it. Showing, hiding or closing
   the other makes no difference to it.
@@ -202,8 +202,9 @@ Her needs are hunger and tiredness. Each has a notch on her card, at which it be
 All but the first of these rely on Stet's model of a page, which is experimental.
 
 - **An absence counts for its whole minutes,** from 15 up to a day, and a shorter one changes
-  nothing. Working out how long you were away, that the family lives through just those minutes, and
-  the card's counts of minutes alone and frightened are only tested.
+  nothing. Nor does any absence change a family that's as it began. Working out how long you were
+  away, that the family lives through just those minutes, and the card's counts of minutes alone and
+  frightened are only tested.
 - **An undo restores exactly the family that this tab had when you skipped,** paused and with no
   card. With no offer, it leaves the family alone. That it's saved at once, and that the plan is made
   afresh, are only tested.

@@ -2,6 +2,7 @@
 import ./clock { minutes_a_day }
 import ./family { Family }
 import ./lineage { Lineage }
+import ./names { first_calf }
 
 // A reload or a glance at another tab doesn't count as being away.
 const shortest_absence = 15
@@ -42,7 +43,7 @@ pub fn live_through(edit story: Lineage, time_away: Duration) -> Absence? {
   }
 
   minutes = minutes_missed(time_away.ms() / 60_000)
-  if minutes == 0 { return none }
+  if minutes == 0 or not has_begun(story.family) { return none }
 
   raised_before = story.raised.size
   var minutes_alone = 0, minutes_frightened: Int? = none
@@ -59,6 +60,12 @@ pub fn live_through(edit story: Lineage, time_away: Duration) -> Absence? {
     minutes_frightened,
     has_calf_grown: story.raised.size > raised_before,
   }
+}
+
+fn has_begun(family: Family) -> Bool {
+  family.calf.id != first_calf
+    or family.logbook.length() > 0
+    or family.whales.any(whale => whale.routine.any(slot => slot.suggestion is not none))
 }
 
 expect [-600, 14, 15, 1441, 999_999_999].map(minutes_missed) == [0, 0, 15, 1440, 1440]

@@ -65,3 +65,19 @@ test "a short absence changes nothing, and nor does a clock that has been put ba
   expect live_through(edit story, each(0s, 14m + 59s, Duration.from_ms(-86_400_000))) is none
   expect story == story_at(100)
 }
+
+test "any one suggestion ends a new family's wait, until it's taken back" {
+  (id, watch, task) = (each(0..4), each(0, 7), each(Task.all))
+  var story = Lineage()
+  story.suggest(id, watch, task)
+  var suggested = copy story
+  expect live_through(edit suggested, 20m)?.minutes == 20
+
+  story.suggest(id, watch, none)
+  expect live_through(edit story, 24h) is none and story == Lineage()
+}
+
+test "so does a single minute of play" {
+  var story = unguided_until(1, "06:01")
+  expect live_through(edit story, 20m)?.minutes == 20
+}
