@@ -1,6 +1,8 @@
 import test_tabs { css, wait }
 import ./helpers { cell, clock, open_game, play_for, play_until }
 import ./rules/family { Family }
+import ./rules/stories { unguided_until }
+import ./visits { open_story }
 
 with test_tabs
 
@@ -21,6 +23,13 @@ test "the first screen introduces each whale and what she's doing" {
     "Minding Coda, since nobody else is.",
   ]
   expect tab.is_visible("Coda is with Tansy")
+}
+
+test "a whale who's only standing by doesn't say that nobody else is" {
+  (day, time) = each((3, "08:26"), (4, "14:12"))
+  tab = open_story(unguided_until(day, time))
+  expect tab.is_visible("Coda is with Brine")
+  expect tab.texts(css(".doing"))[..2] == ["Standing by.", "Minding Coda."]
 }
 
 test "the gauges show breath, hunger and tiredness" {
