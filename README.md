@@ -72,6 +72,7 @@ The arrow keys go along the calf's row, or a day in the diary, once Tab has reac
   that never holds her back, since someone is always with her in her first 36 minutes.
 - The calf's status and the whales' cards tell of the minute that has just passed. So for a visit
   at 19:00, they speak of the ring and of guarding from 19:01 to 20:30.
+- Only the whale who's credited with that minute says "since nobody else is".
 - A guard's card says "Guarding Coda" on her way up too, unless she's rising for air.
 - Once the orcas have come, the plan says when they'll leave, and afterward how the visit went.
   While they're there, if she has been frightened and no more is to come, it ends "the ring will

@@ -78,7 +78,7 @@ pub fn calf_status(family: Family) -> Text {
 }
 
 pub fn status(family: Family, whale: Whale) -> Text {
-  "{activity(family, whale)}{motive(whale)}.{refusal(family, whale)}"
+  "{activity(family, whale)}{motive(family, whale)}.{refusal(family, whale)}"
 }
 
 fn activity(family: Family, whale: Whale) -> Text {
@@ -105,7 +105,7 @@ fn activity(family: Family, whale: Whale) -> Text {
   }
 }
 
-fn motive(whale: Whale) -> Text {
+fn motive(family: Family, whale: Whale) -> Text {
   if whale.body.must_turn_up() { return ", whatever anyone says" }
   is_dive = whale.choice.task == :dive
   match whale.choice.reason {
@@ -114,8 +114,9 @@ fn motive(whale: Whale) -> Text {
     :urgent_need => if is_dive { ", too hungry to wait" } else { ", too tired to wait" }
     :need => if is_dive { ", to ease her hunger" } else { ", to ease her tiredness" }
     :friend => ", following {name_of(whale.friend)}’s lead"
-    :devotion => ", since nobody else is"
-    :leisure | :escorting | :guarding => ""
+    // She may have chosen to stay just before another sitter did.
+    :devotion if family.companion == whale.id => ", since nobody else is"
+    :devotion | :leisure | :escorting | :guarding => ""
   }
 }
 
