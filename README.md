@@ -106,6 +106,7 @@ The arrow keys go along the calf's row, or a day in the diary, once Tab has reac
   the other makes no difference to it.
 - A press in either tab goes on from the latest minute played in either. News of play takes a moment
   to cross, so that can cost a tenth of a second's play at most, which is 4 minutes at 12×.
+  If a calf grows up in that moment, she stays grown, and the press is dropped.
 - A grown calf's five days are saved with the family, never change, and go only with "Start a new
   family". A calf who was already grown in an older save keeps her sentence, with nothing to unfold.
   Each calf adds about 8 KB to the save, so a browser's 5 MB has room for some 600.
@@ -200,12 +201,14 @@ Her needs are hunger and tiredness. Each has a notch on her card, at which it be
 
 ### Absences, undoing and starting over
 
-All but the first of these rely on Stet's model of a page, which is experimental.
+Those on undoing and starting over rely on Stet's model of a page, which is experimental.
 
 - **An absence counts for its whole minutes,** from 15 up to a day, and a shorter one changes
   nothing. Nor does any absence change a family that's as it began. Working out how long you were
   away, that the family lives through just those minutes, and the card's counts of minutes alone and
   frightened are only tested.
+- **Opening a save keeps each entry of the diary that's in it,** whatever move or minutes were saved
+  after it.
 - **An undo restores exactly the family that this tab had when you skipped,** paused and with no
   card. With no offer, it leaves the family alone. That it's saved at once, and that the plan is made
   afresh, are only tested.
@@ -228,15 +231,21 @@ keys, saving, older saves, a second tab, a tab that has slept, and catching up b
 plan's forecast is compared with what then happens. Families of four adults and of five are steered
 at random, and compared with a separate, simple reckoning of habits, depths, guards, frights, courage
 and each minute's companion. Skips and undos are mixed with suggestions, play, absences and reloads,
-and each save is checked in the same way. Tests measure that a card's buttons and the help's way out
-are in view. On the canvas, they check the whales' poses, that the ring is in view, the orcas' path
-and a few pixels. The rest has only been looked at.
+and each save is checked in the same way. Two windows are pressed at random during play, and compared
+with one plain story. Each card is checked against the minute's credit. Tests measure that a card's
+buttons and the help's way out are in view, and that the clock's buttons stay put from 320 to 1280 px.
+On the canvas, they check the whales' poses, that the ring is in view, the orcas' path and a few
+pixels. The rest has only been looked at.
+
+**Measured by hand,** in two Chromium windows with 550 calves. Play kept to 60 frames a second, and a
+press stopped the other window's clock within 60 ms. A browser that can't keep up is slower to pass
+on the news: at 18 frames a second, that clock ran on for about 0.2 s after the press, and was set back.
 
 ## The code
 
 | In site/src | |
 |-|-|
-| rules/ | Breath, choices, habits, orcas, the logbook, the family's minute, growing up, the forecast and the save's parts. It has no vars or views |
+| rules/ | Breath, choices, habits, orcas, the logbook, the family's minute, growing up, the forecast and the save's three parts. It has no vars or views |
 | game.stet, visits.stet | The state, its clock and the undo, and saving |
 | sea/ | The canvas |
 | panel/ | The plan, the whales' cards, the diary and the help |

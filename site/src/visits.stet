@@ -18,11 +18,14 @@ pub view Visits() {
   // with nothing new to save never writes its copy over that of the tab that's being played.
   live last_seen = storage.slot<Moment?>("last_seen", none, shows_notice: false)
 
-  // Of what was last saved or loaded. They're none until the player has done something.
+  // These are of what was last saved or loaded, and are none until the player has done something.
   var last_id: Text? = none
   var saved_at: Moment? = none
 
+  // This is only true if a minute couldn't be saved.
   var is_play_unsaved = false
+
+  // A tab that's opened while another plays has no card until it hears of a minute.
   var has_told_of_other_tab = false
 
   // This only turns true once the tab has caught up.
@@ -41,8 +44,7 @@ pub view Visits() {
     @is_play_unsaved = false
   }
 
-  // It's none unless this tab's diary is saved. A diary only grows or is emptied, so its size
-  // tells.
+  // A diary only grows or is emptied, so its size tells whether the saved one is this tab's.
   fn id_of_saved_diary() -> Text? {
     is_same = @saved.value?.story.raised.size == game.story.raised.size
     if is_same and not @saved.has_failed { @saved.value?.id } else { none }
@@ -136,6 +138,8 @@ pub view Visits() {
     restart on game.ticks
 
     if game.ticks == 0 { return }
+
+    // Saved minutes only reach to the end of a day, so each dawn is saved as a move is.
     if game.family.minute() == 0 { save() } else { save_minute() }
   }
 

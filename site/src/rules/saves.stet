@@ -1,6 +1,6 @@
 // The save has three parts, so that a move or a minute costs the same however long the diary is.
 // Each part names the one that it follows, and is void once that has been replaced. So when two
-// windows write at once, play never overwrites a move, and a move never overwrites a growing up.
+// windows write at once, a minute never overwrites a move, nor a move a calf's growing up.
 import json { Json }
 import ./clock { Minute }
 import ./family { Family }
