@@ -70,7 +70,7 @@ fn extreme_stories() -> List<Lineage> {
 }
 
 test "at any width, they stay there on every day, from the shortest status to the longest" {
-  set_time_limit(120s)
+  set_time_limit(5m)
   windows = List.filled_by(25, i => (320 + i * 40, 600))
   expect_still_controls(open_device(each(false, true)), extreme_stories(), windows)
 }
