@@ -1,7 +1,8 @@
 import test_tabs { css, wait }
 import ./helpers { cell, clock, open_game, play_for, play_until }
 import ./rules/family { Family }
-import ./rules/stories { unguided_until }
+import ./rules/lineage { Lineage }
+import ./rules/stories { brine, live_until, orla, tansy, unguided_until }
 import ./visits { open_story }
 
 with test_tabs
@@ -30,6 +31,23 @@ test "a whale who's only standing by doesn't say that nobody else is" {
   tab = open_story(unguided_until(day, time))
   expect tab.is_visible("Coda is with Brine")
   expect tab.texts(css(".doing"))[..2] == ["Standing by.", "Minding Coda."]
+}
+
+test "a card tells of a lesson, and of getting ready to dive or nap" {
+  (time, id, status) = each(
+    ("06:25", tansy, "Teaching Coda to dive."),
+    ("06:34", brine, "Breathing up to dive, to ease her hunger."),
+    ("06:36", brine, "Breathing up to nap, following Orla’s lead."),
+    ("13:47", orla, "Coming up to nap, to ease her tiredness."),
+  )
+  expect open_story(unguided_until(1, time)).texts(css(".doing"))[id] == status
+}
+
+test "a sitter's card says when she's too tired to go on" {
+  var story = Lineage()
+  for watch in 0..2 { story.suggest(orla, watch, :babysit) }
+  live_until(edit story, 1, "10:11")
+  expect open_story(story).texts(css(".doing"))[orla] == "Breathing up to nap, too tired to wait."
 }
 
 test "the gauges show breath, hunger and tiredness" {
@@ -93,6 +111,20 @@ test "time passes only while the game plays, at the chosen pace" {
   tab.click("12×")
   wait(5300ms)
   expect clock(tab) == "Day 1 of 5, 09:40"  // 5.3 seconds, at 36 minutes to the second.
+}
+
+test "the chosen pace outlasts a pause" {
+  set_time_limit(120s)
+  tab = open_game()
+  tab.resize(340, 400)  // A small picture is quicker to paint.
+  tab.set_frame_rate(40)
+  tab.click("4×")
+  wait(5060ms)  // The clock starts at the first frame after the press.
+  expect clock(tab) == "Day 1 of 5, 07:00"
+  tab.click("Pause")
+  tab.click("Play")
+  wait(5060ms)
+  expect clock(tab) == "Day 1 of 5, 08:00" and tab.attribute("4×", "aria-pressed") == "true"
 }
 
 test "time stops at dawn" {

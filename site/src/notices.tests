@@ -1,5 +1,6 @@
 import test_tabs { BrowserTab, css, wait }
 import ./helpers { cell, clock, open_game, plan_in, play_to_dawn, suggest_turns }
+import ./rules/clock as watches { watch_start }
 import ./rules/family { Family }
 import ./rules/stories { turns_until }
 import ./visits { open_story }
@@ -44,6 +45,23 @@ test "a day's arrangements are repeated with one press, and become habits" {
   tab.click("Follow them")
   wait(1s)
   expect tab.texts(css(".doing"))[3].ends_with(", out of habit.")
+}
+
+test "a day in which each sitter eats first ends with her never alone, on the card and in the diary" {
+  tab = open_game()
+  suggest_turns(tab)
+  for watch in 0..8 {
+    next_sitter = ["Marea", "Brine", "Orla", "Tansy"][watch % 4]
+    for _ in 0..2 { tab.click(cell("{next_sitter} at {watch_start(watch)}")) }
+  }
+
+  tab.click("Skip to dawn")
+  expect tab.texts(css(".notice :is(h2, p)")) == [
+    "Coda was never alone",
+    "Day 1 is over, and she can dive to 190 m. The family has no habits yet.",
+  ]
+  tab.click("Diary")
+  expect tab.texts(css(".days p")) == ["Day 1 In company for 100% of it, and never alone."]
 }
 
 test "repeating leaves alone what has been suggested since" {
@@ -91,6 +109,22 @@ test "the calf grows up, joins the adults, and later becomes a mother" {
   expect tab.is_visible("Old Orla has made her last dive, and Wren takes over her watches.")
   expect tab.texts(css(".whales h3"))
     == ["Brine grandmother", "Marea aunt", "Tansy aunt", "Coda mother", "Wren aunt"]
+}
+
+test "after eight childhoods, the new baby has the first founder's name" {
+  set_time_limit(120s)
+  tab = open_game()
+  for _ in 0..40 { tab.click("Skip to dawn") }
+  lines = tab.texts(css(".notice :is(h2, p)"))
+  expect lines[0] == "Tui has grown up"
+    and lines[1].starts_with("Sorrel kept her company the most.")
+  expect lines[3..] == [
+    "Old Juno has made her last dive, and Tui takes over her watches.",
+    "Now there’s a new baby, Orla.",
+  ]
+  expect tab.texts(css(".company")) == ["Orla is with Tui"]
+  tab.click("Diary")
+  expect tab.count(css(".raised > li")) == 8
 }
 
 test "a childhood that's played through ends with both totals, on her card and in the diary" {

@@ -44,6 +44,17 @@ test "the keys pick a whale, make a suggestion and run the clock" {
   expect clock(tab) == "Day 1 of 5, 06:03"
 }
 
+test "the bar says what the picked whale is doing, and letting her be leaves her suggestion" {
+  tab = open_game()
+  for key in ["2", "r"] { tab.press(key) }
+  expect tab.texts(css(".picked p")) == ["Brine Hunting squid, to ease her hunger. Not sleepy."]
+  tab.click("Let her be")
+  expect tab.count(css(".picked")) == 0
+  tab.press("d")
+  expect plan_in(tab, "Brine at 06:00") == "Rest suggested"
+  expect tab.count(css(".track .suggested")) == 1
+}
+
 fn hold(tab: BrowserTab, key: Str, repeats: Int) {
   tab.key_down(key)
   for _ in 0..repeats { tab.key_repeat(key) }

@@ -420,6 +420,41 @@ test "a save in which a whale couldn't reach the surface is refused" {
   expect tab.stored(:local, "family.unread") == bad
 }
 
+// The page saved these after six days were skipped, and the seventh was played until 07:12.
+const three_parts_family: [u8] = embed "../fixtures/three_parts/family.json"
+const three_parts_last_move: [u8] = embed "../fixtures/three_parts/last_move.json"
+const three_parts_last_played: [u8] = embed "../fixtures/three_parts/last_played.json"
+
+// The family was in sight just now, so there's no time away.
+fn open_three_parts(last_played: [u8]) -> BrowserTab {
+  tab = open_blank_tab()
+  tab.store(:local, "family", three_parts_family.utf8_lossy())
+  tab.store(:local, "last_move", three_parts_last_move.utf8_lossy())
+  tab.store(:local, "last_played", last_played.utf8_lossy())
+  tab.store(:local, "last_seen", json.encode(Clock.now()))
+  tab.visit("/")
+  tab
+}
+
+test "a save in three parts opens at the minute that was last played" {
+  tab = open_three_parts(three_parts_last_played)
+  expect clock(tab) == "Day 2 of 5, 07:12" and tab.is_visible("Wren is diving with Coda")
+  expect tab.texts(css(".totals li")) == [
+    "Orla 3 h 43 min", "Brine 2 min", "Marea 2 h 22 min", "Tansy 4 h 12 min", "Coda 5 h 47 min",
+    "Alone 9 h 6 min",
+  ]
+  tab.click("Diary")
+  expect tab.has_text(css(".raised"), "Coda spent 34 h 57 min with Orla")
+}
+
+test "if only its latest minute can't be read, it opens at its latest move, with no card" {
+  tab = open_three_parts("\{")
+  expect clock(tab) == "Day 2 of 5, 06:00" and tab.has_text(css(".company"), "Wren is")
+  expect notice(tab).is_empty()
+  tab.click("Diary")
+  expect tab.has_text(css(".raised"), "Coda spent 34 h 57 min with Orla")
+}
+
 // The page saved this while a slot had a single count of minutes. It's 06:15 on Wren's second day.
 // Since 06:00, Orla has babysat as she was asked to the day before, and Brine has dived as asked.
 const story_v1: [u8] = embed "story_v1.json"

@@ -86,6 +86,19 @@ test "a window that's opened in the middle of play keeps up, and says so once" {
   expect clock(first) == time and plan_in(first, "Orla at 06:00") == "Rest suggested"
 }
 
+test "three windows keep in step, and a press in the third stops them all" {
+  set_time_limit(120s)
+  tabs = [open_window(), open_game(), open_game()]
+  race_for(tabs[0], 72)
+  for tab in tabs { expect clock(tab) == "Day 1 of 5, 07:12" }
+  tabs[2].click("Babysit, Brine")
+  wait(1s)
+  for tab in tabs {
+    expect clock(tab) == "Day 1 of 5, 07:12" and tab.is_visible("Play")
+    expect plan_in(tab, "Brine at 06:00") == "Babysit suggested"
+  }
+}
+
 // The other window plays on from the latest move, which it has just made.
 fn play_elsewhere(tab: BrowserTab, follows: Str, minute: Minute, is_heard: Bool) {
   play = Play { follows, minute, left_at: Clock.now() }
