@@ -1,9 +1,8 @@
 import test_tabs { css, wait }
-import ./helpers { cell, clock, open_game, play_for, play_until }
+import ./helpers { cell, clock, open_game, open_story, play_for, play_until }
 import ./rules/family { Family }
 import ./rules/lineage { Lineage }
 import ./rules/stories { brine, live_until, orla, tansy, unguided_until }
-import ./visits { open_story }
 
 with test_tabs
 

@@ -1,25 +1,16 @@
-import test_tabs { BoundingBox, BrowserTab, css, open_blank_tab }
-import ./helpers { is_in_view }
+import test_tabs { BoundingBox, BrowserTab, css }
+import ./helpers { is_in_view, open_game, save_of }
 import ./rules/lineage { Lineage }
 import ./rules/stories { unguided_until }
-import ./visits { show_story }
 import ./words { calf_status }
 
 with test_tabs
-
-fn open_device(has_touch_screen: Bool) -> BrowserTab {
-  tab = open_blank_tab()
-  if has_touch_screen { tab.add_touch_screen() }
-  tab.visit("/")
-  tab.set_frame_rate(4)
-  tab
-}
 
 // Each button has one place at each size, in view and clear of a status that's wholly readable.
 fn expect_still_controls(tab: BrowserTab, stories: [Lineage], windows: [(Int, Int)]) {
   var places = Map<(Int, Int), List<BoundingBox>>()
   for story in stories {
-    show_story(tab, story)
+    tab.store(:local, "family", save_of(story))  // The page takes it for another tab's.
     expect tab.texts(css(".company")) == [calf_status(story.family)]
     for window in windows {
       tab.resize(window.0, window.1)
@@ -49,7 +40,7 @@ test "the controls stay where they are as the calf's status changes" {
     "Coda is alone and frightened",
   ]
   windows = [320, 390, 480, 540, 1001, 1010, 1024, 1280].map(width => (width, 768))
-  expect_still_controls(open_device(each(false, true)), stories, windows)
+  expect_still_controls(open_game(has_touch_screen: each(false, true)), stories, windows)
 }
 
 // On each of a calf's five days, the moments with the shortest and longest status, over all names.
@@ -72,5 +63,5 @@ fn extreme_stories() -> List<Lineage> {
 test "at any width, they stay there on every day, from the shortest status to the longest" {
   set_time_limit(5m)
   windows = List.filled_by(25, i => (320 + i * 40, 600))
-  expect_still_controls(open_device(each(false, true)), extreme_stories(), windows)
+  expect_still_controls(open_game(has_touch_screen: each(false, true)), extreme_stories(), windows)
 }

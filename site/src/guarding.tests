@@ -1,8 +1,7 @@
 // What the page says of the family while orcas are there.
 import test_tabs { css }
-import ./helpers { plan_in, play_until }
+import ./helpers { open_story, plan_in, play_until }
 import ./rules/stories { live_until, orla, turns_until, unguided_until }
-import ./visits { open_story }
 
 with test_tabs
 

@@ -1,10 +1,58 @@
-import test_tabs { BoundingBox, BrowserTab, becomes_true, css, open_tab, wait }
+// The steps and questions that the page's tests share.
+import json
+import test_tabs { BoundingBox, BrowserTab, becomes_true, css, open_blank_tab, wait }
+import ./rules/lineage { Lineage }
+import ./rules/saves { Move, Play, Visit, latest }
 
-// Four frames a second keep long games cheap, and lose no time.
-pub fn open_game() -> BrowserTab {
-  tab = open_tab("/")
-  tab.set_frame_rate(4)
+// Opens the page, after putting any `stored` texts under their keys in the browser's storage.
+pub fn open_game(
+  stored: [(Str, Str)] = [],
+  has_touch_screen: Bool = false,
+  browser: Str = "tab",
+) -> BrowserTab {
+  tab = open_blank_tab(browser: browser)
+  if has_touch_screen { tab.add_touch_screen() }
+  for (key, text) in stored { tab.store(:local, key, text) }
+  tab.visit("/")
+  tab.set_frame_rate(4)  // This keeps long games cheap, and loses no time.
   tab
+}
+
+// The text that's kept under "family" for a story that was left just now.
+pub fn save_of(take story: Lineage) -> Text { json.encode(Visit { story, left_at: Clock.now() }) }
+
+pub fn open_story(take story: Lineage) -> BrowserTab {
+  open_game(stored: [("family", save_of(story))])
+}
+
+// The story that a reload would find.
+pub fn saved_story(tab: BrowserTab) -> Lineage? {
+  visit = try json.try_decode<Visit>(try tab.stored(:local, "family"))
+  move = json.try_decode<Move>(tab.stored(:local, "last_move") else "")
+  play = json.try_decode<Play>(tab.stored(:local, "last_played") else "")
+  latest(visit, move, play).story
+}
+
+// Another tab plays on to Day 4, with Orla asked to rest at noon. A tab that's frozen, or in the
+// back/forward cache, isn't told.
+pub fn play_on_unheard(tab: BrowserTab) {
+  var story = Lineage()
+  for _ in 0..3 * 1440 { _ = story.pass_minute() }
+  story.suggest(0, 2, :rest)
+  tab.store(:local, "family", save_of(story), is_heard: false)
+}
+
+pub fn hide_for(tab: BrowserTab, time: Duration) {
+  tab.hide()
+  wait(time)
+  tab.show()
+}
+
+// Returns the tab in which the game is then opened again.
+pub fn close_for(tab: BrowserTab, time: Duration) -> BrowserTab {
+  tab.close()
+  wait(time)
+  open_game()
 }
 
 // Plays at the slowest pace, which is three minutes a second, and then pauses.
@@ -30,6 +78,9 @@ pub fn play_to_dawn(tab: BrowserTab) {
 }
 
 pub fn clock(tab: BrowserTab) -> Text { tab.texts(css(".clock > *")).join(", ") }
+
+// The heading and sentences of the card that's over the sea, if there is one.
+pub fn card(tab: BrowserTab) -> List<Text> { tab.texts(css(".notice :is(h2, p)")) }
 
 // Whether all of an element is within a window of this size, and within the box that scrolls it.
 pub fn is_in_view(tab: BrowserTab, target: Str, scroller: Str, window: (Int, Int)) -> Bool {

@@ -1,9 +1,8 @@
 import test_tabs { BrowserTab, css, wait }
-import ./helpers { cell, clock, open_game, plan_in, play_to_dawn, suggest_turns }
+import ./helpers { card, cell, clock, open_game, open_story, plan_in, play_to_dawn, suggest_turns }
 import ./rules/clock as watches { watch_start }
 import ./rules/family { Family }
 import ./rules/stories { turns_until }
-import ./visits { open_story }
 
 with test_tabs
 
@@ -56,7 +55,7 @@ test "a day in which each sitter eats first ends with her never alone, on the ca
   }
 
   tab.click("Skip to dawn")
-  expect tab.texts(css(".notice :is(h2, p)")) == [
+  expect card(tab) == [
     "Coda was never alone",
     "Day 1 is over, and she can dive to 190 m. The family has no habits yet.",
   ]
@@ -96,7 +95,7 @@ test "a day's card agrees with the fright that the plan had forecast" {
 test "the calf grows up, joins the adults, and later becomes a mother" {
   tab = open_game()
   for _ in 0..5 { tab.click("Skip to dawn") }
-  expect tab.texts(css(".notice :is(h2, p)")) == [
+  expect card(tab) == [
     "Coda has grown up",
     "Orla kept her company the most. Like her, Coda hunts at 1,200 m, and is patient with babies. "
       + "She was frightened for 39 min and alone for 42 h 44 min in all, and grew up timid.",
@@ -115,7 +114,7 @@ test "after eight childhoods, the new baby has the first founder's name" {
   set_time_limit(120s)
   tab = open_game()
   for _ in 0..40 { tab.click("Skip to dawn") }
-  lines = tab.texts(css(".notice :is(h2, p)"))
+  lines = card(tab)
   expect lines[0] == "Tui has grown up"
     and lines[1].starts_with("Sorrel kept her company the most.")
   expect lines[3..] == [

@@ -1,4 +1,4 @@
-import test_tabs { BrowserTab, css, open_tab, wait }
+import test_tabs { BrowserTab, css, wait }
 import ./helpers { clock, open_game, plan_in }
 
 with test_tabs
@@ -70,7 +70,7 @@ test "holding B doesn't take the suggestion back" {
 
 test "any shortcut does the same when it's held as when it's tapped" {
   set_time_limit(120s)
-  (tapped, held) = (open_game(), open_tab("/", browser: "another"))
+  (tapped, held) = (open_game(), open_game(browser: "another"))
   for key in ["1", "b", "2", "d", "3", "r", "4", "5", "escape", "p", "p"] {
     tapped.press(key)
     hold(held, key, 3)

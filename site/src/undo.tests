@@ -2,19 +2,18 @@
 import random
 import test_tabs { BrowserTab, becomes_true, css, wait }
 import ./helpers {
-  cell, clock, is_in_view, open_game, plan_in, play_to_dawn, play_until, suggest_turns,
+  card, cell, clock, hide_for, is_in_view, open_game, open_story, plan_in, play_on_unheard,
+  play_to_dawn, play_until, saved_story, suggest_turns,
 }
 import ./rules/clock as watches
 import ./rules/lineage { Lineage }
 import ./rules/stories { unguided_until }
-import ./visits { open_story, play_on_unheard, saved_story }
 
 with test_tabs
 
 fn skip(tab: BrowserTab) { tab.click("Skip to dawn") }
 fn undo(tab: BrowserTab) { tab.click("Undo the skip") }
 fn is_offered(tab: BrowserTab) -> Bool { tab.is_visible("Undo the skip") }
-fn card(tab: BrowserTab) -> List<Text> { tab.texts(css(".notice :is(h2, p)")) }
 
 fn days_in_diary(tab: BrowserTab) -> List<Text> {
   tab.click("Diary")
@@ -146,12 +145,6 @@ test "the days on either side of her last can be undone, and her entry stays" {
   tab.click("Diary")
   expect tab.has_text(css(".raised"), "Coda spent 34 h 57 min with Orla")
   expect tab.has_text(css(".raised"), "and grew up timid.")
-}
-
-fn hide_for(tab: BrowserTab, time: Duration) {
-  tab.hide()
-  wait(time)
-  tab.show()
 }
 
 type Ending = close | follow | pick | reload | absence | move_elsewhere | unheard_play | start_over

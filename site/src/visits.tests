@@ -1,49 +1,19 @@
 import json
-import test_tabs { BrowserTab, css, open_blank_tab, open_tab, wait }
-import ./helpers { clock, courages, open_game, plan_in, play_for, play_until, suggest_turns }
+import test_tabs { BrowserTab, css, wait }
+import ./helpers {
+  card, clock, close_for, courages, hide_for, open_game, open_story, plan_in, play_for,
+  play_on_unheard, play_until, save_of, saved_story, suggest_turns,
+}
 import ./rules/family { Family }
 import ./rules/stories { live_until, unguided_until }
 
 with test_tabs
-
-fn return_after(tab: BrowserTab, time: Duration) -> BrowserTab {
-  tab.close()
-  wait(time)
-  open_game()
-}
-
-fn open_save(save: Str) -> BrowserTab {
-  tab = open_blank_tab()
-  tab.store(:local, "family", save)
-  tab.visit("/")
-  tab.set_frame_rate(4)
-  tab
-}
-
-pub fn open_story(take story: Lineage) -> BrowserTab {
-  open_save(json.encode(Visit { story, left_at: Clock.now() }))
-}
-
-// Swaps the story under an open page, as another tab would.
-pub fn show_story(tab: BrowserTab, take story: Lineage) {
-  tab.store(:local, "family", json.encode(Visit { story, left_at: Clock.now() }))
-}
 
 fn watch_for(tab: BrowserTab, time: Duration) {
   tab.set_frame_rate(1)
   tab.resize(320, 200)  // A small picture is quicker to paint a thousand times.
   wait(time)
 }
-
-// The story that a reload would find.
-pub fn saved_story(tab: BrowserTab) -> Lineage? {
-  visit = try json.try_decode<Visit>(try tab.stored(:local, "family"))
-  move = json.try_decode<Move>(tab.stored(:local, "last_move") else "")
-  play = json.try_decode<Play>(tab.stored(:local, "last_played") else "")
-  latest(visit, move, play).story
-}
-
-fn notice(tab: BrowserTab) -> List<Text> { tab.texts(css(".notice :is(h2, p)")) }
 
 test "a reload keeps the time, and a suggestion that was made just before it" {
   tab = open_game()
@@ -70,10 +40,10 @@ test "habits carry on between visits" {
       "The family carried on for 10 h, and the calf was alone for 1 h 8 min. The ring held.",
     ),
   )
-  tab = return_after(first, away)
+  tab = close_for(first, away)
   expect clock(tab) == "Day 3 of 5, {time}"
   expect plan_in(tab, "Orla at 15:00") == "Babysit by habit"
-  expect notice(tab) == ["While you were away", news]
+  expect card(tab) == ["While you were away", news]
 
   // The same absence isn't lived through twice.
   tab.reload()
@@ -83,24 +53,24 @@ test "habits carry on between visits" {
 test "a long absence counts as one day, in which the calf may grow up" {
   first = open_game()
   for _ in 0..4 { first.click("Skip to dawn") }
-  tab = return_after(first, 500h)
+  tab = close_for(first, 500h)
 
   var family = Family()
   for _ in 0..7200 { _ = family.pass_minute() }
   alone = family.logbook.days[4].minutes_alone()
-  expect notice(tab)[1]
+  expect card(tab)[1]
     == "The family carried on for 24 h, and the calf was alone for {alone / 60} h {alone % 60} min. "
       + "The orcas frightened her for 1 min."
-  expect notice(tab)[2] == "Coda has grown up" and clock(tab) == "Day 1 of 5, 06:00"
+  expect card(tab)[2] == "Coda has grown up" and clock(tab) == "Day 1 of 5, 06:00"
 }
 
 test "the card shows a grown calf's last day, even if the absence went on past it" {
   (minutes, time) = each((0, "06:00"), (600, "16:00"))
   var story = Lineage()
   for _ in 0..4 * 1440 + minutes { _ = story.pass_minute() }
-  tab = return_after(open_story(story), 24h)
-  expect clock(tab) == "Day 1 of 5, {time}" and notice(tab)[2] == "Coda has grown up"
-  expect notice(tab)[4]
+  tab = close_for(open_story(story), 24h)
+  expect clock(tab) == "Day 1 of 5, {time}" and card(tab)[2] == "Coda has grown up"
+  expect card(tab)[4]
     == "On her last day she was alone for 8 h 11 min. The orcas frightened her for 1 min."
   expect tab.count(css(".notice .ribbon")) == 1
 }
@@ -122,23 +92,23 @@ test "the card says so if she was never alone on her last day" {
 
   tab = open_story(story)
   tab.click("Skip to dawn")
-  expect notice(tab)[2]
+  expect card(tab)[2]
     == "On her last day she was never alone. The orcas frightened her for 1 h 10 min."
 }
 
 test "the longest card fits a small phone" {
   var story = Lineage()
   for _ in 0..9 * 1440 { _ = story.pass_minute() }
-  tab = return_after(open_story(story), 24h)
+  tab = close_for(open_story(story), 24h)
   tab.resize(340, 640)
   expect tab.has_text(css(".notice"), "Old Orla has made her last dive")
-  card = tab.bounding_box(css(".notice"))
-  expect card.y >= 0.0 and not card.overlaps(tab.bounding_box(css(".stage > header")))
+  box = tab.bounding_box(css(".notice"))
+  expect box.y >= 0.0 and not box.overlaps(tab.bounding_box(css(".stage > header")))
 }
 
 test "an absence's card has its part of a visit, and the diary has all of it for good" {
-  tab = return_after(open_story(unguided_until(4, "19:20")), 2h)
-  expect notice(tab)[1]
+  tab = close_for(open_story(unguided_until(4, "19:20")), 2h)
+  expect card(tab)[1]
     == "The family carried on for 2 h, and the calf was alone for 30 min. "
       + "The orcas frightened her for 18 min."
 
@@ -157,10 +127,8 @@ test "an absence's card has its part of a visit, and the diary has all of it for
 test "a hidden tab catches up when it's shown again" {
   tab = open_game()
   play_for(tab, 1s)
-  tab.hide()
-  wait(20m)
-  tab.show()
-  expect clock(tab) == "Day 1 of 5, 06:23" and notice(tab)[0] == "While you were away"
+  hide_for(tab, 20m)
+  expect clock(tab) == "Day 1 of 5, 06:23" and card(tab)[0] == "While you were away"
 }
 
 test "time spent paused in plain sight isn't an absence" {
@@ -195,15 +163,13 @@ test "an absence is the time in which no tab was in sight, whichever tab ends it
 }
 
 test "a family that was only glanced at waits for its first visit" {
-  tab = return_after(open_game(), 48h)
-  expect clock(tab) == "Day 1 of 5, 06:00" and notice(tab)[0] == "Coda can’t follow them down"
+  tab = close_for(open_game(), 48h)
+  expect clock(tab) == "Day 1 of 5, 06:00" and card(tab)[0] == "Coda can’t follow them down"
 }
 
 fn stay_away(tab: BrowserTab, time: Duration, is_closed: Bool) -> BrowserTab {
-  if is_closed { return return_after(tab, time) }
-  tab.hide()
-  wait(time)
-  tab.show()
+  if is_closed { return close_for(tab, time) }
+  hide_for(tab, time)
   tab
 }
 
@@ -234,7 +200,7 @@ test "a family with a suggestion standing, or a later calf, lives on from its fi
   for press in presses { first.click(press) }
   tab = stay_away(first, 3h, each(true, false))
   expect clock(tab) == "Day 1 of 5, 09:00" and tab.has_text(css(".company"), status)
-  expect notice(tab)
+  expect card(tab)
     == ["While you were away", "The family carried on for 3 h, and the calf was {news}."]
 }
 
@@ -243,7 +209,7 @@ test "two tabs follow one family, and only one of them runs its clock" {
   (first, second) = (open_game(), open_game())
   first.click("Follow them")
   wait(5s)
-  expect notice(second)[0] == "They’ve moved on in another tab"
+  expect card(second)[0] == "They’ve moved on in another tab"
 
   second.click("Follow them")
   second.click("Dive, Tansy")
@@ -292,23 +258,13 @@ fn glance_at(tab: BrowserTab, glance: Glance) {
 test "a tab in which nothing is pressed makes no difference to the one that's played" {
   set_time_limit(120s)
   (press, glance) = (each("12×", "Skip to dawn"), each(Glance.all))
-  (played, idle, only) = (open_game(), open_game(), open_tab("/", browser: "another"))
-  only.set_frame_rate(4)
+  (played, idle, only) = (open_game(), open_game(), open_game(browser: "another"))
   for tab in [played, idle, only] { tab.resize(340, 400) }  // A small picture is quicker to paint.
   for tab in [played, only] { tab.click(press) }
   wait(3s)
   glance_at(idle, glance)
   wait(1s)
   expect played.screen() == only.screen()
-}
-
-// Another tab plays on to Day 4, with Orla asked to rest at noon. A tab that's frozen, or in the
-// back/forward cache, isn't told.
-pub fn play_on_unheard(tab: BrowserTab) {
-  var story = Lineage()
-  for _ in 0..3 * 1440 { _ = story.pass_minute() }
-  story.suggest(0, 2, :rest)
-  tab.store(:local, "family", json.encode(Visit { story, left_at: Clock.now() }), is_heard: false)
 }
 
 test "a tab that has slept for an hour doesn't undo the days that were played in another" {
@@ -407,12 +363,10 @@ test "if only the latest move can't be read, the diary is kept and the move is s
 }
 
 test "a save in which a whale couldn't reach the surface is refused" {
-  good = json.encode(Visit { story: Lineage(), left_at: Clock.now() })
+  good = save_of(Lineage())
   bad = good.replace(`"depth":1400,"breath":37`, `"depth":1400,"breath":5`)
   expect bad != good
-  tab = open_blank_tab()
-  tab.store(:local, "family", bad)
-  tab.visit("/")
+  tab = open_game(stored: [("family", bad)])
   expect tab.is_visible("The family that was saved here couldn’t be read, so this is a new one.")
 
   // The new family takes its place, but the text is set aside.
@@ -427,13 +381,12 @@ const three_parts_last_played: [u8] = embed "../fixtures/three_parts/last_played
 
 // The family was in sight just now, so there's no time away.
 fn open_three_parts(last_played: [u8]) -> BrowserTab {
-  tab = open_blank_tab()
-  tab.store(:local, "family", three_parts_family.utf8_lossy())
-  tab.store(:local, "last_move", three_parts_last_move.utf8_lossy())
-  tab.store(:local, "last_played", last_played.utf8_lossy())
-  tab.store(:local, "last_seen", json.encode(Clock.now()))
-  tab.visit("/")
-  tab
+  open_game(stored: [
+    ("family", three_parts_family.utf8_lossy()),
+    ("last_move", three_parts_last_move.utf8_lossy()),
+    ("last_played", last_played.utf8_lossy()),
+    ("last_seen", json.encode(Clock.now())),
+  ])
 }
 
 test "a save in three parts opens at the minute that was last played" {
@@ -450,7 +403,7 @@ test "a save in three parts opens at the minute that was last played" {
 test "if only its latest minute can't be read, it opens at its latest move, with no card" {
   tab = open_three_parts("\{")
   expect clock(tab) == "Day 2 of 5, 06:00" and tab.has_text(css(".company"), "Wren is")
-  expect notice(tab).is_empty()
+  expect card(tab).is_empty()
   tab.click("Diary")
   expect tab.has_text(css(".raised"), "Coda spent 34 h 57 min with Orla")
 }
@@ -460,7 +413,8 @@ test "if only its latest minute can't be read, it opens at its latest move, with
 const story_v1: [u8] = embed "story_v1.json"
 
 fn open_old_save(story: [u8]) -> BrowserTab {
-  open_save("\{\"story\":{story.utf8_lossy()},\"left_at\":\"{Clock.now()}\"}")
+  save = "\{\"story\":{story.utf8_lossy()},\"left_at\":\"{Clock.now()}\"}"
+  open_game(stored: [("family", save)])
 }
 
 test "an older save opens with its habits and its diary" {
@@ -512,7 +466,7 @@ test "in an older save, a grown calf has nothing to unfold, and the growing one 
 test "in an older save, the growing calf is judged on her totals, with the days before it" {
   tab = open_old_save(story_late_dive)
   tab.click("Skip to dawn")
-  expect notice(tab)[1]
+  expect card(tab)[1]
     .ends_with("She was frightened for 0 min and alone for 34 h 46 min in all, and grew up timid.")
   expect courages(tab)[4] == "timid"
 }
@@ -598,7 +552,7 @@ test "an older save in the middle of a late dive opens, and she grows up at dawn
   tab = open_old_save(story_late_dive)
   expect clock(tab) == "Day 5 of 5, 05:58" and tab.is_visible("Coda is diving with Tansy")
   tab.click("Skip to dawn")
-  expect clock(tab) == "Day 1 of 5, 06:00" and notice(tab)[0] == "Coda has grown up"
+  expect clock(tab) == "Day 1 of 5, 06:00" and card(tab)[0] == "Coda has grown up"
   tab.click("Diary")
   expect tab.has_text(css(".raised"), "practiced down to 493 m.")
 }

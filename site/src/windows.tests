@@ -1,13 +1,12 @@
 // One family in two windows, side by side.
 import json
 import random
-import test_tabs { BrowserTab, becomes_true, css, wait }
-import ./helpers { clock, open_game, plan_in }
+import test_tabs { BrowserTab, becomes_true, wait }
+import ./helpers { clock, open_game, open_story, plan_in, saved_story }
 import ./rules/clock as watches { Minute }
 import ./rules/lineage { Lineage }
 import ./rules/saves { Move, Play }
 import ./rules/stories { unguided_until }
-import ./visits { open_story, saved_story }
 
 with test_tabs
 

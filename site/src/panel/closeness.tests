@@ -1,7 +1,6 @@
 import test_tabs { css, wait }
-import ../helpers { open_game, play_until }
+import ../helpers { open_game, open_story, play_until }
 import ../rules/stories { turns_until, unguided_until }
-import ../visits { open_story }
 
 with test_tabs
 

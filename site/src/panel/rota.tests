@@ -1,8 +1,7 @@
 import test_tabs { BrowserTab, css, wait }
-import ../helpers { cell, open_game, plan_in, play_until, suggest_turns }
+import ../helpers { cell, open_game, open_story, plan_in, play_until, suggest_turns }
 import ../rules/family { Family }
 import ../rules/stories { turns_until, unguided_until }
-import ../visits { open_story }
 
 with test_tabs
 

@@ -1,7 +1,6 @@
-import test_tabs { BrowserTab, TestColor, css, wait }
-import ../helpers { open_game, play_for }
+import test_tabs { BrowserTab, css, wait }
+import ../helpers { open_game, open_story, play_for }
 import ../rules/stories { unguided_until }
-import ../visits { open_story }
 
 with test_tabs
 
