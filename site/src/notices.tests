@@ -2,6 +2,7 @@ import test_tabs { BrowserTab, css, wait }
 import ./helpers { card, cell, clock, open_game, open_story, plan_in, play_to_dawn, suggest_turns }
 import ./rules/clock as watches { watch_start }
 import ./rules/family { Family }
+import ./rules/lineage { Lineage }
 import ./rules/stories { turns_until }
 
 with test_tabs
@@ -150,4 +151,25 @@ test "the card for a grown calf has the ribbon that the plan forecast for her fi
   planned = stretches(tab, ".expected", "aria-label")
   tab.click("Skip to dawn")
   expect planned.size > 1 and stretches(tab, ".notice .ribbon", "title") == planned
+}
+
+test "the card says so if she was never alone on her last day" {
+  // Each sitter is rested and fed before her turn.
+  var story = Lineage()
+  for minute in 0..5 * 1440 - 1 {
+    if minute % 1440 == 0 {
+      for watch, id in [3, 2, 1, 0, 3, 2, 1, 0] {
+        story.suggest(id, watch, :babysit)
+        story.suggest(id, (watch + 7) % 8, :dive)
+        story.suggest(id, (watch + 6) % 8, :rest)
+      }
+    }
+
+    _ = story.pass_minute()
+  }
+
+  tab = open_story(story)
+  tab.click("Skip to dawn")
+  expect card(tab)[2]
+    == "On her last day she was never alone. The orcas frightened her for 1 h 10 min."
 }

@@ -1,10 +1,7 @@
 // Taking back a skip to dawn.
 import random
 import test_tabs { BrowserTab, becomes_true, css, wait }
-import ./helpers {
-  card, cell, clock, hide_for, is_in_view, open_game, open_story, plan_in, play_on_unheard,
-  play_to_dawn, play_until, saved_story, suggest_turns,
-}
+import ./helpers { card, cell, clock, hide_for, is_in_view, open_game, open_story, plan_in, play_on_unheard, play_to_dawn, play_until, saved_story, suggest_turns }
 import ./rules/clock as watches
 import ./rules/lineage { Lineage }
 import ./rules/stories { unguided_until }

@@ -1,5 +1,5 @@
 import test_tabs { BrowserTab, css, role, wait }
-import ../helpers { open_game, suggest_turns }
+import ../helpers { clock, open_game, suggest_turns }
 import ../rules/family { Family }
 
 with test_tabs
@@ -128,4 +128,17 @@ test "starting a new family forgets a grown calf's days" {
   tab.click("Start a new family")
   tab.click("Start over")
   expect not tab.is_visible("Coda’s five days")
+}
+
+test "starting over asks first, and then forgets the family for good" {
+  tab = open_game()
+  tab.click("Skip to dawn")
+  tab.click("Diary")
+  tab.click("Start a new family")
+  tab.click("Cancel")
+  expect clock(tab) == "Day 2 of 5, 06:00"
+  tab.click("Start a new family")
+  tab.click("Start over")
+  tab.reload()
+  expect clock(tab) == "Day 1 of 5, 06:00"
 }

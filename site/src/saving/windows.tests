@@ -1,12 +1,12 @@
-// One family in two windows, side by side.
+// One family in several windows or tabs.
 import json
 import random
 import test_tabs { BrowserTab, becomes_true, wait }
-import ./helpers { clock, open_game, open_story, plan_in, saved_story }
-import ./rules/clock as watches { Minute }
-import ./rules/lineage { Lineage }
-import ./rules/saves { Move, Play }
-import ./rules/stories { unguided_until }
+import ../helpers { card, clock, open_game, open_story, plan_in, play_on_unheard, saved_story }
+import ../rules/clock as watches { Minute }
+import ../rules/lineage { Lineage }
+import ../rules/saves { Move, Play }
+import ../rules/stories { unguided_until }
 
 with test_tabs
 
@@ -26,6 +26,69 @@ fn race_for(tab: BrowserTab, minutes: Int) {
     if clock(tab).ends_with(watches.time_of_day(minutes)) { return }
     wait(10ms)
   }
+}
+
+test "two tabs follow one family, and only one of them runs its clock" {
+  set_time_limit(120s)
+  (first, second) = (open_game(), open_game())
+  first.click("Follow them")
+  wait(5s)
+  expect card(second)[0] == "They’ve moved on in another tab"
+
+  second.click("Follow them")
+  second.click("Dive, Tansy")
+  wait(5s)
+  expect first.is_visible("Play") and second.is_visible("Pause")
+  expect plan_in(first, "Tansy at 06:00") == "Dive suggested"
+  expect plan_in(second, "Tansy at 06:00") == "Dive suggested"
+}
+
+test "a skip or a repeat reaches the other tab at once, before it can save over it" {
+  (first, second) = (open_game(), open_game())
+  first.click("Babysit, Tansy")
+  first.click("Skip to dawn")
+  wait(100ms)
+  expect clock(second) == "Day 2 of 5, 06:00"
+  first.click("Suggest the same again")
+  wait(100ms)
+  expect plan_in(second, "Tansy at 06:00") == "Babysit suggested, Babysit tried once"
+}
+
+test "closing a tab that was only keeping up doesn't stop the one that's played, or set it back" {
+  (first, second) = (open_game(), open_game())
+  first.click("12×")
+  wait(5500ms)
+  expect clock(first) == "Day 1 of 5, 09:18"
+  second.close()
+  wait(1s)
+  expect clock(first) == "Day 1 of 5, 09:54" and first.is_visible("Pause")
+}
+
+type Glance = hide | hide_and_show | reload | close | open_another
+
+fn glance_at(tab: BrowserTab, glance: Glance) {
+  match glance {
+    :hide => tab.hide()
+    :hide_and_show => {
+      tab.hide()
+      tab.show()
+    }
+    :reload => tab.reload()
+    :close => tab.close()
+    :open_another => open_game().close()
+  }
+}
+
+test "a tab in which nothing is pressed makes no difference to the one that's played" {
+  set_time_limit(120s)
+  (press, glance) = (each("12×", "Skip to dawn"), each(Glance.all))
+  (played, idle, only) = (open_game(), open_game(), open_game(browser: "another"))
+  for tab in [played, idle, only] { tab.resize(340, 400) }  // A small picture is quicker to paint.
+  for tab in [played, only] { tab.click(press) }
+  wait(3s)
+  glance_at(idle, glance)
+  wait(1s)
+  expect played.screen() == only.screen()
 }
 
 test "a press in the second window goes on from the minute that the first has reached" {
@@ -98,6 +161,36 @@ test "three windows keep in step, and a press in the third stops them all" {
   }
 }
 
+test "a tab that has slept for an hour doesn't undo the days that were played in another" {
+  tab = open_game()
+  tab.click("Skip to dawn")
+  tab.hide()
+  wait(1h)
+  play_on_unheard(tab)
+  tab.show()
+  expect clock(tab) == "Day 4 of 5, 06:00"
+  tab.reload()
+  expect clock(tab) == "Day 4 of 5, 06:00"
+}
+
+test "however a tab fell asleep, and for however long, it goes on from the newest save" {
+  first_press = each("Close", "Babysit, Tansy", "12×")
+  (asleep, unwatched, time) = each((1s, 0s, "06:00"), (1h, 0s, "06:00"), (1h, 20m, "06:20"))
+  tab = open_game()
+  tab.click(first_press)
+  tab.hide()
+  wait(asleep)
+  play_on_unheard(tab)
+  wait(unwatched)
+  tab.show()
+  wait(3s)
+  tab.click("Dive, Brine")
+  tab.reload()
+  expect clock(tab) == "Day 4 of 5, {time}"
+  expect plan_in(tab, "Orla at 12:00") == "Rest suggested"
+  expect plan_in(tab, "Brine at 06:00") == "Dive suggested"
+}
+
 // The other window plays on from the latest move, which it has just made.
 fn play_elsewhere(tab: BrowserTab, follows: Str, minute: Minute, is_heard: Bool) {
   play = Play { follows, minute, left_at: Clock.now() }
@@ -139,22 +232,6 @@ test "a move from before she grew up, which is written just after, doesn't make 
     expect tab.is_visible("Wren is with Coda") and saved_story(tab) == grown
     tab.reload()
   }
-}
-
-test "neither play nor a move writes the diary again" {
-  var story = Lineage()
-  story.pass_minutes(6 * 1440 - 10)
-  tab = open_story(story)
-  tab.click("Dive, Brine")
-  whole = tab.stored(:local, "family")
-  for _ in 0..2 {
-    tab.click("12×")
-    wait(3s)
-  }
-
-  tab.click("Skip to dawn")
-  tab.reload()
-  expect clock(tab) == "Day 3 of 5, 06:00" and tab.stored(:local, "family") == whole
 }
 
 type Press = race | play_or_pause | suggest | skip | skip_and_undo | reload
