@@ -2,7 +2,7 @@ import test_tabs { css, wait }
 import ./helpers { cell, clock, open_game, open_story, play_for, play_until }
 import ./rules/family { Family }
 import ./rules/lineage { Lineage }
-import ./rules/stories { brine, live_until, orla, tansy, unguided_until }
+import ./rules/stories { brine, live_for, live_until, orla, tansy, unguided_until }
 
 with test_tabs
 
@@ -71,11 +71,9 @@ test "the notches show how much each whale puts up with" {
 }
 
 test "each notch moves up a point of willingness for every 90 minutes with the calf" {
-  var family = Family(), minutes = List.filled(4, 0)
-  for _ in 0..3 * 1440 {
-    if family.pass_minute() is some(id) { minutes[id] += 1 }
-  }
-
+  var family = Family()
+  companions = live_for(edit family, 3 * 1440)
+  minutes = List.filled_by(4, id => companions.count(it => it == id))
   tab = open_game()
   for _ in 0..3 { tab.click("Skip to dawn") }
   for id, (name, willingness) in [("Orla", 55), ("Brine", 15), ("Marea", 45), ("Tansy", 80)] {

@@ -2,14 +2,14 @@
 import test_tabs { css }
 import ./helpers { clock, open_story }
 import ./rules/lineage { Lineage }
-import ./rules/stories { live_until }
+import ./rules/stories { brine, live_until, marea, orla, suggest_turns, tansy }
 
 with test_tabs
 
 test "the calf waits at the surface for her fifth dawn" {
   var story = Lineage()
-  for watch in 0..8 { story.suggest([0, 3, 2, 1][watch % 4], watch, :babysit) }
-  for _ in 0..5 * 1440 - 2 { _ = story.pass_minute() }
+  suggest_turns(edit story.family, order: [orla, tansy, marea, brine])
+  live_until(edit story, 5, "05:58")
   tab = open_story(story)
   expect clock(tab) == "Day 5 of 5, 05:58" and tab.is_visible("Coda is with Brine")
   tab.click("Skip to dawn")
@@ -20,7 +20,7 @@ test "the calf waits at the surface for her fifth dawn" {
 
 test "an earlier dawn doesn't hold back a dive" {
   var story = Lineage()
-  for watch in 0..8 { story.suggest([2, 1, 0, 3][watch % 4], watch, :babysit) }
+  suggest_turns(edit story.family, order: [marea, brine, orla, tansy])
   live_until(edit story, 4, "05:30")
   expect story.family.calf.body.depth == 0
   live_until(edit story, 4, "05:40")

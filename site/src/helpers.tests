@@ -1,8 +1,11 @@
 // The steps and questions that the page's tests share.
 import json
 import test_tabs { BoundingBox, BrowserTab, becomes_true, css, open_blank_tab, wait }
+import ./rules/clock as watches { Watch, watch_start }
 import ./rules/lineage { Lineage }
+import ./rules/names { name_of }
 import ./rules/saves { Move, Play, Visit, latest }
+import ./rules/stories { orla, turns, unguided_for }
 
 // Opens the page, after putting any `stored` texts under their keys in the browser's storage.
 pub fn open_game(
@@ -36,9 +39,8 @@ pub fn saved_story(tab: BrowserTab) -> Lineage? {
 // Another tab plays on to Day 4, with Orla asked to rest at noon. A tab that's frozen, or in the
 // back/forward cache, isn't told.
 pub fn play_on_unheard(tab: BrowserTab) {
-  var story = Lineage()
-  for _ in 0..3 * 1440 { _ = story.pass_minute() }
-  story.suggest(0, 2, :rest)
+  var story = unguided_for(days: 3)
+  story.suggest(orla, 2, :rest)
   tab.store(:local, "family", save_of(story), is_heard: false)
 }
 
@@ -104,10 +106,20 @@ pub fn plan_in(tab: BrowserTab, place: Str) -> Text {
   tab.attribute(cell(place), "data-tip") else ""
 }
 
-// Tansy, Marea, Brine and Orla take the watches in turn, twice round.
-pub fn suggest_turns(tab: BrowserTab) {
-  times = ["06:00", "09:00", "12:00", "15:00", "18:00", "21:00", "00:00", "03:00"]
-  for i, time in times {
-    tab.click(cell("{["Tansy", "Marea", "Brine", "Orla"][i % 4]} at {time}"))
+// The square of whichever whale has this place in the usual turns.
+fn sitters_cell(turn: Int, watch: Watch) -> Text {
+  cell("{name_of(turns[turn % 4])} at {watch_start(watch)}")
+}
+
+// Suggests the usual turns in the plan.
+pub fn press_turns(tab: BrowserTab) {
+  for watch in 0..8 { tab.click(sitters_cell(watch, watch)) }
+}
+
+// The same, with a dive for each sitter in the watch before hers, which takes two presses.
+pub fn press_fed_turns(tab: BrowserTab) {
+  press_turns(tab)
+  for watch in 0..8 {
+    for _ in 0..2 { tab.click(sitters_cell(watch + 1, watch)) }
   }
 }

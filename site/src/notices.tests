@@ -1,16 +1,17 @@
 import test_tabs { BrowserTab, css, wait }
-import ./helpers { card, cell, clock, open_game, open_story, plan_in, play_to_dawn, suggest_turns }
-import ./rules/clock as watches { watch_start }
+import ./helpers {
+  card, cell, clock, open_game, open_story, plan_in, play_to_dawn, press_fed_turns, press_turns,
+}
 import ./rules/family { Family }
 import ./rules/lineage { Lineage }
-import ./rules/stories { turns_until }
+import ./rules/stories { live_for, suggest_prepared_turns, suggest_turns, turns_until }
 
 with test_tabs
 
 fn reach_after_turns() -> Int {
   var family = Family()
-  for watch in 0..8 { family.suggest(3 - watch % 4, watch, :babysit) }
-  for _ in 0..1440 { _ = family.pass_minute() }
+  suggest_turns(edit family)
+  live_for(edit family, 1440)
   family.calf.reach
 }
 
@@ -29,7 +30,7 @@ test "the welcome starts the clock, or can be closed without starting it" {
 
 test "a day's arrangements are repeated with one press, and become habits" {
   tab = open_game()
-  suggest_turns(tab)
+  press_turns(tab)
   tab.click("Skip to dawn")
   expect tab.is_visible("Coda was alone for 45 min")
   expect tab.has_text(css(".notice"), "Day 1 is over, and she can dive to {reach_after_turns()} m.")
@@ -49,12 +50,7 @@ test "a day's arrangements are repeated with one press, and become habits" {
 
 test "a day in which each sitter eats first ends with her never alone, on the card and in the diary" {
   tab = open_game()
-  suggest_turns(tab)
-  for watch in 0..8 {
-    next_sitter = ["Marea", "Brine", "Orla", "Tansy"][watch % 4]
-    for _ in 0..2 { tab.click(cell("{next_sitter} at {watch_start(watch)}")) }
-  }
-
+  press_fed_turns(tab)
   tab.click("Skip to dawn")
   expect card(tab) == [
     "Coda was never alone",
@@ -66,7 +62,7 @@ test "a day in which each sitter eats first ends with her never alone, on the ca
 
 test "repeating leaves alone what has been suggested since" {
   tab = open_game()
-  suggest_turns(tab)
+  press_turns(tab)
   tab.click("Skip to dawn")
   for _ in 0..2 { tab.click(cell("Marea at 09:00")) }
   tab.click("Repeat what was tried once")
@@ -154,18 +150,10 @@ test "the card for a grown calf has the ribbon that the plan forecast for her fi
 }
 
 test "the card says so if she was never alone on her last day" {
-  // Each sitter is rested and fed before her turn.
   var story = Lineage()
-  for minute in 0..5 * 1440 - 1 {
-    if minute % 1440 == 0 {
-      for watch, id in [3, 2, 1, 0, 3, 2, 1, 0] {
-        story.suggest(id, watch, :babysit)
-        story.suggest(id, (watch + 7) % 8, :dive)
-        story.suggest(id, (watch + 6) % 8, :rest)
-      }
-    }
-
-    _ = story.pass_minute()
+  for day in 1..=5 {
+    suggest_prepared_turns(edit story.family)
+    story.pass_minutes(if day < 5 { 1440 } else { 1439 })
   }
 
   tab = open_story(story)

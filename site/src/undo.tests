@@ -1,10 +1,13 @@
 // Taking back a skip to dawn.
 import random
 import test_tabs { BrowserTab, becomes_true, css, wait }
-import ./helpers { card, cell, clock, hide_for, is_in_view, open_game, open_story, plan_in, play_on_unheard, play_to_dawn, play_until, saved_story, suggest_turns }
+import ./helpers {
+  card, cell, clock, hide_for, is_in_view, open_game, open_story, plan_in, play_on_unheard,
+  play_to_dawn, play_until, press_turns, saved_story,
+}
 import ./rules/clock as watches
 import ./rules/lineage { Lineage }
-import ./rules/stories { unguided_until }
+import ./rules/stories { unguided_for, unguided_until }
 
 with test_tabs
 
@@ -22,7 +25,7 @@ fn days_in_diary(tab: BrowserTab) -> List<Text> {
 test "a skipped day, orcas and all, can be taken back and planned again" {
   tab = open_game()
   for day in 1..=4 {
-    if day <= 2 { suggest_turns(tab) }
+    if day <= 2 { press_turns(tab) }
     skip(tab)
   }
 
@@ -39,7 +42,7 @@ test "a skipped day, orcas and all, can be taken back and planned again" {
 
 test "an undo takes back the day's new habits, and drops what was suggested since" {
   tab = open_game()
-  suggest_turns(tab)
+  press_turns(tab)
   skip(tab)
   tab.click("Suggest the same again")
   skip(tab)
@@ -96,8 +99,7 @@ test "only the latest skip can be undone" {
 }
 
 test "an undo on her fourth day brings back the whole screen, with four adults or five" {
-  var story = Lineage()
-  story.pass_minutes(each(3, 8) * 1440 + 700)
+  story = unguided_for(days: each(3, 8), minutes: 700)
   tab = open_story(story)
   before = tab.screen()
   skip(tab)
@@ -108,7 +110,7 @@ test "an undo on her fourth day brings back the whole screen, with four adults o
 test "the card that says she has grown up offers no undo" {
   tab = open_game()
   for day in 1..=5 {
-    if day <= 2 { suggest_turns(tab) }
+    if day <= 2 { press_turns(tab) }
     skip(tab)
     expect is_offered(tab) == (day < 5)
   }
@@ -179,7 +181,7 @@ test "the offer goes when its card is closed or replaced, or the page is reloade
 
 test "the offer outlasts suggestions, and whatever else leaves its card showing" {
   tab = open_game()
-  suggest_turns(tab)
+  press_turns(tab)
   before = saved_story(tab)
   skip(tab)
   for press in ["Suggest the same again", "Dive, Orla", cell("Brine at 21:00")] { tab.click(press) }
@@ -231,11 +233,10 @@ test "an undo reaches the other tab at once, and only the tab that skipped offer
 }
 
 test "all three of a card's buttons are in view on a phone" {
-  var story = Lineage()
-  for _ in 0..each(0, 8) * 1440 { _ = story.pass_minute() }
+  story = unguided_for(days: each(0, 8))
   tab = open_story(story)
   tab.resize(390, 800)
-  if story.raised.is_empty() { suggest_turns(tab) } else { tab.click("Babysit, Tansy") }
+  if story.raised.is_empty() { press_turns(tab) } else { tab.click("Babysit, Tansy") }
   skip(tab)
   for button in ["Follow them", "Suggest the same again", "Undo the skip"] {
     expect is_in_view(tab, button, css(".notice"), (390, 800))
@@ -248,9 +249,7 @@ test "all three of a card's buttons are in view on a phone" {
 }
 
 test "the two buttons of the longest card at dawn are in view on a phone" {
-  var story = Lineage()
-  story.pass_minutes(9 * 1440)
-  tab = open_story(story)
+  tab = open_story(unguided_for(days: 9))
   tab.resize(390, 800)
   tab.click("Babysit, Tansy")
   skip(tab)
@@ -264,6 +263,7 @@ type Step = skip | undo | suggest | repeat | play | glance_away | stay_away | re
 // The story in which an undone skip never happened, and the one that an undo would go back to.
 data Account { story: Lineage, before_skip: Lineage? = none }
 
+// A skip goes through Lineage.pass_minutes, so the account keeps a loop of its own.
 fn Account.live(edit self, minutes: Int) {
   for _ in 0..minutes { _ = @story.pass_minute() }
   @before_skip = none

@@ -1,6 +1,7 @@
 import test_tabs { BrowserTab, css, role, wait }
-import ../helpers { clock, open_game, suggest_turns }
+import ../helpers { clock, open_game, press_turns }
 import ../rules/family { Family }
+import ../rules/stories { live_for }
 
 with test_tabs
 
@@ -13,7 +14,7 @@ test "an empty diary says what will go in it" {
 
 test "a finished day is written down" {
   tab = open_game()
-  suggest_turns(tab)
+  press_turns(tab)
   tab.click("Skip to dawn")
   tab.click("Diary")
 
@@ -22,11 +23,9 @@ test "a finished day is written down" {
 }
 
 test "a grown calf's entry agrees with a count of her minutes" {
-  var family = Family(), minutes = List.filled(4, 0)
-  for _ in 0..7200 {
-    if family.pass_minute() is some(id) { minutes[id] += 1 }
-  }
-
+  var family = Family()
+  companions = live_for(edit family, 7200)
+  minutes = List.filled_by(4, id => companions.count(it => it == id))
   expect minutes.max() == minutes[0]
 
   tab = open_game()

@@ -1,5 +1,5 @@
 import test_tabs { BrowserTab, css, role, wait }
-import ../helpers { cell, open_game, suggest_turns }
+import ../helpers { cell, open_game, press_turns }
 
 with test_tabs
 
@@ -36,7 +36,7 @@ test "the plan's ribbon stays in reach when a suggestion leaves it with fewer sp
   tab.press_in(css(".expected > :first-child"), "end")
   expect tab.is_focused(css(".expected > :last-child"))
   spells = tab.count(css(".expected > *"))
-  suggest_turns(tab)
+  press_turns(tab)
   expect tab.count(css(".expected > *")) < spells
   tab.press_in(cell("Orla at 06:00"), "shift+tab")
   expect tab.is_focused(css(".expected > :last-child"))

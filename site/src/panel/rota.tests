@@ -1,15 +1,13 @@
 import test_tabs { BrowserTab, css, wait }
-import ../helpers { cell, open_game, open_story, plan_in, play_until, suggest_turns }
+import ../helpers { cell, open_game, open_story, plan_in, play_until, press_fed_turns, press_turns }
 import ../rules/family { Family }
-import ../rules/stories { turns_until, unguided_until }
+import ../rules/stories { live_for, suggest_turns, tansy, turns_until, unguided_until }
 
 with test_tabs
 
 // For each minute of a day that's really lived through, whether the calf was alone.
 fn minutes_alone(take family: Family) -> List<Bool> {
-  var minutes = List<Bool>()
-  for _ in 0..1440 { minutes.push(family.pass_minute() is none) }
-  minutes
+  live_for(edit family, 1440).map(companion => companion is none)
 }
 
 fn warning(minutes: [Bool]) -> Text {
@@ -36,14 +34,14 @@ test "the outlook follows each suggestion" {
   var family = Family()
   expect tab.texts(css(".outlook")) == [warning(minutes_alone(family))]
 
-  suggest_turns(tab)
-  for watch in 0..8 { family.suggest(3 - watch % 4, watch, :babysit) }
+  press_turns(tab)
+  suggest_turns(edit family)
   expect tab.texts(css(".outlook")) == [warning(minutes_alone(family))]
 }
 
 test "the outlook leaves out what's past, and starts afresh at dawn" {
   var family = Family()
-  family.suggest(3, 0, :babysit)
+  family.suggest(tansy, 0, :babysit)
   tab = open_game()
   tab.click("Babysit, Tansy")
   tab.click("12×")
@@ -53,21 +51,21 @@ test "the outlook leaves out what's past, and starts afresh at dawn" {
     == ["As things stand, she’ll be alone for {left} before dawn, starting now."]
 
   tab.click("Skip to dawn")
-  for _ in 0..1440 { _ = family.pass_minute() }
+  live_for(edit family, 1440)
   expect tab.texts(css(".outlook")) == [warning(minutes_alone(family))]
 }
 
 test "the outlook follows a repeat, and is the same after a reload" {
   var family = Family()
-  for watch in 0..8 { family.suggest(3 - watch % 4, watch, :babysit) }
-  for _ in 0..1440 { _ = family.pass_minute() }
+  suggest_turns(edit family)
+  live_for(edit family, 1440)
   tab = open_game()
-  suggest_turns(tab)
+  press_turns(tab)
   tab.click("Skip to dawn")
   unrepeated = warning(minutes_alone(family))
   expect tab.texts(css(".outlook")) == [unrepeated]
 
-  for watch in 0..8 { family.suggest(3 - watch % 4, watch, :babysit) }
+  suggest_turns(edit family)
   repeated = warning(minutes_alone(family))
   tab.click("Suggest the same again")
   expect repeated != unrepeated and tab.texts(css(".outlook")) == [repeated]
@@ -77,12 +75,7 @@ test "the outlook follows a repeat, and is the same after a reload" {
 
 test "a good enough plan leaves no gap" {
   tab = open_game()
-  suggest_turns(tab)
-  for watch in 0..8 {
-    next_sitter = ["Marea", "Brine", "Orla", "Tansy"][watch % 4]
-    for _ in 0..2 { tab.click(cell("{next_sitter} at {watch_start(watch)}")) }
-  }
-
+  press_fed_turns(tab)
   expect tab.texts(css(".outlook")) == ["As things stand, she’ll have company until dawn."]
   expect tab.count(css(".expected .alone")) == 0
 }

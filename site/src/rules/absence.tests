@@ -1,11 +1,10 @@
 import ./routine { Task }
-import ./stories { unguided_until }
+import ./stories { orla, unguided_for, unguided_until }
 
 // Orla is asked to babysit, so that living on with no suggestions would give another answer.
-fn story_at(minute: Int) -> Lineage {
-  var story = Lineage()
-  for _ in 0..minute { _ = story.pass_minute() }
-  story.suggest(0, 7, Task.babysit)
+fn with_sitter_after(minutes: Int) -> Lineage {
+  var story = unguided_for(minutes: minutes)
+  story.suggest(orla, 7, Task.babysit)
   story
 }
 
@@ -23,7 +22,7 @@ test "an absence is the same as watching for that long, even if the calf grows u
     (7000, 90_000h, 1440, true, true),
     (7300, 25h, 1440, true, false),
   )
-  var story = story_at(from), watched = story_at(from), minutes_alone = 0
+  var story = with_sitter_after(from), watched = with_sitter_after(from), minutes_alone = 0
   for _ in 0..minutes {
     if watched.pass_minute() is none { minutes_alone += 1 }
   }
@@ -61,9 +60,9 @@ test "an absence counts just the part of a visit that fell within it" {
 }
 
 test "a short absence changes nothing, and nor does a clock that has been put back" {
-  var story = story_at(100)
+  var story = with_sitter_after(100)
   expect live_through(edit story, each(0s, 14m + 59s, Duration.from_ms(-86_400_000))) is none
-  expect story == story_at(100)
+  expect story == with_sitter_after(100)
 }
 
 test "any one suggestion ends a new family's wait, until it's taken back" {

@@ -1,22 +1,14 @@
+import ./stories {
+  brine, live_for, marea, orla, suggest_prepared_turns, suggest_turns, tansy, turns,
+}
 import ./whale { worst_need }
 
 // Orla, Brine, Marea and Tansy are numbered 0 to 3.
 type Founder = Int where 0 <= it < 4
 
-// The order in which they take the watches.
-const turns: List<WhaleId> = [3, 2, 1, 0, 3, 2, 1, 0]
-
-fn Family.suggest_turns(edit self) {
-  for watch, id in turns { @suggest(id, watch, :babysit) }
-}
-
+// Returns her minutes alone.
 fn Family.pass_day(edit self) -> Int {
-  var minutes_alone = 0
-  for _ in 0..minutes_a_day {
-    if @pass_minute() is none { minutes_alone += 1 }
-  }
-
-  minutes_alone
+  live_for(edit self, minutes_a_day).count(companion => companion is none)
 }
 
 test "left alone, the family feeds itself, but leaves the calf for hours" {
@@ -29,23 +21,18 @@ test "left alone, the family feeds itself, but leaves the calf for hours" {
 
 test "a day with no minute alone is possible, if each sitter is fed and rested first" {
   var family = Family()
-  for watch, id in [3, 1, 2, 0, 3, 1, 2, 0] {
-    family.suggest(id, watch, :babysit)
-    family.suggest(id, (watch + 7) % 8, :dive)
-    family.suggest(id, (watch + 6) % 8, :rest)
-  }
-
+  suggest_prepared_turns(edit family, order: [tansy, brine, marea, orla])
   expect family.pass_day() == 0
 }
 
 test "turns that are kept for two days carry on with no more suggestions" {
   var family = Family()
   for _ in 0..2 {
-    family.suggest_turns()
+    suggest_turns(edit family)
     _ = family.pass_day()
   }
 
-  for watch, id in turns {
+  for watch, id in turns + turns {
     expect family.whales[id].routine[watch] == Slot { habit: :babysit }
   }
 
@@ -57,7 +44,7 @@ test "the next babysitter is at the surface when her watch begins" (id: Founder,
   family.suggest(id, watch, :babysit)
 
   // The first watch has already begun, so she's given the usual notice from now.
-  for _ in 0..max(watch * minutes_a_watch, minutes_of_notice) { _ = family.pass_minute() }
+  live_for(edit family, max(watch * minutes_a_watch, minutes_of_notice))
   whale = family.whales[id]
   expect whale.body.depth == 0 or family.companion == id or whale.choice.reason == :urgent_need
 }
@@ -71,7 +58,7 @@ test "a devoted sitter waits for her relief to arrive" {
 test "a devoted aunt doesn't follow the sitter down, if that would leave the calf alone" {
   var family = Family()
   family.suggest(2, 0, :babysit)
-  for _ in 0..12 { _ = family.pass_minute() }
+  live_for(edit family, 12)
   expect family.companion == 2 and family.whales[3].choice.reason == :leisure
 
   // Tansy follows Marea, but her hunger is 21%, and she puts up with 32% for the calf.
@@ -81,15 +68,20 @@ test "a devoted aunt doesn't follow the sitter down, if that would leave the cal
 
 test "it's too late to make a suggestion for a watch that's over" {
   var family = Family()
-  for _ in 0..180 { _ = family.pass_minute() }
+  live_for(edit family, 180)
   family.suggest(0, 0, :rest)
   family.suggest(0, 1, :dive)
   expect family.whales[0].routine[..2].map(slot => slot.suggestion) == [none, some(Task.dive)]
 }
 
-test "a saved family is refused if the calf has no escort in the deep, or two whales are one" {
+fn at_first_dive() -> Family {
   var family = Family()
   while family.calf.body.depth == 0 { _ = family.pass_minute() }
+  family
+}
+
+test "a saved family is refused if the calf has no escort in the deep, or two whales are one" {
+  family = at_first_dive()
   good = json.encode(family)
   expect json.try_decode<Family>(good) == family
 
@@ -102,8 +94,7 @@ test "a saved family is refused if the calf has no escort in the deep, or two wh
 }
 
 test "a saved family is refused if the calf's dive could last into a visit" {
-  var family = Family()
-  while family.calf.body.depth == 0 { _ = family.pass_minute() }
+  family = at_first_dive()
   (good, clock) = (json.encode(family), "\"length\":{family.minute()},")
   surfaces_by = family.minute() + family.calf.body.breath
   for (arrival, is_read) in [(surfaces_by, true), (surfaces_by - 1, false)] {

@@ -1,13 +1,13 @@
 import ./clock { Watch }
-import ./lineage { Lineage }
 import ./routine { Task }
+import ./stories { brine, live_for, marea, orla, suggest_turns, tansy, unguided_for }
 
 data Suggestion { id: Int where 0 <= it < 4, watch: Watch, task: Task }
 
 test "the forecast is what then happens, minute for minute" (plan: List<Suggestion>, from: Minute) {
   var family = Family()
   for it in plan { family.suggest(it.id, it.watch, it.task) }
-  for _ in 0..from { _ = family.pass_minute() }
+  live_for(edit family, from)
   expected = forecast(family)
 
   var is_alone = List<Bool>()
@@ -26,8 +26,7 @@ test "it gives each stretch in which orcas then frighten her" (
   plan: List<Suggestion>,
   from: Minute,
 ) {
-  var family = Family()
-  for _ in 0..each(2, 3, 4) * minutes_a_day { _ = family.pass_minute() }
+  var family = unguided_for(days: each(2, 3, 4)).family
   for it in plan { family.suggest(it.id, it.watch, it.task) }
 
   var expected = List<Gap>(), is_frightened = List<Bool>()
@@ -53,8 +52,7 @@ test "it holds for five adults too, on the day that ends with the calf growing u
   plan: List<(Suggestion, Bool)>,
   from: Minute,
 ) {
-  var story = Lineage()
-  for _ in 0..9 * minutes_a_day + from { _ = story.pass_minute() }
+  var story = unguided_for(days: 9, minutes: from)
   for (it, is_younger) in plan {
     story.suggest(if is_younger { it.id + 1 } else { it.id }, it.watch, it.task)
   }
@@ -78,8 +76,8 @@ test "it holds for five adults too, on the day that ends with the calf growing u
 
 test "it shows no practice dive that would start after 05:30 on her fifth day" {
   var family = Family()
-  for watch in 0..8 { family.suggest([0, 3, 2, 1][watch % 4], watch, :babysit) }
-  for _ in 0..4 * minutes_a_day { _ = family.pass_minute() }
+  suggest_turns(edit family, order: [orla, tansy, marea, brine])
+  live_for(edit family, 4 * minutes_a_day)
 
   // Brine has the calf for the last 20 minutes, and on any other day would take her down.
   expected = forecast(family)

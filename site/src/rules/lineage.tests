@@ -1,12 +1,13 @@
 import ./choice { Surroundings, choose }
-import ./company { is_company }
 import ./clock { minutes_a_day, watches_a_day }
+import ./company { is_company }
 import ./routine { Slot }
-import ./stories { live_until, turns_until }
-
-fn Lineage.pass_days(edit self, days: Int) {
-  for _ in 0..days * minutes_a_day { _ = @pass_minute() }
+import ./stories {
+  brine, coda, live_until, live_until_grown, marea, orla, suggest_turns, tansy, turns_until,
+  unguided_for,
 }
+
+const minutes_of_childhood = days_of_childhood * minutes_a_day
 
 // The favorite is asked to babysit all day, and the others are sent off to hunt.
 fn raised_by(favorite: WhaleId) -> Lineage {
@@ -18,7 +19,7 @@ fn raised_by(favorite: WhaleId) -> Lineage {
       }
     }
 
-    lineage.pass_days(1)
+    lineage.pass_minutes(minutes_a_day)
   }
 
   lineage
@@ -36,25 +37,23 @@ test "the calf grows up to hunt and to mind like whoever was with her most" {
 }
 
 test "she's a calf until the last minute of her fifth day" {
-  var lineage = Lineage()
-  for _ in 0..7199 { _ = lineage.pass_minute() }
+  var lineage = unguided_for(minutes: 7199)
   expect lineage.raised.is_empty()
   _ = lineage.pass_minute()
   expect lineage.raised.size == 1
 }
 
-// Orla, Brine, Marea, Tansy and Coda are 0 to 4. They take the watches of a calf's first day in the
-// given order, twice round.
+// The sitters take turns on this calf's first day, and she then lives for so many minutes.
 fn after_turns(calf: Str, order: [WhaleId], minutes: Int) -> Lineage {
   var lineage = Lineage()
-  while lineage.family.calf.name() != calf { lineage.pass_days(days_of_childhood) }
-  for watch in 0..watches_a_day { lineage.suggest(order[watch % 4], watch, :babysit) }
-  for _ in 0..minutes { _ = lineage.pass_minute() }
+  while lineage.family.calf.name() != calf { lineage.pass_minutes(minutes_of_childhood) }
+  suggest_turns(edit lineage.family, order: order)
+  lineage.pass_minutes(minutes)
   lineage
 }
 
 test "she doesn't jump out of the deep as she grows up" {
-  var lineage = after_turns("Coda", [0, 3, 2, 1], 7199)
+  var lineage = after_turns("Coda", [orla, tansy, marea, brine], 7199)
   depth = lineage.family.calf.body.depth
   _ = lineage.pass_minute()
   expect depth - lineage.family.whales[4].body.depth <= 80
@@ -73,15 +72,16 @@ fn last_half_hour(calf: Str, order: [WhaleId]) -> (List<Int>, Upbringing) {
 
 test "from 05:30 on her fifth day, she starts no dive" {
   // She'd have been under water at 05:58, and at 05:31.
-  (order, reach) = each(([0, 3, 2, 1], 492), ([0, 1, 2, 3], 487))
+  (order, reach) = each(([orla, tansy, marea, brine], 492), ([orla, brine, marea, tansy], 487))
   (depths, entry) = last_half_hour("Coda", order.map(id => WhaleId(id)))
   expect depths == List.filled(31, 0) and entry.reach == reach
 }
 
 // It's Wren's, since orcas keep Coda up until 05:30 on her fifth day.
 test "a dive that's under way at 05:30 on her fifth day goes on as usual" {
-  (depths, entry) = last_half_hour("Wren", [1, 4, 2, 4])
-  expect depths[..2] == [0, 40] and after_turns("Wren", [1, 4, 2, 4], 7170).family.companion == 4
+  order: List<WhaleId> = [brine, coda, marea, coda]
+  (depths, entry) = last_half_hour("Wren", order)
+  expect depths[..2] == [0, 40] and after_turns("Wren", order, 7170).family.companion == coda
 
   // Her last minute under water is 05:46.
   expect depths.find_last_where(depth => depth > 0) == 46 - 29 and entry.reach == 476
@@ -89,27 +89,27 @@ test "a dive that's under way at 05:30 on her fifth day goes on as usual" {
 
 // What her entry says of her, which has to agree with the adult that she has become.
 fn outcome(take story: Lineage) -> (Int, Int, WhaleId, Courage) {
-  while story.raised.is_empty() { _ = story.pass_minute() }
+  live_until_grown(edit story)
   (entry, adult) = (story.raised[0], story.family.whales[4])
   expect entry.courage == adult.courage and adult.nature == story.family.whales[entry.mentor].nature
   (entry.minutes_frightened, entry.minutes_alone, entry.mentor, adult.courage)
 }
 
 test "with no suggestions she takes after bold Orla, but grows up timid" {
-  expect outcome(Lineage()) == (39, 568 + 477 + 605 + 423 + 491, stories.orla, :timid)
+  expect outcome(Lineage()) == (39, 568 + 477 + 605 + 423 + 491, orla, :timid)
 }
 
 test "with turns alone, she grows up steady" {
-  expect outcome(turns_until(3, "06:00")) == (53, 4 * 60 + 22, stories.tansy, :steady)
+  expect outcome(turns_until(3, "06:00")) == (53, 4 * 60 + 22, tansy, :steady)
 }
 
 test "with turns, and a sitter more for two of the visits, she grows up bold" {
   var story = turns_until(4, "06:00")
-  story.suggest(stories.marea, 4, :babysit)
+  story.suggest(marea, 4, :babysit)
   live_until(edit story, 5, "06:00")
   expect story.family.logbook.minutes_frightened() == 0
-  story.suggest(stories.brine, 7, :babysit)
-  expect outcome(story) == (6, 5 * 60 + 21, stories.orla, :bold)
+  story.suggest(brine, 7, :babysit)
+  expect outcome(story) == (6, 5 * 60 + 21, orla, :bold)
 }
 
 test "a tie goes to the elder" {
@@ -135,7 +135,7 @@ test "however the adults are sent away, she has someone to take after within a d
     }
   }
 
-  lineage.pass_days(1)
+  lineage.pass_minutes(minutes_a_day)
   expect mentor(lineage.family) is not none
 }
 
@@ -144,14 +144,14 @@ test "however the adults are sent away, she has someone to take after within a d
 // late, and not at dawn, where the clock, the forecast and the diary expect it.
 test "no run of suggestions keeps Brine from the first calf for 36 minutes" {
   options = [none, some(Task.babysit), some(Task.dive), some(Task.rest)]
-  var still_away = Set.of([Family().whales[1]])
+  var still_away = Set.of([Family().whales[brine]])
   for _ in 0..36 {
     var next = Set<Whale>()
-    for brine in still_away {
+    for whale in still_away {
       for suggestion in options {
         for friends_task in options {
           around = Surroundings { slot: Slot { suggestion }, friends_task }
-          var later = Whale { ..brine, choice: choose(brine, around) }
+          var later = Whale { ..whale, choice: choose(whale, around) }
           later.act(0, false)
           if not is_company(later, 0) { next.add(later) }
         }
@@ -166,36 +166,35 @@ test "no run of suggestions keeps Brine from the first calf for 36 minutes" {
 
 test "in a full family, the grown calf takes over the eldest's habits" {
   var lineage = raised_by(0)
-  lineage.pass_days(days_of_childhood)
+  lineage.pass_minutes(minutes_of_childhood)
   expect lineage.raised[1].departed == 0
   expect lineage.family.whales.map(whale => whale.id) == [1, 2, 3, 4, 5]
   expect lineage.family.whales[4].routine.any(slot => slot.habit == Task.babysit)
 }
 
 test "each of the eldest's eight watches passes to the grown calf as it stands" {
-  var lineage = Lineage()
-  lineage.pass_days(2 * days_of_childhood - 3)
+  var lineage = unguided_for(days: 2 * days_of_childhood - 3)
 
   // Orla sits in every other watch, and hunts or naps between. Her last day's 03:00 is different.
-  turns = [Task.babysit, :dive, :babysit, :rest, :babysit, :dive, :babysit, :dive]
+  tasks = [Task.babysit, :dive, :babysit, :rest, :babysit, :dive, :babysit, :dive]
   for day in 0..3 {
-    for watch, task in turns {
+    for watch, task in tasks {
       lineage.suggest(0, watch, if day == 2 and watch == 7 { :babysit } else { task })
     }
 
-    lineage.pass_days(1)
+    lineage.pass_minutes(minutes_a_day)
   }
 
   expect lineage.raised.map(it => it.departed) == [none, some(0)]
   routine = lineage.family.whales[4].routine
-  expect routine.map(slot => slot.habit) == turns.map(task => some(task))
+  expect routine.map(slot => slot.habit) == tasks.map(task => some(task))
   expect routine.map(slot => slot.tried) == List<Task?>.filled(7, none) + [some(Task.babysit)]
 }
 
 test "generations on, everyone has a living friend and a name of her own" {
   var lineage = Lineage()
   for _ in 0..14 {
-    lineage.pass_days(days_of_childhood)
+    lineage.pass_minutes(minutes_of_childhood)
     family = lineage.family
     expect family.whales.all(
       whale => whale.friend != whale.id and family.find(whale.friend) is not none

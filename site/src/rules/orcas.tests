@@ -1,12 +1,12 @@
 import ./clock { time_of_day }
 import ./lineage { Lineage }
-import ./stories { brine, live_until, marea, orla, turns_until, unguided_until }
+import ./stories { brine, live_until, live_until_grown, marea, orla, turns_until, unguided_until }
 
 test "orcas come from the third day, at eight times in turn, and carry on from calf to calf" {
   var story = Lineage(), times = List<Text>()
   for _ in 0..50 {
     times.push(story.family.logbook.today.orcas.map(it => time_of_day(it)) else "none")
-    for _ in 0..minutes_a_day { _ = story.pass_minute() }
+    story.pass_minutes(minutes_a_day)
   }
 
   round: List<Text> = ["10:00", "19:00", "04:00", "13:00", "22:00", "07:00", "16:00", "01:00"]
@@ -56,8 +56,7 @@ test "a bold sitter who is too hungry leaves, orcas or not" {
 
 // Her frightened minutes on each of her five days.
 fn frights_by_day(edit story: Lineage) -> List<Int> {
-  calf = story.family.calf.id
-  while story.family.calf.id == calf { _ = story.pass_minute() }
+  live_until_grown(edit story)
   story.raised[story.raised.size - 1].days.map(day => day.minutes_frightened())
 }
 

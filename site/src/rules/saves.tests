@@ -1,6 +1,8 @@
+import ./stories { brine }
+
 test "any point in the story reads back as it was saved" (minutes: u16) {
   var story = Lineage()
-  story.suggest(1, 5, :rest)
-  for _ in 0..minutes % 9000 { _ = story.pass_minute() }
+  story.suggest(brine, 5, :rest)
+  story.pass_minutes(minutes % 9000)
   expect json.try_decode<Lineage>(json.encode(story)) == story
 }

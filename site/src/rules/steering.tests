@@ -8,6 +8,7 @@ import ./lineage { Lineage, Upbringing }
 import ./logbook { Day }
 import ./names { WhaleId }
 import ./routine { Task }
+import ./stories { unguided_for }
 
 // A plain account of one whale's watch, with an entry for each minute that she kept a suggestion.
 data Account { kept: List<Task> = [], tried: Task? = none, habit: Task? = none }
@@ -235,12 +236,6 @@ fn steer(take story: Lineage, days: [Moves]) -> Lineage {
   audit.story
 }
 
-fn left_alone(days: Int) -> Lineage {
-  var story = Lineage()
-  for _ in 0..days * minutes_a_day { _ = story.pass_minute() }
-  story
-}
-
 test "however the player steers, each watch teaches the suggestion that was most kept in it" (
   days: [Moves; 3],
 ) {
@@ -248,11 +243,11 @@ test "however the player steers, each watch teaches the suggestion that was most
 }
 
 test "steering holds up while four adults become five" (days: [Moves; 3]) {
-  expect steer(left_alone(3), days).family.whales.size == 5
+  expect steer(unguided_for(days: 3), days).family.whales.size == 5
 }
 
 test "steering holds up while the eldest of five gives way" (days: [Moves; 3]) {
-  expect steer(left_alone(8), days).raised[1].departed == 0
+  expect steer(unguided_for(days: 8), days).raised[1].departed == 0
 }
 
 // Drawn moves seldom fill a day, so this changes every whale's suggestion every half hour or so.

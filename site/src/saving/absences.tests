@@ -1,18 +1,17 @@
 import json
 import test_tabs { BrowserTab, css, wait }
 import ../helpers {
-  card, clock, close_for, hide_for, open_game, open_story, plan_in, play_for, suggest_turns,
+  card, clock, close_for, hide_for, open_game, open_story, plan_in, play_for, press_turns,
 }
 import ../rules/family { Family }
-import ../rules/lineage { Lineage }
-import ../rules/stories { unguided_until }
+import ../rules/stories { live_for, unguided_for, unguided_until }
 
 with test_tabs
 
 test "habits carry on while the player is away" {
   first = open_game()
   for _ in 0..2 {
-    suggest_turns(first)
+    press_turns(first)
     first.click("Skip to dawn")
   }
 
@@ -40,7 +39,7 @@ test "a long absence counts as one day, in which the calf may grow up" {
   tab = close_for(first, 500h)
 
   var family = Family()
-  for _ in 0..7200 { _ = family.pass_minute() }
+  live_for(edit family, 7200)
   alone = family.logbook.days[4].minutes_alone()
   expect card(tab)[1]
     == "The family carried on for 24 h, and the calf was alone for {alone / 60} h {alone % 60} min. "
@@ -50,9 +49,7 @@ test "a long absence counts as one day, in which the calf may grow up" {
 
 test "the card shows a grown calf's last day, even if the absence went on past it" {
   (minutes, time) = each((0, "06:00"), (600, "16:00"))
-  var story = Lineage()
-  for _ in 0..4 * 1440 + minutes { _ = story.pass_minute() }
-  tab = close_for(open_story(story), 24h)
+  tab = close_for(open_story(unguided_for(days: 4, minutes: minutes)), 24h)
   expect clock(tab) == "Day 1 of 5, {time}" and card(tab)[2] == "Coda has grown up"
   expect card(tab)[4]
     == "On her last day she was alone for 8 h 11 min. The orcas frightened her for 1 min."
@@ -60,9 +57,7 @@ test "the card shows a grown calf's last day, even if the absence went on past i
 }
 
 test "the longest card fits a small phone" {
-  var story = Lineage()
-  for _ in 0..9 * 1440 { _ = story.pass_minute() }
-  tab = close_for(open_story(story), 24h)
+  tab = close_for(open_story(unguided_for(days: 9)), 24h)
   tab.resize(340, 640)
   expect tab.has_text(css(".notice"), "Old Orla has made her last dive")
   box = tab.bounding_box(css(".notice"))

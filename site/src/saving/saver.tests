@@ -2,7 +2,7 @@ import json
 import test_tabs { css, wait }
 import ../helpers { clock, open_game, open_story, plan_in, play_for, save_of, saved_story }
 import ../rules/lineage { Lineage }
-import ../rules/stories { unguided_until }
+import ../rules/stories { unguided_for, unguided_until }
 
 with test_tabs
 
@@ -17,9 +17,7 @@ test "a reload keeps the time, and a suggestion that was made just before it" {
 }
 
 test "neither play nor a move writes the diary again" {
-  var story = Lineage()
-  story.pass_minutes(6 * 1440 - 10)
-  tab = open_story(story)
+  tab = open_story(unguided_for(days: 5, minutes: 1430))
   tab.click("Dive, Brine")
   whole = tab.stored(:local, "family")
   for _ in 0..2 {
