@@ -24,11 +24,10 @@ pub var story = Lineage()
 pub var pace = Pace.drift
 pub var is_playing = false
 
-// How many times the player has changed the story, or set the clock going.
-pub var moves = 0
-
-// How many times this tab's clock has moved on in play.
-pub var ticks = 0
+// These two counts are only here to trigger saving, which happens whenever either changes. A story
+// that's taken up from a save changes neither, so it isn't written back.
+pub var moves = 0  // The player has changed the story, or set the clock going.
+pub var ticks = 0  // This tab's clock has moved on in play.
 
 pub live family = @story.family
 

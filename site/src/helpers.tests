@@ -4,7 +4,7 @@ import test_tabs { BoundingBox, BrowserTab, becomes_true, css, open_blank_tab, w
 import ./rules/clock as watches { Watch, watch_start }
 import ./rules/lineage { Lineage }
 import ./rules/names { name_of }
-import ./rules/saves { Move, Play, Visit, latest }
+import ./rules/saves { SavedFamily, SavedMinute, SavedStory, latest }
 import ./rules/stories { orla, turns, unguided_for }
 
 // Opens the page, after putting any `stored` texts under their keys in the browser's storage.
@@ -22,7 +22,9 @@ pub fn open_game(
 }
 
 // The text that's kept under "family" for a story that was left just now.
-pub fn save_of(take story: Lineage) -> Text { json.encode(Visit { story, left_at: Clock.now() }) }
+pub fn save_of(take story: Lineage) -> Text {
+  json.encode(SavedStory { story, left_at: Clock.now() })
+}
 
 pub fn open_story(take story: Lineage) -> BrowserTab {
   open_game(stored: [("family", save_of(story))])
@@ -30,10 +32,10 @@ pub fn open_story(take story: Lineage) -> BrowserTab {
 
 // The story that a reload would find.
 pub fn saved_story(tab: BrowserTab) -> Lineage? {
-  visit = try json.try_decode<Visit>(try tab.stored(:local, "family"))
-  move = json.try_decode<Move>(tab.stored(:local, "last_move") else "")
-  play = json.try_decode<Play>(tab.stored(:local, "last_played") else "")
-  latest(visit, move, play).story
+  whole = try json.try_decode<SavedStory>(try tab.stored(:local, "family"))
+  family = json.try_decode<SavedFamily>(tab.stored(:local, "last_move") else "")
+  minute = json.try_decode<SavedMinute>(tab.stored(:local, "last_played") else "")
+  latest(whole, family, minute).story
 }
 
 // Another tab plays on to Day 4, with Orla asked to rest at noon. A tab that's frozen, or in the

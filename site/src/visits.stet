@@ -5,14 +5,20 @@ import storage
 import ./game { Notice }
 import ./rules/absence { live_through }
 import ./rules/lineage { Lineage }
-import ./rules/saves { Move, Play, Visit, latest }
+import ./rules/saves { SavedFamily, SavedMinute, SavedStory, latest }
 
 // It draws nothing, and is only here to run its tasks.
 pub view Visits() {
-  live saved = storage.slot<Visit?>("family", none, on.outside_change: take_up_saved(:elsewhere))
-  live moved = storage.slot<Move?>("last_move", none, on.outside_change: take_up_saved(:elsewhere))
-  live played =
-    storage.slot<Play?>("last_played", none, shows_notice: false, on.outside_change: keep_up())
+  live saved_story =
+    storage.slot<SavedStory?>("family", none, on.outside_change: take_up_saved(:elsewhere))
+  live saved_family =
+    storage.slot<SavedFamily?>("last_move", none, on.outside_change: take_up_saved(:elsewhere))
+  live saved_minute = storage.slot<SavedMinute?>(
+    "last_played",
+    none,
+    shows_notice: false,
+    on.outside_change: keep_up(),
+  )
 
   // When the family was last in sight, in any tab. It's kept apart from the story, so that a tab
   // with nothing new to save never writes its copy over that of the tab that's being played.
@@ -34,9 +40,9 @@ pub view Visits() {
   fn save() {
     (id, left_at) = (page.uuid(), Clock.now())
     if id_of_saved_diary() is some(follows) {
-      @moved.set(Move { follows, family: game.family, left_at, id })
+      @saved_family.set(SavedFamily { follows, family: game.family, left_at, id })
     } else {
-      @saved.set(Visit { story: game.story, left_at, id })
+      @saved_story.set(SavedStory { story: game.story, left_at, id })
     }
 
     @last_id = id
@@ -46,32 +52,32 @@ pub view Visits() {
 
   // A diary only grows or is emptied, so its size tells whether the saved one is this tab's.
   fn id_of_saved_diary() -> Text? {
-    is_same = @saved.value?.story.raised.size == game.story.raised.size
-    if is_same and not @saved.has_failed { @saved.value?.id } else { none }
+    is_same = @saved_story.value?.story.raised.size == game.story.raised.size
+    if is_same and not @saved_story.has_failed { @saved_story.value?.id } else { none }
   }
 
   fn save_minute() {
     @is_play_unsaved = true
-    if @moved.has_failed or id_of_saved_diary() is none { return }
+    if @saved_family.has_failed or id_of_saved_diary() is none { return }
     (follows, left_at) = (@last_id else return, Clock.now())
-    @played.set(Play { follows, minute: game.family.minute(), left_at })
+    @saved_minute.set(SavedMinute { follows, minute: game.family.minute(), left_at })
     @saved_at = left_at
-    @is_play_unsaved = @played.has_failed
+    @is_play_unsaved = @saved_minute.has_failed
   }
 
   fn take_up_saved(notice: Notice?) {
     proved require not game.offers_undo(notice)
 
-    visit = latest(@saved.value else return, @moved.value, @played.value)
-    @last_id = visit.id
-    @saved_at = visit.left_at
+    newest = latest(@saved_story.value else return, @saved_family.value, @saved_minute.value)
+    @last_id = newest.id
+    @saved_at = newest.left_at
     @is_play_unsaved = false
     @has_told_of_other_tab = notice is not none
-    game.take_up(visit.story, notice)
+    game.take_up(newest.story, notice)
   }
 
   fn keep_up() {
-    play = @played.value else return
+    play = @saved_minute.value else return
     if @last_id != play.follows { return }
     if not @has_told_of_other_tab { take_up_saved(:elsewhere) }
     game.keep_up(play.minute)
@@ -79,9 +85,9 @@ pub view Visits() {
   }
 
   fn read_other_tabs() {
-    @saved.read_again()
-    @moved.read_again()
-    @played.read_again()
+    @saved_story.read_again()
+    @saved_family.read_again()
+    @saved_minute.read_again()
   }
 
   fn come_back() {
@@ -98,12 +104,12 @@ pub view Visits() {
   }
 
   fn leave() {
-    if @is_play_unsaved or @saved.has_failed or @moved.has_failed { save() }
+    if @is_play_unsaved or @saved_story.has_failed or @saved_family.has_failed { save() }
     @last_seen.set(Clock.now())
   }
 
   task follow_visits {
-    if @saved.is_unreadable { game.take_up(Lineage(), :unreadable) }
+    if @saved_story.is_unreadable { game.take_up(Lineage(), :unreadable) }
     take_up_saved(none)
 
     // A press can arrive ahead of the news of another tab's play, so this comes before any handler.

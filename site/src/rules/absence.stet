@@ -1,4 +1,4 @@
-// The family lives on between visits, at the pace of the real clock.
+// The family lives on while the player is away, at the pace of the real clock.
 import ./clock { minutes_a_day }
 import ./family { Family }
 import ./lineage { Lineage }

@@ -7,29 +7,30 @@ import ./family { Family }
 import ./lineage { Lineage, keeps_diary }
 
 // The whole story, which is written when the diary changes. An older save has no id.
-pub data Visit { story: Lineage, left_at: Moment, id: Text? = none }
-pub Visit is Json { is_saved = true }
+pub data SavedStory { story: Lineage, left_at: Moment, id: Text? = none }
+pub SavedStory is Json { is_saved = true }
 
-// The family as it was at the latest move or dawn since then.
-pub data Move { follows: Text, family: Family, left_at: Moment, id: Text }
-pub Move is Json { is_saved = true }
+// The family as it was at the latest move or dawn since then. A move is a press that changes the
+// family, or sets its clock going.
+pub data SavedFamily { follows: Text, family: Family, left_at: Moment, id: Text }
+pub SavedFamily is Json { is_saved = true }
 
 // How far the clock has run since either. The rules have no chance in them, so that's enough.
-pub data Play { follows: Text, minute: Minute, left_at: Moment }
-pub Play is Json { is_saved = true }
+pub data SavedMinute { follows: Text, minute: Minute, left_at: Moment }
+pub SavedMinute is Json { is_saved = true }
 
 // Puts the parts together, under the id that any further play follows.
-pub fn latest(take visit: Visit, move: Move?, play: Play?) -> Visit {
-  claim keeps_diary(visit.story, result.story)
+pub fn latest(take whole: SavedStory, family: SavedFamily?, minute: SavedMinute?) -> SavedStory {
+  claim keeps_diary(whole.story, result.story)
 
-  var newest = visit
-  if move is some(it) and newest.id == it.follows {
+  var newest = whole
+  if family is some(it) and newest.id == it.follows {
     newest.story.family = it.family
     newest.left_at = it.left_at
     newest.id = it.id
   }
 
-  if play is some(it) and newest.id == it.follows {
+  if minute is some(it) and newest.id == it.follows {
     newest.story.pass_minutes(it.minute - newest.story.family.minute())
     newest.left_at = it.left_at
   }

@@ -5,7 +5,7 @@ import test_tabs { BrowserTab, becomes_true, wait }
 import ../helpers { card, clock, open_game, open_story, plan_in, play_on_unheard, saved_story }
 import ../rules/clock as watches { Minute }
 import ../rules/lineage { Lineage }
-import ../rules/saves { Move, Play }
+import ../rules/saves { SavedFamily, SavedMinute }
 import ../rules/stories { unguided_until }
 
 with test_tabs
@@ -193,11 +193,13 @@ test "however a tab fell asleep, and for however long, it goes on from the newes
 
 // The other window plays on from the latest move, which it has just made.
 fn play_elsewhere(tab: BrowserTab, follows: Str, minute: Minute, is_heard: Bool) {
-  play = Play { follows, minute, left_at: Clock.now() }
+  play = SavedMinute { follows, minute, left_at: Clock.now() }
   tab.store(:local, "last_played", json.encode(play), is_heard: is_heard)
 }
 
-fn last_move(tab: BrowserTab) -> Move { json.decode<Move>(tab.stored(:local, "last_move") else "") }
+fn last_move(tab: BrowserTab) -> SavedFamily {
+  json.decode<SavedFamily>(tab.stored(:local, "last_move") else "")
+}
 
 test "a press goes on from play that its window hasn't heard of yet" {
   tab = open_game()
@@ -222,7 +224,7 @@ test "play from before a move, which is written just after it, doesn't undo the 
 test "a move from before she grew up, which is written just after, doesn't make her a calf again" {
   tab = open_story(unguided_until(5, "05:58"))
   for _ in 0..2 { tab.click("Dive, Brine") }
-  late = Move { ..last_move(tab), id: "late" }
+  late = SavedFamily { ..last_move(tab), id: "late" }
   tab.click("Play")
   wait(2s)
   grown = saved_story(tab)
