@@ -6,8 +6,8 @@ import ./keys
 import ./notices { NoticeCard }
 import ./panel/panel { Panel }
 import ./picking { PickedBar }
+import ./saving/saving { Saving }
 import ./sea/sea { Sea }
-import ./visits { Visits }
 import ./words
 
 // Whatever starts the family over has asked first.
@@ -31,7 +31,7 @@ view Page() {
       <PickedBar/>
     </section>
     <Panel/>
-    <Visits/>
+    <Saving/>
     <ConfirmDialog/>
     <Tooltips/>
   </main>

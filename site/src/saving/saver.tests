@@ -1,4 +1,3 @@
-import json
 import test_tabs { css, wait }
 import ../helpers { clock, open_game, open_story, plan_in, play_for, save_of, saved_story }
 import ../rules/lineage { Lineage }
