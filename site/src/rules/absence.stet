@@ -16,8 +16,6 @@ pub data Absence {
 
 // No more than a day passes, so that a holiday can't cost the player a whole childhood.
 pub fn minutes_missed(real_minutes: Int) -> Int {
-  claim 0 <= result <= minutes_a_day
-  claim result == 0 or result <= real_minutes
   claim if 15 <= real_minutes <= 1440 { result == real_minutes }
   claim if real_minutes < 15 { result == 0 }
   claim if real_minutes > 1440 { result == 1440 }

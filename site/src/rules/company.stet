@@ -62,11 +62,6 @@ pub spec fn is_due_credit(
 
 // Between equals, she stays with the companion that she has, or else goes to the more willing.
 pub fn find_companion(whales: [Whale], calf_depth: Depth, previous: WhaleId?) -> WhaleId? {
-  claim (result is none) == not whales.any(whale => is_company(whale, calf_depth))
-  claim if result is some(id) {
-    whales.any(whale => whale.id == id and is_company(whale, calf_depth))
-  }
-
   claim is_due_credit(result, whales, calf_depth, previous)
 
   near = whales.filter(whale => is_company(whale, calf_depth))

@@ -141,7 +141,7 @@ pub spec fn has_same_adults(before: Family, after: Family) -> Bool {
   }
 }
 
-// Nobody has more minutes with the calf, and no elder has as many.
+// She has been with the calf. Nobody has more minutes with her, and no elder has as many.
 spec fn is_closest(closest: Whale, family: Family) -> Bool {
   most = family.logbook.minutes_with(closest.id)
   most > 0 and every whale in family.whales {
@@ -160,8 +160,6 @@ pub fn mentor(family: Family) -> Whale? {
     }
   }
 
-  // She never takes after a whale she hasn't been with.
-  claim if result is some(closest) { family.logbook.minutes_with(closest.id) > 0 }
   claim if result is some(closest) { is_closest(closest, family) }
 
   leader = try family.whales.max_by(whale => family.logbook.minutes_with(whale.id))

@@ -26,14 +26,6 @@ pub fn Family.pass_minute(edit self) -> WhaleId? {
   }
 
   // The credit is true. That whale was with her, and she's alone only if no whale was.
-  claim if result is some(id) {
-    @whales.any(whale => whale.id == id and is_company(whale, @calf.body.depth))
-  }
-
-  claim if result is none {
-    not @whales.any(whale => is_company(whale, @calf.body.depth))
-  }
-
   claim is_due_credit(result, @whales, @calf.body.depth, old @companion)
 
   // A practice dive is made with the companion that she had, from start to finish.
@@ -183,7 +175,6 @@ fn Family.swim(edit self) {
   claim identical(@logbook, old @logbook) and @companion == old @companion
   claim @calf.id == old @calf.id
   claim @whales.size == old @whales.size and is_honest_minute(old @calf.body, @calf.body)
-  claim every i, whale in @whales { is_honest_minute(old @whales[i].body, whale.body) }
   claim every i, whale in @whales { has_swum(old @whales[i], whale, @companion, @calf) }
   claim if old @calf.body.depth == 0 {
     (@calf.body.depth > 0) == starts_dive(old self, old @whales)
