@@ -4,111 +4,35 @@ part of family
 // The next babysitter sets off this long before her watch, which is time enough from any depth.
 const minutes_of_notice = 20
 
-// Lives through one minute, and returns the companion that it was credited to.
+// Lives through one minute, and returns the companion that it was credited to. The terms of its
+// claims are in minute_specs.stet.
 pub fn Family.pass_minute(edit self) -> WhaleId? {
-  // Whatever has been suggested, every whale keeps to the rules of breath.
-  claim @whales.size == old @whales.size and is_honest_minute(old @calf.body, @calf.body)
-  claim every i, whale in @whales { is_honest_minute(old @whales[i].body, whale.body) }
-  claim @logbook.length() == old @logbook.length() + 1 and @companion == result
-  claim @calf.id == old @calf.id
+  claim @whales.size == old @whales.size and @calf.id == old @calf.id
+  claim has_breathed_honestly(old self, self)
+  claim has_practiced_when_due(old self, self)
+  claim has_acted_on_choices(old self, self)
+  claim has_put_first_things_first(old self, self)
+  claim has_learned_from_deeds(old self, self)
+  claim has_kept_to_timetable(old self, self)
+  claim has_faced_orcas(old self, self)
+  claim has_guarded_safely(old self, self)
 
-  // Each dawn fixes the day's visit, and nothing moves it.
-  claim if @minute() == 0 {
-    keeps_timetable(self)
-  } else {
-    @logbook.today.orcas == old @logbook.today.orcas
+  // The calf is never left alone by a whale who could have stayed, and was willing to.
+  claim if old @whales.any(is_fresh) { result is not none }
+  claim every i, whale in old @whales {
+    if has_last_word(i, old self) and is_willing_to_stay(whale, old self) { result is not none }
   }
 
-  // The minute is credited to one companion, or marked as alone, and to nobody else.
+  // The minute is credited to the companion who's due it, or marked as alone, and to nobody else.
+  claim @companion == result and is_due_credit(result, @whales, @calf.body.depth, old @companion)
+  claim @logbook.length() == old @logbook.length() + 1
   claim @logbook.minutes_with(result) == old @logbook.minutes_with(result) + 1
   claim every other: WhaleId? {
     other == result or @logbook.minutes_with(other) == old @logbook.minutes_with(other)
   }
 
-  // The credit is true. That whale was with her, and she's alone only if no whale was.
-  claim is_due_credit(result, @whales, @calf.body.depth, old @companion)
-
-  // A practice dive is made with the companion that she had, from start to finish.
-  claim if @calf.body.depth > 0 { result is not none and result == old @companion }
-
-  // She starts one just when she and her sitter are ready, until 05:30 on her fifth day, unless
-  // orcas are near.
-  claim if old @calf.body.depth == 0 { (@calf.body.depth > 0) == starts_dive(old self, @whales) }
-
-  // She's at the surface from the start of each minute of a visit to its end.
-  spec is_visit = is_visiting(old @logbook.today.orcas, old @minute())
-  claim if is_visit { old @calf.body.depth == 0 and @calf.body.depth == 0 }
-
-  // Such a minute counts as frightened just when fewer than three adults are company, and no other
-  // minute does.
-  claim if is_visit and @whales.count(whale => is_company(whale, 0)) < 3 {
-    @logbook.minutes_frightened() == old @logbook.minutes_frightened() + 1
-      and @logbook.today.plight() == Plight.frightened
-  } else {
-    @logbook.minutes_frightened() == old @logbook.minutes_frightened()
-      and @logbook.today.plight() == (if is_visit { some(Plight.safe) } else { none })
-  }
-
-  // A whale who's at the surface, fed and rested, is company whatever she's asked. So a newborn has
-  // someone to take after from her first minute, if the last calf has just grown up beside her.
-  claim every whale in old @whales {
-    if whale.body.depth == 0 and max(whale.hunger, whale.tiredness) < 1500 { result is not none }
-  }
-
-  // The calf is never left alone by a whale who could have stayed, and was willing to.
-  claim every i, whale in old @whales {
-    if has_last_word(i, old self) and is_willing_to_stay(whale, old self) { result is not none }
-  }
-
-  // Each whale chooses for herself, by the plan that's in force, and then acts on her choice.
-  claim every position in 0..@whales.size { has_chosen(position, old self, @whales) }
-  claim every i, whale in @whales {
-    spec before = Whale { ..old @whales[i], choice: whale.choice }
-    (whale.id, whale.nature, whale.friend) == (before.id, before.nature, before.friend)
-      and whale.courage == before.courage
-      and has_pursued_task(before, whale.body, minding_depth(whale, old @companion, @calf))
-  }
-
-  // So she's sent off by the notch on her card, guards if she dares, or does as that plan says.
-  claim every i, before in old @whales {
-    spec choice = @whales[i].choice
-    spec slot = slot_in_force(before, old @minute())
-    if old @companion == before.id and old @calf.body.depth > 0 {
-      choice == Choice { task: :babysit, reason: :escorting }
-    } else if is_pressed(before, (old self).fondness(before.id)) {
-      choice.reason == :urgent_need
-    } else if is_called_to_guard(before, is_visit) and slot.plan() != Task.babysit {
-      choice == Choice { task: :babysit, reason: :guarding }
-    } else if slot.plan() is some(task) and (task == :babysit or before.need_for(task) >= 1500) {
-      choice == Choice { task, reason: if slot.suggestion is none { :habit } else { :suggestion } }
-    }
-  }
-
-  // Guarding does her no harm. She has the air to surface, and no need that presses goes unmet.
-  claim every i, whale in @whales {
-    if is_visit and whale.choice.task == :babysit {
-      (whale.body.breath - 2) * 80 >= whale.body.depth
-        and not is_pressed(old @whales[i], (old self).fondness(whale.id))
-    }
-  }
-
-  // Nobody guards when no orcas are there.
-  claim is_visit or every whale in @whales { whale.choice.reason != :guarding }
-
-  // Each whale learns from what she really did.
-  claim every i, whale in @whales {
-    has_learned(old @whales[i].routine, whale.routine, whale.choice.task, old @minute())
-  }
-
-  // Nobody gains or loses a habit, except the one that she was trying, as its watch ends.
-  claim every i, whale in @whales {
-    every watch, slot in old @whales[i].routine {
-      whale.routine[watch].habit == slot.habit
-        or (old @minute() == watch * 180 + 179
-          and slot.tried is not none
-          and whale.routine[watch].habit == slot.tried)
-    }
-  }
+  claim @logbook.minutes_frightened()
+    == old @logbook.minutes_frightened() + (if is_fright(old self, self) { 1 } else { 0 })
 
   @make_choices()
   @swim()
