@@ -61,7 +61,7 @@ test "the gauges show breath, hunger and tiredness" {
 test "the notches show how much each whale puts up with" {
   tab = open_game()
 
-  // The limit is 60%, and 0.3% more for each point of willingness, of which they have 15 and 80.
+  // The notch is at 60%, and 0.3% more for each point of willingness, of which they have 15 and 80.
   for (name, place) in [("Brine", "64%"), ("Tansy", "84%")] {
     for need in ["Hunger", "Tiredness"] {
       style = tab.attribute(css("[aria-label='{need} of {name}'] .notch"), "style") else ""

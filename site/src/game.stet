@@ -2,7 +2,7 @@
 import ./rules/absence { Absence }
 import ./rules/clock { Minute, Watch, minutes_a_day }
 import ./rules/family { Family }
-import ./rules/forecast { Forecast, forecast }
+import ./rules/forecast { Forecast }
 import ./rules/lineage { Lineage, has_same_adults }
 import ./rules/names { WhaleId }
 import ./rules/routine { Task }
@@ -32,9 +32,9 @@ pub var ticks = 0  // This tab's clock has moved on in play.
 pub live family = @story.family
 
 // This takes a whole day's work, so it's only made again when something could have changed it.
-pub var outlook: Forecast = forecast(@story.family)
+pub var forecast = Forecast(@story.family)
 
-fn look_ahead() { @outlook = forecast(@family) }
+fn update_forecast() { @forecast = Forecast(@family) }
 
 pub fn play() {
   @is_playing = true
@@ -63,7 +63,7 @@ pub fn take_up(take other: Lineage, with_notice: Notice?) {
   @story = other
   @notice = with_notice
   pause()
-  look_ahead()
+  update_forecast()
 }
 
 // Another tab has played on to a later minute of today, which the forecast has foreseen.
@@ -81,7 +81,7 @@ pub fn suggest(id: WhaleId, watch: Watch, task: Task?) {
 
   @story.suggest(id, watch, task)
   @moves += 1
-  look_ahead()
+  update_forecast()
 }
 
 // Suggests a task for the present watch, or takes it back if it's already suggested.
@@ -97,7 +97,7 @@ pub fn repeat_tried() {
 
   @story.family.repeat_tried()
   @moves += 1
-  look_ahead()
+  update_forecast()
 }
 
 pub fn skip_to_dawn() {
@@ -133,7 +133,7 @@ pub fn undo_skip() {
   @story.family = before
   dismiss_notice()
   pause()
-  look_ahead()
+  update_forecast()
   @moves += 1
 }
 
@@ -152,7 +152,7 @@ fn advance(minutes: Int) {
   if minutes >= minutes_to_dawn {
     pause()
     @notice = :dawn(none)
-    look_ahead()
+    update_forecast()
   } else {
     dismiss_notice()
   }

@@ -101,8 +101,8 @@ pub fn courages(tab: BrowserTab) -> List<Text> {
   tab.texts(css(".nature")).map(line => Text(line.split_text(" · ").list()[2]))
 }
 
-// A button in the rota, given as "Orla at 09:00".
-pub fn cell(place: Str) -> Text { css(".rota [aria-label^='{place}']") }
+// A button in the plan, given as "Orla at 09:00".
+pub fn cell(place: Str) -> Text { css(".plan [aria-label^='{place}']") }
 
 pub fn plan_in(tab: BrowserTab, place: Str) -> Text {
   tab.attribute(cell(place), "data-tip") else ""

@@ -3,7 +3,7 @@ import widgets/tabs
 import ./closeness { Closeness }
 import ./diary { Diary }
 import ./help { Help }
-import ./rota { Rota }
+import ./plan { Plan }
 import ./whales { WhaleCards }
 
 table Sheet | label: Str {
@@ -31,7 +31,7 @@ pub view Panel() {
     <tabs.Panel id="sheets" class="sheet">
       match @sheet {
         :today => {
-          <Rota/>
+          <Plan/>
           <WhaleCards/>
           <Closeness/>
         }

@@ -1,6 +1,6 @@
 // A card for each grown whale, with her needs and what she's doing about them.
 import ../game
-import ../rules/choice { limit_when_asked }
+import ../rules/choice { notch_for }
 import ../rules/family { Kin }
 import ../rules/names { name_of }
 import ../rules/whale { Whale, worst_need }
@@ -17,7 +17,7 @@ pub view WhaleCards() {
 }
 
 view WhaleCard(whale: Whale, kin: Kin) {
-  live limit = limit_when_asked(whale.nature.willingness, game.family.fondness(whale.id))
+  live notch = notch_for(whale.nature.willingness, game.family.fondness(whale.id))
 
   <li style.--tint={tint_of(whale.id)}>
     <div class="who">
@@ -39,13 +39,13 @@ view WhaleCard(whale: Whale, kin: Kin) {
         label="Hunger"
         owner={whale.name()}
         percent={percent(whale.hunger)}
-        limit={percent(@limit)}
+        notch={percent(@notch)}
       />
       <Gauge
         label="Tiredness"
         owner={whale.name()}
         percent={percent(whale.tiredness)}
-        limit={percent(@limit)}
+        notch={percent(@notch)}
       />
     </div>
   </li>
@@ -54,12 +54,12 @@ view WhaleCard(whale: Whale, kin: Kin) {
 fn percent(need: Int) -> Int { need * 100 / worst_need }
 
 // The notch on a need's gauge is where she'll break any arrangement to see to it.
-view Gauge(label: Str, owner: Str, percent: Int, limit: Int? = none) {
-  <div class="gauge" class.pressing={limit is some(most) and percent >= most - 10}>
+view Gauge(label: Str, owner: Str, percent: Int, notch: Int? = none) {
+  <div class="gauge" class.pressing={notch is some(place) and percent >= place - 10}>
     <span aria-hidden="true">{label}</span>
     <div role="meter" aria-label="{label} of {owner}" aria-valuenow={percent}>
       <div class="level" style.width="{percent}%"></div>
-      if limit is some(most) { <div class="notch" style.left="{most}%"></div> }
+      if notch is some(place) { <div class="notch" style.left="{place}%"></div> }
     </div>
   </div>
 }

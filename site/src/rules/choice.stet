@@ -8,7 +8,7 @@ pub const slight_need = 1500
 // With no other reason to go, she waits until her need is this strong.
 const plain_need = 5000
 
-// Once a need has driven her off, she keeps at it until it's this far below her limit.
+// Once a need has driven her off, she keeps at it until it's this far below her notch.
 const urgent_relief = 2000
 
 // The most that love of the calf adds to what she'll put up with.
@@ -24,8 +24,8 @@ pub data Surroundings {
   are_orcas_here: Bool = false,
 }
 
-// The need at which she breaks any arrangement. Her card shows it as a notch.
-pub fn limit_when_asked(willingness: Percent, fondness: Fondness) -> Need {
+// The need at which she breaks any arrangement, which is marked on her card's gauges.
+pub fn notch_for(willingness: Percent, fondness: Fondness) -> Need {
   claim 6000 <= result <= 9600
 
   6000 + (willingness + fondness) * 30
@@ -33,14 +33,14 @@ pub fn limit_when_asked(willingness: Percent, fondness: Fondness) -> Need {
 
 pub proof fn devotion_raises_the_notch(less: (Percent, Fondness), more: (Percent, Fondness)) {
   claim if less.0 <= more.0 and less.1 <= more.1 and less != more {
-    limit_when_asked(less.0, less.1) < limit_when_asked(more.0, more.1)
+    notch_for(less.0, less.1) < notch_for(more.0, more.1)
   }
 }
 
 // A need presses once it reaches her notch, and one that drove her off goes on pressing until it's
 // 20% below that. Babysitting meets no need, so it never presses.
 pub spec fn is_pressing(whale: Whale, task: Task, fondness: Fondness) -> Bool {
-  notch = limit_when_asked(whale.nature.willingness, fondness)
+  notch = notch_for(whale.nature.willingness, fondness)
   was_driven = whale.choice == Choice { task, reason: :urgent_need }
   whale.need_for(task) >= notch or (was_driven and whale.need_for(task) > notch - 2000)
 }
@@ -146,13 +146,13 @@ fn urgent_task(whale: Whale, around: Surroundings) -> Task? {
   claim (result is none) == not is_pressed(whale, around.fondness)
   claim if result is some(task) { is_pressing(whale, task, around.fondness) }
 
-  limit = limit_when_asked(whale.nature.willingness, around.fondness)
+  notch = notch_for(whale.nature.willingness, around.fondness)
   current = whale.choice.task
-  if whale.choice.reason == :urgent_need and whale.need_for(current) > limit - urgent_relief {
+  if whale.choice.reason == :urgent_need and whale.need_for(current) > notch - urgent_relief {
     return current
   }
 
-  if whale.hunger >= limit { :dive } else if whale.tiredness >= limit { :rest } else { none }
+  if whale.hunger >= notch { :dive } else if whale.tiredness >= notch { :rest } else { none }
 }
 
 fn dares_to_guard(whale: Whale) -> Bool {

@@ -72,10 +72,12 @@ pub fn Family.minute(self) -> Minute {
   @logbook.today.length
 }
 
-// This is about the minute that's to come.
-fn Family.are_orcas_here(self) -> Bool { is_visiting(@logbook.today.orcas, @minute()) }
-
 pub fn Family.watch(self) -> Watch { watch_at(@minute()) }
+
+// The whales act on the first of these, which is about the coming minute. The page shows the
+// second, which is about the one that has just passed.
+fn Family.are_orcas_here(self) -> Bool { is_visiting(@logbook.today.orcas, @minute()) }
+pub fn Family.were_orcas_here(self) -> Bool { @logbook.today.plight() is not none }
 
 pub fn Family.find(self, id: WhaleId?) -> Whale? { @whales.first_where(whale => id == whale.id) }
 

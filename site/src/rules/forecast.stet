@@ -13,7 +13,7 @@ pub data Forecast {
   whales: List<List<Glimpse>>,  // For each whale, a glimpse of each minute that's still to come.
 }
 
-pub fn forecast(take family: Family) -> Forecast {
+pub fn Forecast.new(take family: Family) -> Forecast {
   from = family.minute()
   var whales = List.filled(family.whales.size, List<Glimpse>())
   for _ in from..minutes_a_day {
@@ -27,29 +27,29 @@ pub fn forecast(take family: Family) -> Forecast {
   Forecast { from, day, whales }
 }
 
-// A stretch without company, or without a ring.
-pub data Gap { start: Int, minutes: Int }
+// Minutes on end in which she's alone, or frightened.
+pub data Stretch { start: Int, minutes: Int }
 
 // The calf's next stretch alone, or what's left of the one that she's in.
-pub fn Forecast.next_gap(self, now: Minute) -> Gap? {
+pub fn Forecast.next_stretch_alone(self, now: Minute) -> Stretch? {
   var end = 0
   for spell in @day.spells {
     start = max(end, now)
     end += spell.minutes
-    if spell.companion is none and end > now { return Gap { start, minutes: end - start } }
+    if spell.companion is none and end > now { return Stretch { start, minutes: end - start } }
   }
 
   none
 }
 
 // Each unbroken stretch of today in which she's frightened, past or to come.
-pub fn Forecast.frights(self) -> List<Gap> {
-  var stretches = List<Gap>()
+pub fn Forecast.frights(self) -> List<Stretch> {
+  var stretches = List<Stretch>()
   for minute in @day.frights {
     if stretches.last() is some(last) and last.start + last.minutes == minute {
       stretches[stretches.size - 1].minutes += 1
     } else {
-      stretches.push(Gap { start: minute, minutes: 1 })
+      stretches.push(Stretch { start: minute, minutes: 1 })
     }
   }
 

@@ -8,7 +8,7 @@ test "the forecast is what then happens, minute for minute" (plan: List<Suggesti
   var family = Family()
   for it in plan { family.suggest(it.id, it.watch, it.task) }
   live_for(edit family, from)
-  expected = forecast(family)
+  expected = Forecast(family)
 
   var is_alone = List<Bool>()
   for i in 0..minutes_a_day - from {
@@ -17,9 +17,12 @@ test "the forecast is what then happens, minute for minute" (plan: List<Suggesti
   }
 
   expect family.logbook.days == [expected.day]
-  gap = is_alone.find(true)
-    .map(i => Gap { start: from + i, minutes: is_alone[i..].find(false) else is_alone.size - i })
-  expect expected.next_gap(from) == gap
+  stretch = is_alone.find(true).map(i => Stretch {
+    start: from + i,
+    minutes: is_alone[i..].find(false) else is_alone.size - i,
+  })
+
+  expect expected.next_stretch_alone(from) == stretch
 }
 
 test "it gives each stretch in which orcas then frighten her" (
@@ -29,19 +32,19 @@ test "it gives each stretch in which orcas then frighten her" (
   var family = unguided_for(days: each(2, 3, 4)).family
   for it in plan { family.suggest(it.id, it.watch, it.task) }
 
-  var expected = List<Gap>(), is_frightened = List<Bool>()
+  var expected = List<Stretch>(), is_frightened = List<Bool>()
   for minute in 0..minutes_a_day {
-    if minute == from { expected = forecast(family).frights() }
+    if minute == from { expected = Forecast(family).frights() }
     before = family.logbook.minutes_frightened()
     _ = family.pass_minute()
     is_frightened.push(family.logbook.minutes_frightened() > before)
   }
 
-  var stretches = List<Gap>()
+  var stretches = List<Stretch>()
   for start in 1..minutes_a_day {
     if is_frightened[start] and not is_frightened[start - 1] {
       minutes = is_frightened[start..].find(false) else panic("the orcas never left")
-      stretches.push(Gap { start, minutes })
+      stretches.push(Stretch { start, minutes })
     }
   }
 
@@ -57,7 +60,7 @@ test "it holds for five adults too, on the day that ends with the calf growing u
     story.suggest(if is_younger { it.id + 1 } else { it.id }, it.watch, it.task)
   }
 
-  expected = forecast(story.family)
+  expected = Forecast(story.family)
   companions = expected.day.spells.flat_map(spell => List.filled(spell.minutes, spell.companion))
   for minute in from..minutes_a_day {
     expect story.pass_minute() == companions[minute]
@@ -80,7 +83,7 @@ test "it shows no practice dive that would start after 05:30 on her fifth day" {
   live_for(edit family, 4 * minutes_a_day)
 
   // Brine has the calf for the last 20 minutes, and on any other day would take her down.
-  expected = forecast(family)
+  expected = Forecast(family)
   expect expected.day.spells.last()?.companion == 1
   expect expected.whales[1][1420..].map(glimpse => Int(glimpse.depth)) == List.filled(20, 0)
 }

@@ -80,7 +80,7 @@ test "an older save has no orcas on its day, and then the ones that it would hav
   tab = open_old_save(story_v1)
   tab.click("Dive, Coda")
   tab.reload()
-  expect tab.count(css(".rota :is(.orcas, .visit)")) == 0
+  expect tab.count(css(".plan :is(.orcas, .visit)")) == 0
   tab.click("Skip to dawn")
   expect tab.texts(css(".orcas"))[0].starts_with("Orcas come at 07:00.")
   tab.click("Skip to dawn")

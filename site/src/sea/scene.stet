@@ -28,8 +28,7 @@ pub fn paint(
   water.draw_depth_marks(pen, frame)
 
   // She doesn't dive in a visit, and the ring would cover the words.
-  plight = family.logbook.today.plight()
-  if plight is none { water.draw_reach(pen, frame, family.calf) }
+  if not family.were_orcas_here() { water.draw_reach(pen, frame, family.calf) }
 
   for orca in pod.orcas(frame) { draw_orca(pen, frame, orca) }
   for swimmer in swimmers {
@@ -40,7 +39,7 @@ pub fn paint(
     } else {
       if family.companion is none {
         signs.draw_calls(pen, frame, swimmer, alone_tint)
-      } else if plight is some(:frightened) {
+      } else if family.logbook.today.plight() is some(:frightened) {
         signs.draw_calls(pen, frame, swimmer, frightened_tint)
       } else {
         signs.draw_comfort(pen, frame, swimmer)

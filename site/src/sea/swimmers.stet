@@ -109,8 +109,6 @@ fn bearing(family: Family, position: Int) -> F64 {
   -0.12 + (pi + 0.24) * F64(position) / F64(family.whales.size - 1)
 }
 
-fn is_visited(family: Family) -> Bool { family.logbook.today.plight() is not none }
-
 fn head_inward(pose: Pose) -> Pose {
   is_on_left = pose.bearing < pi / 2.0 + 0.01
   Pose {
@@ -129,7 +127,10 @@ fn adult_pose(family: Family, position: Int) -> Pose {
     bearing: bearing(family, position),
   }
 
-  if is_visited(family) and is_company(whale, family.calf.body.depth) { return head_inward(still) }
+  if family.were_orcas_here() and is_company(whale, family.calf.body.depth) {
+    return head_inward(still)
+  }
+
   if whale.body.depth == 0 { return still }
   if whale.is_napping() { return Pose { ..still, pitch: -pi / 2.0, effort: 0.04 } }
   if whale.is_feeding() { return Pose { ..still, pitch: 0.12, effort: 0.8, gape: 1.0 } }
@@ -144,7 +145,7 @@ fn is_heading_down(family: Family, whale: Whale) -> Bool {
 
 // A calf who is alone stays where she was left, unless orcas are there.
 fn calf_pose(family: Family, left_at: F64) -> Pose {
-  if is_visited(family) { return Pose { across: 0.5, level: 0.0, effort: 0.9 } }
+  if family.were_orcas_here() { return Pose { across: 0.5, level: 0.0, effort: 0.9 } }
 
   calf = family.calf
   position = family.whales.find_where(whale => family.companion == whale.id)

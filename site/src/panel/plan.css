@@ -1,4 +1,4 @@
-.rota { --names: 52px; --tint: #cfe3ee; display: grid; gap: 2px; }
+.plan { --names: 52px; --tint: #cfe3ee; display: grid; gap: 2px; }
 
 .hours, .track { display: grid; grid-template-columns: repeat(8, minmax(0, 1fr)); }
 .hours { margin-left: var(--names); font-size: 0.68rem; line-height: 1.2; color: var(--faint); }
@@ -64,8 +64,8 @@ b { font: 600 0.92rem var(--font-heading); color: var(--tint); }
 
 footer { display: grid; gap: 2px; margin-top: 4px; }
 p { margin: 0; }
-.outlook, .orcas { font-size: 0.84rem; color: #8fe8bf; }
-.outlook.lonely { color: #ffa99e; }
+.forecast, .orcas { font-size: 0.84rem; color: #8fe8bf; }
+.forecast.lonely { color: #ffa99e; }
 .orcas.frightening { color: var(--frightened); }
 .key { display: flex; gap: 5px; align-items: center; justify-content: end; font-size: 0.72rem; color: var(--faint); }
 .key .mark { width: 11px; height: 11px; margin-left: 6px; }

@@ -29,17 +29,17 @@ test "pressing a watch goes round the suggestions, and agrees with the whale's c
   expect seen == ["Babysit suggested", "Dive suggested", "Rest suggested", "Her own choice"]
 }
 
-test "the outlook follows each suggestion" {
+test "the forecast follows each suggestion" {
   tab = open_game()
   var family = Family()
-  expect tab.texts(css(".outlook")) == [warning(minutes_alone(family))]
+  expect tab.texts(css(".forecast")) == [warning(minutes_alone(family))]
 
   press_turns(tab)
   suggest_turns(edit family)
-  expect tab.texts(css(".outlook")) == [warning(minutes_alone(family))]
+  expect tab.texts(css(".forecast")) == [warning(minutes_alone(family))]
 }
 
-test "the outlook leaves out what's past, and starts afresh at dawn" {
+test "the forecast leaves out what's past, and starts afresh at dawn" {
   var family = Family()
   family.suggest(tansy, 0, :babysit)
   tab = open_game()
@@ -47,15 +47,15 @@ test "the outlook leaves out what's past, and starts afresh at dawn" {
   tab.click("12×")
   wait(5500ms)
   left = words.duration(minutes_alone(family)[198..].count(is_alone => is_alone))
-  expect tab.texts(css(".outlook"))
+  expect tab.texts(css(".forecast"))
     == ["As things stand, she’ll be alone for {left} before dawn, starting now."]
 
   tab.click("Skip to dawn")
   live_for(edit family, 1440)
-  expect tab.texts(css(".outlook")) == [warning(minutes_alone(family))]
+  expect tab.texts(css(".forecast")) == [warning(minutes_alone(family))]
 }
 
-test "the outlook follows a repeat, and is the same after a reload" {
+test "the forecast follows a repeat, and is the same after a reload" {
   var family = Family()
   suggest_turns(edit family)
   live_for(edit family, 1440)
@@ -63,20 +63,20 @@ test "the outlook follows a repeat, and is the same after a reload" {
   press_turns(tab)
   tab.click("Skip to dawn")
   unrepeated = warning(minutes_alone(family))
-  expect tab.texts(css(".outlook")) == [unrepeated]
+  expect tab.texts(css(".forecast")) == [unrepeated]
 
   suggest_turns(edit family)
   repeated = warning(minutes_alone(family))
   tab.click("Suggest the same again")
-  expect repeated != unrepeated and tab.texts(css(".outlook")) == [repeated]
+  expect repeated != unrepeated and tab.texts(css(".forecast")) == [repeated]
   tab.reload()
-  expect tab.texts(css(".outlook")) == [repeated]
+  expect tab.texts(css(".forecast")) == [repeated]
 }
 
 test "a good enough plan leaves no gap" {
   tab = open_game()
   press_fed_turns(tab)
-  expect tab.texts(css(".outlook")) == ["As things stand, she’ll have company until dawn."]
+  expect tab.texts(css(".forecast")) == ["As things stand, she’ll have company until dawn."]
   expect tab.count(css(".expected .alone")) == 0
 }
 
@@ -125,7 +125,7 @@ test "a grown calf has a lane of her own, and takes suggestions" {
 test "the plan says nothing of orcas for two days, and then says when they come" {
   tab = open_game()
   for _ in 0..2 {
-    expect tab.count(css(".rota :is(.orcas, .visit, .fright)")) == 0
+    expect tab.count(css(".plan :is(.orcas, .visit, .fright)")) == 0
     tab.click("Skip to dawn")
   }
 

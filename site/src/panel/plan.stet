@@ -14,9 +14,9 @@ import ./tasks { TaskIcon }
 // A nap is too shallow to see in a lane, so it's drawn as a pale bar of this depth.
 const nap_mark = 220
 
-pub view Rota() {
+pub view Plan() {
   <section
-    class="rota"
+    class="plan"
     aria-label="Today’s watches"
     style.--now="{percent_of_day(game.family.minute())}%"
   >
@@ -28,7 +28,7 @@ pub view Rota() {
       <div class="track calf">
         <VisitBand/>
         <ReadableRibbon
-          day={game.outlook.day}
+          day={game.forecast.day}
           id="today"
           class="expected"
           aria-label="Her company today"
@@ -40,12 +40,12 @@ pub view Rota() {
     for position, whale in game.family.whales key whale.id {
       <Lane whale={whale} position={position}/>
     }
-    <Outlook/>
+    <PlanFooter/>
   </section>
 }
 
 view VisitBand() {
-  if game.outlook.day.orcas is some(arrival) {
+  if game.forecast.day.orcas is some(arrival) {
     <span
       class="visit"
       style.left="{percent_of_day(arrival)}%"
@@ -56,7 +56,7 @@ view VisitBand() {
 
 // These go under her ribbon, since she can be frightened with a companion or without.
 view Frights() {
-  for i, fright in game.outlook.frights() key i {
+  for i, fright in game.forecast.frights() key i {
     <span
       class="fright"
       role="img"
@@ -68,10 +68,10 @@ view Frights() {
 }
 
 view Lane(whale: Whale, position: Int) {
-  live coming = game.outlook.whales.get(position) else []
-  live dives = profile(game.outlook.from, @coming.map(it => it.depth))
+  live coming = game.forecast.whales.get(position) else []
+  live dives = profile(game.forecast.from, @coming.map(it => it.depth))
   live naps =
-    profile(game.outlook.from, @coming.map(it => if it.is_napping { nap_mark } else { 0 }))
+    profile(game.forecast.from, @coming.map(it => if it.is_napping { nap_mark } else { 0 }))
 
   <div class="lane" style.--tint={tint_of(whale.id)}>
     <b>{whale.name()}</b>
@@ -128,20 +128,21 @@ fn describe(slot: Slot) -> Text {
   if parts.is_empty() { "Her own choice" } else { parts.join(", ") }
 }
 
-view Outlook() {
+// The forecast in words, and the key to the plan's marks.
+view PlanFooter() {
   live now = game.family.minute()
-  live to_come = game.outlook.day.minutes_alone() - game.family.logbook.today.minutes_alone()
+  live to_come = game.forecast.day.minutes_alone() - game.family.logbook.today.minutes_alone()
 
   <footer>
-    if game.outlook.next_gap(@now) is some(gap) {
-      <p class="outlook lonely">
+    if game.forecast.next_stretch_alone(@now) is some(next) {
+      <p class="forecast lonely">
         "As things stand, she’ll be alone for {words.duration(@to_come)} before dawn, "
-        if gap.start == @now { "starting now." } else { "starting at {time_of_day(gap.start)}." }
+        if next.start == @now { "starting now." } else { "starting at {time_of_day(next.start)}." }
       </p>
     } else {
-      <p class="outlook">"As things stand, she’ll have company until dawn."</p>
+      <p class="forecast">"As things stand, she’ll have company until dawn."</p>
     }
-    if game.outlook.day.orcas is some(arrival) { <VisitOutlook arrival={arrival}/> }
+    if game.forecast.day.orcas is some(arrival) { <VisitForecast arrival={arrival}/> }
     <p class="key">
       if game.family.count_repeatable() > 0 {
         <button class="link hint" on.click={game.repeat_tried()}>
@@ -154,7 +155,7 @@ view Outlook() {
       <span class="mark tried"></span> "tried once"
       <span class="mark habit"></span> "habit"
     </p>
-    if game.outlook.day.orcas is not none {
+    if game.forecast.day.orcas is not none {
       <p class="key">
         <span class="mark of-visit"></span> "orcas"
         <span class="mark of-fright"></span> "frightened"
@@ -163,24 +164,24 @@ view Outlook() {
   </footer>
 }
 
-view VisitOutlook(arrival: Arrival) {
-  live minutes = game.outlook.day.minutes_frightened()
-  live are_here = game.family.logbook.today.plight() is not none
+view VisitForecast(arrival: Arrival) {
+  live minutes = game.forecast.day.minutes_frightened()
+  live were_orcas_here = game.family.were_orcas_here()
   live is_fright_over = @minutes > 0 and game.family.logbook.today.minutes_frightened() == @minutes
   live prospect = if @minutes == 0 {
     "the ring will hold"
   } else if @is_fright_over {
     "the ring will hold from now on"
-  } else if @are_here {
+  } else if @were_orcas_here {
     "she’ll be frightened for {words.duration(@minutes)} in all"
   } else {
     "she’ll be frightened for {words.duration(@minutes)}"
   }
 
-  <p class="orcas" class.frightening={@minutes > 0 and not (@are_here and @is_fright_over)}>
+  <p class="orcas" class.frightening={@minutes > 0 and not (@were_orcas_here and @is_fright_over)}>
     if game.family.minute() <= arrival {
       "Orcas come at {time_of_day(arrival)}. As things stand, {@prospect}."
-    } else if @are_here {
+    } else if @were_orcas_here {
       "Orcas are here until {time_of_day(arrival + minutes_a_visit)}. As things stand, {@prospect}."
     } else {
       {words.describe_visit(@minutes)}
