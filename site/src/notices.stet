@@ -63,11 +63,7 @@ view WelcomeBack(absence: Absence) {
   <h2>"While you were away"</h2>
   <p>
     "The family carried on for {words.duration(absence.minutes)}, and "
-    if absence.minutes_alone == 0 {
-      "the calf was never alone."
-    } else {
-      "the calf was alone for {words.duration(absence.minutes_alone)}."
-    }
+    "the calf was {words.time_alone(absence.minutes_alone)}."
     if absence.minutes_frightened is some(minutes) { " {words.describe_visit(minutes)}" }
   </p>
   if absence.has_calf_grown and game.story.raised.last() is some(upbringing) {
@@ -79,13 +75,7 @@ view DaySummary(day: Day) {
   live calf = game.family.calf.name()
   live habits = game.family.count_habits()
 
-  <h2>
-    if day.minutes_alone() == 0 {
-      "{@calf} was never alone"
-    } else {
-      "{@calf} was alone for {words.duration(day.minutes_alone())}"
-    }
-  </h2>
+  <h2>"{@calf} was {words.time_alone(day.minutes_alone())}"</h2>
   <Ribbon day={day}/>
   if day.orcas is not none { <p>{words.describe_visit(day.minutes_frightened())}</p> }
   <p>
@@ -110,11 +100,7 @@ view GrownUp(upbringing: Upbringing) {
   if upbringing.days.last() is some(day) {
     <Ribbon day={day}/>
     <p>
-      if day.minutes_alone() == 0 {
-        "On her last day she was never alone."
-      } else {
-        "On her last day she was alone for {words.duration(day.minutes_alone())}."
-      }
+      "On her last day she was {words.time_alone(day.minutes_alone())}."
       {words.visit_postscript(day)}
     </p>
   }

@@ -28,6 +28,10 @@ pub fn duration(minutes: Int) -> Text {
   if minutes % 60 == 0 { "{minutes / 60} h" } else { "{minutes / 60} h {minutes % 60} min" }
 }
 
+pub fn time_alone(minutes: Int) -> Text {
+  if minutes == 0 { "never alone" } else { "alone for {duration(minutes)}" }
+}
+
 // This rounds down, so 100% means that she wasn't alone for a single minute.
 pub fn share_in_company(minutes_alone: Int, minutes: Int) -> Text {
   require minutes > 0
@@ -132,4 +136,5 @@ fn refusal(family: Family, whale: Whale) -> Text {
 }
 
 expect [0, 59, 60, 135].map(duration) == ["0 min", "59 min", "1 h", "2 h 15 min"]
+expect [0, 1, 75].map(time_alone) == ["never alone", "alone for 1 min", "alone for 1 h 15 min"]
 expect [0, 1, 720].map(alone => share_in_company(alone, 1440)) == ["100%", "99%", "50%"]

@@ -50,11 +50,7 @@ view Days(calf: WhaleId, days: [Day]) {
         <p>
           <b>"Day {i + 1}"</b>
           " In company for {words.share_in_company(day.minutes_alone(), day.length)} of it, and "
-          if day.minutes_alone() == 0 {
-            "never alone."
-          } else {
-            "alone for {words.duration(day.minutes_alone())}."
-          }
+          "{words.time_alone(day.minutes_alone())}."
           {words.visit_postscript(day)}
         </p>
         // The arrow keys find a ribbon by its id, and names come round again, so it has her number.
