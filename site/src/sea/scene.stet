@@ -32,25 +32,27 @@ pub fn paint(
 
   for orca in pod.orcas(frame) { draw_orca(pen, frame, orca) }
   for swimmer in swimmers {
-    if family.find(swimmer.id) is some(whale) {
+    if swimmer.is_calf {
+      paint_calf(pen, frame, family, swimmer)
+    } else if family.find(swimmer.id) is some(whale) {
       if picked == whale.id { signs.draw_halo(pen, frame, swimmer) }
       draw_whale(pen, frame, swimmer, whale.is_napping())
       signs.draw_adult_signs(pen, frame, swimmer, whale)
-    } else {
-      if family.companion is none {
-        signs.draw_calls(pen, frame, swimmer, alone_tint)
-      } else if family.logbook.today.plight() is some(:frightened) {
-        signs.draw_calls(pen, frame, swimmer, frightened_tint)
-      } else {
-        signs.draw_comfort(pen, frame, swimmer)
-      }
-
-      draw_whale(pen, frame, swimmer, false)
     }
   }
 
   water.draw_surface(pen, frame)
-  for swimmer in swimmers {
-    signs.draw_name(pen, frame, swimmer, swimmer.id == family.calf.id)
+  for swimmer in swimmers { signs.draw_name(pen, frame, swimmer) }
+}
+
+fn paint_calf(pen: Pen, frame: Frame, family: Family, calf: Swimmer) {
+  if family.companion is none {
+    signs.draw_calls(pen, frame, calf, alone_tint)
+  } else if family.logbook.today.plight() is some(:frightened) {
+    signs.draw_calls(pen, frame, calf, frightened_tint)
+  } else {
+    signs.draw_comfort(pen, frame, calf)
   }
+
+  draw_whale(pen, frame, calf, false)
 }

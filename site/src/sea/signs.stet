@@ -1,8 +1,8 @@
 // The small signs around a whale that say who she is and what she's doing.
 import browser
 import math { tau }
-import ../rules/whale { Whale }
 import ../rules/names { name_of }
+import ../rules/whale { Whale }
 import ../tints { tint_of }
 import ./color { rgb }
 import ./frame { Frame, scatter }
@@ -114,9 +114,9 @@ pub fn draw_calls(pen: Pen, frame: Frame, calf: Swimmer, tint: Str) {
 }
 
 // An adult's name goes above her back, and the calf's goes under her belly.
-pub fn draw_name(pen: Pen, frame: Frame, swimmer: Swimmer, is_calf: Bool) {
+pub fn draw_name(pen: Pen, frame: Frame, swimmer: Swimmer) {
   clearance = 0.13 + (12.0 + 14.0 * swimmer.pitch().sin().abs()) / swimmer.length(frame)
-  (x, beside) = swimmer.point(frame, 0.05, if is_calf { clearance } else { -clearance })
+  (x, beside) = swimmer.point(frame, 0.05, if swimmer.is_calf { clearance } else { -clearance })
   pen.font = "600 12px system-ui, sans-serif"
   pen.text_align = :center
   pen.text_baseline = :middle

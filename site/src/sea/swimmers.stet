@@ -26,9 +26,14 @@ pub type Swimmer {
   pub readonly id: WhaleId,
   pub readonly size: F64,    // As a share of a grown whale's length.
   pub readonly stroke: F64,  // How far her tail is through its beat, in radians.
-  is_calf: Bool,
+  pub readonly is_calf: Bool,
   lead: Pose,  // She follows this, and it follows the rules, which smooths out their steps.
   pose: Pose,
+}
+
+// She's already in her pose, and each whale's tail begins at a different point in its beat.
+fn Swimmer.new(id: WhaleId, size: F64, pose: Pose, is_calf: Bool = false) -> Swimmer {
+  Swimmer { id, size, stroke: F64(id) * 2.0, is_calf, lead: pose, pose }
 }
 
 pub fn Swimmer.pitch(self) -> F64 { @pose.pitch }
@@ -165,36 +170,26 @@ fn calf_pose(family: Family, left_at: F64) -> Pose {
 // `briskness` is how quickly they catch up with the rules, per second.
 pub fn follow(swimmers: [Swimmer], family: Family, seconds: F64, briskness: F64) -> List<Swimmer> {
   share = 1.0 - (-seconds * briskness).exp()
-  var moved = List<Swimmer>()
+  var goals = List<Swimmer>()
   for position, whale in family.whales {
-    size = 1.06 - 0.035 * F64(position)
-    moved.push(glide(swimmers, whale.id, size, adult_pose(family, position), share, seconds))
+    goals.push(Swimmer(whale.id, 1.06 - 0.035 * F64(position), adult_pose(family, position)))
   }
 
   left_at = swimmers.first_where(it => it.id == family.calf.id)?.lead.across else 0.5
   size = 0.42 + 0.055 * F64(family.logbook.length()) / 1440.0
-  calf = glide(swimmers, family.calf.id, size, calf_pose(family, left_at), share, seconds)
-  moved + [Swimmer { ..calf, is_calf: true }]
+  goals.push(Swimmer(family.calf.id, size, calf_pose(family, left_at), is_calf: true))
+  goals.map(goal => glide(swimmers, goal, share, seconds))
 }
 
-fn glide(
-  swimmers: [Swimmer],
-  id: WhaleId,
-  size: F64,
-  goal: Pose,
-  share: F64,
-  seconds: F64,
-) -> Swimmer {
-  before = swimmers.first_where(it => it.id == id)
-    else return Swimmer { id, size, stroke: F64(id) * 2.0, is_calf: false, lead: goal, pose: goal }
-
-  lead = before.lead + (goal - before.lead) * share
+// Takes a whale some share of the way to her goal. One who's new to the picture begins there.
+fn glide(swimmers: [Swimmer], goal: Swimmer, share: F64, seconds: F64) -> Swimmer {
+  before = swimmers.first_where(it => it.id == goal.id) else return goal
+  lead = before.lead + (goal.pose - before.lead) * share
   pose = before.pose + (lead - before.pose) * share
   Swimmer {
-    id,
-    size: before.size + (size - before.size) * share,
-    stroke: before.stroke + seconds * (0.8 + 2.2 * pose.effort) / size.sqrt(),
-    is_calf: false,
+    ..goal,
+    size: before.size + (goal.size - before.size) * share,
+    stroke: before.stroke + seconds * (0.8 + 2.2 * pose.effort) / goal.size.sqrt(),
     lead,
     pose,
   }

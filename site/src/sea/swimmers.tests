@@ -1,5 +1,5 @@
 import ../rules/lineage { Lineage }
-import ../rules/stories { unguided_until }
+import ../rules/stories { coda, unguided_for, unguided_until }
 
 const square = Frame { width: 800.0, height: 800.0 }
 
@@ -22,6 +22,13 @@ test "the calf swims beside her companion, and stays where she's left" {
     expected = companion.map(id => swimmers[id].pose.across - 0.035) else left_at
     expect swimmers[4].pose.across.is_near(expected, 0.0001)
   }
+}
+
+test "only the baby is drawn as the calf, from the frame in which the last one grows up" {
+  before = settled(unguided_until(5, "05:59").family, [])
+  after = follow(before, unguided_for(days: 5).family, 1.0 / 60.0, 6.0)
+  expect before.filter(it => it.is_calf).map(it => it.id) == [coda]
+  expect after.filter(it => it.is_calf).map(it => it.id) == [coda + 1]
 }
 
 // From the tips of her flukes to her brow, she's inside the picture.
