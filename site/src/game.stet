@@ -27,7 +27,7 @@ pub var is_playing = false
 // These two counts are only here to trigger saving, which happens whenever either changes. A story
 // that's taken up from a save changes neither, so it isn't written back.
 pub var moves = 0  // The player has changed the story, or set the clock going.
-pub var ticks = 0  // This tab's clock has moved on in play.
+pub var ticks = 0  // This window's clock has moved on in play.
 
 pub live family = @story.family
 
@@ -56,7 +56,7 @@ pub fn set_pace(chosen: Pace) {
 
 // Swaps in another story, such as a saved one, and waits for the player.
 pub fn take_up(take other: Lineage, with_notice: Notice?) {
-  // No undo reaches back past an absence, or past what was played in another tab.
+  // No undo reaches back past an absence, or past what was played in another window.
   proved require not offers_undo(with_notice)
   claim not offers_undo(@notice)
 
@@ -66,7 +66,7 @@ pub fn take_up(take other: Lineage, with_notice: Notice?) {
   update_forecast()
 }
 
-// Another tab has played on to a later minute of today, which the forecast has foreseen.
+// Another window has played on to a later minute of today, which the forecast has foreseen.
 pub fn keep_up(minute: Minute) {
   claim not offers_undo(@notice)
 
